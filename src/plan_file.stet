@@ -1,0 +1,157 @@
+// Reads the supervisor's JSON file, and lays its shifts out as the month's slots.
+import json { Json }
+import time
+import tzdata
+import unicode
+import zone
+import ./plan { Person, Plan, Slot, Span }
+
+type Name = Text where is_name(it), "can't be blank, or hold a control character"
+type Hundredths = Decimal(2)
+type Hours = Hundredths where 0 <= it <= 10_000
+type Weekday = mon | tue | wed | thu | fri | sat | sun
+
+data PlanFile is Json {
+  month: time.YearMonth,
+  time_zone: Text = "UTC",
+  rest_hours: Hours,
+  shifts: List<Shift>,
+  staff: List<Employee>,
+  pins: List<Pin> = [],
+}
+
+data Shift { name: Name, start: time.TimeOfDay, end: time.TimeOfDay, needs: List<Need> }
+  where start.second == 0 and start.ms == 0 and end.second == 0 and end.ms == 0,
+    "must start and end on a whole minute"
+
+data Need { skill: Name, count: u16, days: List<Weekday>? }
+
+data Employee {
+  name: Name,
+  skills: List<Name>,
+  contracted_hours: Hours,
+  leave: List<Leave> = [],
+  last_shift_ended: zone.LocalTime?,
+}
+
+data Leave { first: time.Date, last: time.Date } where first <= last, "ends before it starts"
+data Pin { date: time.Date, shift: Name, skill: Name, staff: Name }
+
+pub data InvalidPlan { message: Text }
+
+fn is_name(text: Str) -> Bool {
+  not unicode.trim(text).is_empty() and not text.char_list().any(c => c.is_unsafe_to_print())
+}
+
+pub fn read(source: [u8]) -> Plan {
+  file = json.decode_strict<PlanFile>(source) catch e { fail InvalidPlan { message: "{e}" } }
+  clocks = tzdata.load(file.time_zone)
+    else fail InvalidPlan { message: "there's no time zone named {file.time_zone}" }
+
+  refuse_repeats("shifts", file.shifts.map(shift => copy shift.name))
+  refuse_repeats("staff", file.staff.map(employee => copy employee.name))
+
+  var plan = Plan {
+    month: file.month,
+    rest: seconds_in(file.rest_hours),
+    slots: month_of_slots(file.month, file.shifts, clocks),
+    staff: file.staff.map(employee => person(employee, clocks)),
+  }
+
+  for pin in file.pins { place_pin(edit plan, pin) }
+  plan
+}
+
+fn refuse_repeats(list: Str, names: [Name]) {
+  var seen = Set<Text>()
+  for name in names {
+    if not seen.add(unicode.name_key(name)) {
+      fail InvalidPlan { message: "two of the {list} are named {name}" }
+    }
+  }
+}
+
+fn seconds_in(hours: Hours) -> Int { hours.units * 36 }
+
+fn month_of_slots(month: time.YearMonth, shifts: [Shift], clocks: zone.Zone) -> List<Slot> {
+  var slots = List<Slot>()
+  for date in month.first_day().through(month.last_day()) {
+    weekday = Weekday.all[date.weekday() - 1]
+    for shift in shifts {
+      end_date = if shift.start < shift.end { date } else { day_after(date) }
+      span = Span {
+        start: earliest(zone.LocalTime { date, time: shift.start }, clocks),
+        end: latest(zone.LocalTime { date: end_date, time: shift.end }, clocks),
+      }
+
+      for need in shift.needs {
+        if need.days is some(days) and not days.has(weekday) { continue }
+        slots.grow_by(need.count, Slot {
+          date,
+          shift: shift.name,
+          starts_at: shift.start,
+          ends_at: shift.end,
+          span,
+          skill: need.skill,
+          is_weekend: weekday is :sat | :sun,
+          pinned_to: none,
+        })
+      }
+    }
+  }
+
+  slots.sort_by(slot => slot.span.start)
+  slots
+}
+
+fn person(employee: Employee, clocks: zone.Zone) -> Person {
+  Person {
+    name: employee.name,
+    skills: employee.skills.map(skill => "{skill}"),
+    contracted: seconds_in(employee.contracted_hours),
+    leave: employee.leave.map(leave => Span {
+      start: earliest(midnight(leave.first), clocks),
+      end: latest(midnight(day_after(leave.last)), clocks),
+    }),
+    last_shift_ended: employee.last_shift_ended.map(ended => latest(ended, clocks)),
+  }
+}
+
+fn place_pin(edit plan: Plan, pin: Pin) {
+  pinned = "{pin.staff} is pinned to {pin.date} {pin.shift} ({pin.skill})"
+  who = plan.staff.find_where(person => person.name == pin.staff)
+    else fail InvalidPlan { message: "{pinned}, but isn't on the staff" }
+  at = plan.slots.find_where(slot => pin.matches(slot) and slot.pinned_to is none) else {
+    is_full = plan.slots.any(slot => pin.matches(slot))
+    reason = if is_full { "other pins fill it" } else { "the month has no such shift" }
+    fail InvalidPlan { message: "{pinned}, but {reason}" }
+  }
+
+  plan.slots[at].pinned_to = who
+}
+
+fn Pin.matches(self, slot: Slot) -> Bool {
+  slot.date == @date and slot.shift == @shift and slot.skill == @skill
+}
+
+fn day_after(date: time.Date) -> time.Date {
+  date.plus_days(1) else fail InvalidPlan { message: "{date} is too late, as no day follows it" }
+}
+
+fn midnight(date: time.Date) -> zone.LocalTime {
+  zone.LocalTime { date, time: time.TimeOfDay.from_ms_since_midnight(0) }
+}
+
+// When the clocks change, a time can be read in two ways. Starts take the earlier and ends the
+// later, so that neither rest nor leave is cut short.
+fn earliest(wall: zone.LocalTime, clocks: zone.Zone) -> Int {
+  match clocks.to_moment(wall) {
+    :unique(moment) | :ambiguous(moment, _) | :skipped(moment, _) => moment.seconds()
+  }
+}
+
+fn latest(wall: zone.LocalTime, clocks: zone.Zone) -> Int {
+  match clocks.to_moment(wall) {
+    :unique(moment) | :ambiguous(_, moment) | :skipped(_, moment) => moment.seconds()
+  }
+}

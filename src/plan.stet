@@ -11,6 +11,13 @@ pub data Span { start: Seconds, end: Seconds } where start < end
 
 pub fn Span.length(self) -> Int { @end - @start }
 
+fn Span.is_within(self, margin: Length, other: Span) -> Bool {
+  @start < other.end + margin and other.start < @end + margin
+}
+
+// A roster is a list with a Holder for each slot: a position in the staff list, or none for a hole.
+pub type Holder = Size?
+
 // One person's place on one shift. A shift that needs three nurses has three slots.
 pub data Slot {
   date: time.Date,
@@ -20,7 +27,7 @@ pub data Slot {
   span: Span,
   skill: Text,
   is_weekend: Bool,
-  pinned_to: Size?,  // a position in the staff list
+  pinned_to: Holder,
 }
 
 pub data Person {
@@ -31,5 +38,18 @@ pub data Person {
   last_shift_ended: Seconds?,  // in the month before
 }
 
+pub fn Person.is_on_leave(self, shift: Span) -> Bool {
+  @leave.any(leave => shift.is_within(0, leave))
+}
+
+pub fn Person.is_resting_from_last_month(self, shift: Span, rest: Length) -> Bool {
+  @last_shift_ended is some(ended) and shift.start < ended + rest
+}
+
 // The slots are in order of their starts.
 pub data Plan { month: time.YearMonth, rest: Length, slots: List<Slot>, staff: List<Person> }
+
+// Whether someone who held both slots would get less than the required rest.
+pub fn Plan.are_too_close(self, first: Size, second: Size) -> Bool {
+  @slots[first].span.is_within(@rest, @slots[second].span)
+}

@@ -1,0 +1,102 @@
+// Tests a roster against the rules, whoever made it.
+import ./plan { Holder, Plan }
+import ./rules
+
+// A reason why a person can't hold a slot.
+pub type Obstacle =
+  | lacks_skill
+  | on_leave
+  | resting_from_last_month
+  | too_close_to(slot: Size)
+  | over_hours(by: Int)
+
+pub type Breach =
+  | misshapen  // The roster has the wrong number of slots, or names someone who isn't on the staff.
+  | pin_moved(slot: Size)
+  | barred(slot: Size, who: Size, obstacle: Obstacle)
+
+pub fn breaches(plan: Plan, roster: [Holder]) -> List<Breach> {
+  claim result.is_empty() == rules.keeps_rules(plan, roster)
+
+  if roster.size != plan.slots.size
+      or roster.any(holder => holder is some(who) and who >= plan.staff.size) {
+    return [:misshapen]
+  }
+
+  var found = List<Breach>()
+  for at in 0..roster.size {
+    invariant found.is_empty() == every done in 0..at { rules.slot_keeps_rules(plan, roster, done) }
+
+    found.append(breaches_at(plan, roster, at))
+  }
+
+  found
+}
+
+fn breaches_at(plan: Plan, roster: [Holder], at: Size) -> List<Breach> {
+  proved require rules.fits(plan, roster) and at < roster.size
+  claim result.is_empty() == rules.slot_keeps_rules(plan, roster, at)
+
+  pin = plan.slots[at].pinned_to
+  if pin is not none and roster[at] != pin { return [:pin_moved(at)] }
+  who = roster[at] else return []
+  obstacles(plan, roster, at, who).map(obstacle => Breach.barred(at, who, obstacle))
+}
+
+// Returns all that stops a person from holding a slot, along with their other shifts.
+pub fn obstacles(plan: Plan, roster: [Holder], at: Size, who: Size) -> List<Obstacle> {
+  proved require rules.fits(plan, roster) and at < roster.size and who < plan.staff.size
+  claim result.is_empty() == rules.may_hold(plan, roster, at, who)
+
+  slot = plan.slots[at]
+  person = plan.staff[who]
+  var found = clashes(plan, roster, at, who).map(other => Obstacle.too_close_to(other))
+  if not person.skills.has(slot.skill) { found.push(:lacks_skill) }
+  if person.is_on_leave(slot.span) { found.push(:on_leave) }
+  if person.is_resting_from_last_month(slot.span, plan.rest) {
+    found.push(:resting_from_last_month)
+  }
+
+  added = if roster[at] == who { 0 } else { slot.span.length() }
+  excess = worked(plan, roster, who) + added - person.contracted
+  if excess > 0 { found.push(:over_hours(excess)) }
+  found
+}
+
+// Returns the person's other slots that leave too little rest before or after this one.
+fn clashes(plan: Plan, roster: [Holder], at: Size, who: Size) -> List<Size> {
+  proved require roster.size == plan.slots.size and at < roster.size
+  claim result.is_empty() == every other in 0..roster.size {
+    if other != at and rules.holds(roster[other], who) {
+      rules.gap(plan.slots[at].span, plan.slots[other].span) >= plan.rest
+    }
+  }
+
+  var found = List<Size>()
+  for other, holder in roster {
+    invariant found.is_empty() == every done in 0..other {
+      if done != at and rules.holds(roster[done], who) {
+        rules.gap(plan.slots[at].span, plan.slots[done].span) >= plan.rest
+      }
+    }
+
+    if holder == who and other != at and plan.are_too_close(at, other) { found.push(other) }
+  }
+
+  found
+}
+
+// Returns the total length of a person's shifts.
+pub fn worked(plan: Plan, roster: [Holder], who: Size) -> Int {
+  proved require roster.size == plan.slots.size
+  claim result == rules.worked(plan, roster, who, roster.size)
+
+  var total = 0
+  for at, holder in roster {
+    invariant total == rules.worked(plan, roster, who, at)
+
+    if holder == who { total += plan.slots[at].span.length() }
+  }
+
+  total
+}

@@ -1,4 +1,5 @@
 // Small plans for tests. Times are in hours from the start of Monday 1 February 2027.
+import random
 import time
 import ./plan { Holder, Person, Plan, Slot, Span }
 
@@ -44,4 +45,32 @@ pub fn plan_of(slots: [Slot], staff: [Person]) -> Plan {
     slots: copy slots,
     staff: List.filled_by(staff.size, who => Person { ..staff[who], name: "P{who}" }),
   }
+}
+
+// Makes a crowded plan for Friday to Sunday, in which every rule gets in the way. No two of its
+// pins name the same person, and each can be kept.
+pub fn random_plan(seed: u32, slot_count: Size = 9, staff_count: Size = 4) -> Plan {
+  var rng = random.new(seed), slots = List<Slot>(), staff = List<Person>()
+  for _ in 0..slot_count {
+    start = 24 * (4 + rng.below(3)) + [7, 14, 22][rng.below(3)]
+    slots.push(slot(start, ["a", "b", "c"][rng.below(3)], hours: [4, 8, 8, 10][rng.below(4)]))
+  }
+
+  slots.sort_by(each_slot => each_slot.span.start)
+  for who in 0..staff_count {
+    skills = ["a", "ab", "bc", "ac", "abc"][rng.below(5)]
+    hours = [0, 10, 16, 20, 26, 40][rng.below(6)]
+    leave_start = 24 * (4 + rng.below(4))
+    match rng.below(5) {
+      0 => staff.push(person(skills, hours, leave: span(leave_start, leave_start + 24)))
+      1 => staff.push(person(skills, hours, last_shift_ended: 24 * 4 + 6))
+      2 => {
+        staff.push(person("abc", hours + 10))
+        slots[rng.below(slot_count)].pinned_to = who
+      }
+      else => staff.push(person(skills, hours))
+    }
+  }
+
+  plan_of(slots, staff)
 }

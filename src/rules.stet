@@ -61,7 +61,9 @@ pub spec fn worked(plan: Plan, roster: [Holder], who: Int, count: Int) -> Int {
     + if holds(roster[count - 1], who) { span.end - span.start } else { 0 }
 }
 
-// The two lemmas below say what the rules come to for the staff, second by second.
+pub spec fn hole_count(roster: [Holder]) -> Int { roster.count(holder => holder is none) }
+
+// The lemmas below say what the rules come to for the people who rely on them.
 
 pub proof fn nobody_works_during_leave(
   plan: Plan,
@@ -82,4 +84,10 @@ pub proof fn nobody_is_called_back_early(plan: Plan, roster: [Holder], at: Size,
   claim not plan.slots[at].span.start
     <= plan.slots[next].span.start
     < plan.slots[at].span.end + plan.rest
+}
+
+// A pinned slot is held by the person that the supervisor named.
+pub proof fn pins_never_change_hands(plan: Plan, roster: [Holder], at: Size, who: Size) {
+  require keeps_rules(plan, roster), at < roster.size, plan.slots[at].pinned_to == who
+  claim roster[at] == who
 }

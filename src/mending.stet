@@ -1,0 +1,93 @@
+// Takes over the old scheduler's repair stage, and decides which roster is published.
+import ./audit { Breach }
+import ./chains { Chain }
+import ./legacy { OldRosters }
+import ./plan { Holder, Plan }
+import ./rules
+
+// Which of the old scheduler's rosters the chains of trades start from.
+pub type Start = draft | repaired
+
+// Only this module can make one, so whatever is published has these claims.
+pub type Mended {
+  pub readonly plan: Plan,
+  pub readonly old_rosters: OldRosters,
+  pub readonly start: Start,
+  pub readonly chains: List<Chain>,
+  pub readonly published: List<Holder>,
+  pub readonly holes: List<Size>,
+}
+  claim rules.keeps_rules(@plan, @old_rosters.repaired)
+  claim rules.keeps_rules(@plan, @published)
+  claim rules.hole_count(@published) <= rules.hole_count(@old_rosters.repaired)
+  claim lists_holes(@published, @holes)
+
+spec fn lists_holes(roster: [Holder], holes: [Size]) -> Bool {
+  holes.size == rules.hole_count(roster)
+    and (every hole in holes { hole < roster.size and roster[hole] is none })
+    and every at in 0..roster.size {
+      if roster[at] is none { holes.has(at) }
+    }
+}
+
+pub data UnsafeOldRoster { breaches: List<Breach> }
+
+pub fn mend(plan: Plan, old_rosters: OldRosters) -> Mended {
+  claim succeeds
+    == (rules.keeps_rules(plan, old_rosters.draft)
+      and rules.keeps_rules(plan, old_rosters.repaired))
+  claim if succeeds { result.plan == plan and result.old_rosters == old_rosters }
+
+  refuse_unsafe(plan, old_rosters.draft)
+  refuse_unsafe(plan, old_rosters.repaired)
+
+  var start = Start.draft, found = chains.find(plan, old_rosters.draft)
+  var published = traded(old_rosters.draft, found)
+
+  // Filling one hole can use up what two others needed, so the old repair may have been luckier.
+  if holes_in(published).size > holes_in(old_rosters.repaired).size {
+    start = :repaired
+    found = chains.find(plan, old_rosters.repaired)
+    published = traded(old_rosters.repaired, found)
+  }
+
+  if not audit.breaches(plan, published).is_empty() { panic("a chain of trades broke a rule") }
+  Mended { plan, old_rosters, start, chains: found, holes: holes_in(published), published }
+}
+
+fn refuse_unsafe(plan: Plan, roster: [Holder]) {
+  claim succeeds == rules.keeps_rules(plan, roster)
+
+  breaches = audit.breaches(plan, roster)
+  if not breaches.is_empty() { fail UnsafeOldRoster { breaches } }
+}
+
+fn traded(roster: [Holder], found: [Chain]) -> List<Holder> {
+  claim rules.hole_count(result) <= rules.hole_count(roster)
+
+  var after = copy roster
+  for chain in found {
+    invariant rules.hole_count(after) <= rules.hole_count(roster)
+
+    for trade in chain {
+      invariant rules.hole_count(after) <= rules.hole_count(roster)
+
+      after[trade.slot] = trade.to
+    }
+  }
+
+  after
+}
+
+fn holes_in(roster: [Holder]) -> List<Size> {
+  claim lists_holes(roster, result)
+
+  var holes = List<Size>()
+  for at, holder in roster {
+    invariant lists_holes(roster[..at], holes)
+
+    if holder is none { holes.push(at) }
+  }
+
+  holes
+}

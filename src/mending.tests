@@ -1,0 +1,50 @@
+import ./legacy { OldScheduler }
+import ./samples { person, plan_of, random_plan, slot }
+
+fn scheduled(plan: Plan) -> OldRosters {
+  :ok(rosters) = OldScheduler.schedule(plan) else panic("Python gave no answer")
+  rosters
+}
+
+test "a chain of two swaps fills a hole that the old repair leaves" {
+  slots = [slot(0, "a"), slot(1, "b"), slot(2, "c")]
+  plan = plan_of(slots, [person("ab"), person("bc"), person("a")])
+  mended = mend(plan, scheduled(plan))
+  expect mended.old_rosters.repaired == [0, 1, none]
+  expect mended.start == :draft and mended.published == [2, 0, 1] and mended.holes == []
+}
+
+test "if the old repair was luckier, the chains start from it" {
+  // The search gives the long slot to the only person, who could have worked both short ones.
+  slots = [slot(0), slot(24, hours: 4), slot(48, hours: 4), slot(72, "b")]
+  plan = plan_of(slots, [person("a", hours: 8), person("b")])
+  mended = mend(plan, OldRosters { draft: [none, none, none, 1], repaired: [none, 0, 0, none] })
+  expect mended.start == :draft and mended.holes == [1, 2]
+
+  luckier = mend(plan, OldRosters { draft: [none, none, none, 1], repaired: [none, 0, 0, 1] })
+  expect luckier.start == :repaired and luckier.holes == [0]
+}
+
+test "an old roster that breaks a rule is refused" {
+  plan = plan_of([slot(0, "b")], [person("a")])
+  expect mend(plan, OldRosters { draft: [0], repaired: [none] }) fails UnsafeOldRoster { .. }
+  expect mend(plan, OldRosters { draft: [none], repaired: [] }) fails UnsafeOldRoster { .. }
+}
+
+test "the published roster is its start with the listed trades, and no hole has a free taker" (
+  seed: u32,
+) {
+  plan = random_plan(seed, slot_count: 20, staff_count: 8)
+  rosters = scheduled(plan)
+  mended = mend(plan, rosters)
+  var replayed = if mended.start is :draft { copy rosters.draft } else { copy rosters.repaired }
+  for trade in mended.chains.flat_map(chain => copy chain) {
+    expect replayed[trade.slot] == trade.from
+    replayed[trade.slot] = trade.to
+  }
+
+  expect replayed == mended.published
+  for hole in mended.holes {
+    for who in 0..plan.staff.size { expect audit.obstacles(plan, replayed, hole, who) != [] }
+  }
+}

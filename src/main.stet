@@ -1,29 +1,96 @@
-// mend-roster PLAN
+// mend-roster PLAN ROSTER
+//
+// Has the old Python scheduler draft the month, fills the draft's holes by chains of trades, and
+// publishes the roster.
 import cli
 import io
 import system
+import ./audit { Breach }
+import ./legacy { OldRosters, OldScheduler }
+import ./mending
+import ./plan { Plan }
 import ./plan_file
+import ./sheet
+import ./wording
 
-// Reads next month's plan.
-data Options { plan: cli.File }
+// All that's ever saved is the sheet of a Mended, whose type carries the rules.
+claim before io.save(_, contents, _) {
+  any sheet.text(_) returned text { contents == text.bytes }
+}
 
-Options is cli.Cli { plan as "PLAN" }
+claim never uses files except [files.read, io.save]
 
-type Failure { exit_code: u8, message: Text }
+// Drafts a month's roster, and fills its holes by chains of trades.
+data Options {
+  plan: cli.File,    // the shifts, staff, leave and pins, as JSON
+  roster: cli.File,  // where to publish the roster, as CSV
+}
 
-fn run(options: Options) {
-  source = io.read(options.plan.path()) catch e { fail Failure { exit_code: 2, message: "{e}" } }
-  plan = plan_file.read(source) catch e {
-    fail Failure { exit_code: 2, message: "{options.plan}: {e.message}" }
+Options is cli.Cli { plan as "PLAN", roster as "ROSTER" }
+
+table Fault     | exit_code: u8 {
+  not_published | 1
+  bad_input     | 2
+}
+
+type Failure { fault: Fault, message: Text, details: List<Text> = [] }
+
+fn broken_rules(fault: Fault, message: Str, plan: Plan, breaches: [Breach]) -> Failure {
+  Failure { fault, message, details: breaches.map(breach => wording.breach(plan, breach)) }
+}
+
+fn read_plan(options: Options) -> Plan {
+  source = io.read(options.plan.path()) catch e {
+    fail Failure { fault: :bad_input, message: "{e}" }
   }
 
-  Console.print("{plan.month} has {plan.slots.size} slots and {plan.staff.size} staff")
+  plan = plan_file.read(source) catch e {
+    fail Failure { fault: :bad_input, message: "{options.plan}: {e.message}" }
+  }
+
+  breaches = audit.breaches(plan, plan.slots.map(slot => slot.pinned_to))
+  if not breaches.is_empty() {
+    fail broken_rules(:bad_input, "{options.plan}: the pins break the rules", plan, breaches)
+  }
+
+  plan
+}
+
+fn run_old_scheduler(plan: Plan) -> OldRosters {
+  reason = match OldScheduler.schedule(plan) {
+    :ok(rosters) => return rosters
+    :failed(e) => copy e.message
+    :timed_out | :canceled | :malformed => "it gave no answer"
+  }
+
+  fail Failure { fault: :not_published, message: "the old scheduler failed: {reason}" }
+}
+
+fn run(options: Options) {
+  plan = read_plan(options)
+  would_erase_plan = io.is_same_file(options.plan.path(), options.roster.path()) catch e {
+    fail Failure { fault: :not_published, message: "{e}" }
+  }
+
+  if would_erase_plan {
+    fail Failure { fault: :bad_input, message: "the roster would overwrite the plan" }
+  }
+
+  mended = mending.mend(plan, run_old_scheduler(plan)) catch mending.UnsafeOldRoster(e) {
+    fail broken_rules(:not_published, "the old scheduler broke the rules", plan, e.breaches)
+  }
+
+  io.save(options.roster.path(), sheet.text(mended)) catch e {
+    fail Failure { fault: :not_published, message: "{e}" }
+  }
 }
 
 fn main() -> u8 {
   options = cli.read<Options>("mend-roster") catch e { return cli.report(e) }
   run(options) catch failure {
-    return io.report(failure.exit_code, "mend-roster: {system.unquoted_line(failure.message)}")
+    Log.line("mend-roster: {system.unquoted_line(failure.message)}")
+    for detail in failure.details { Log.line("  {system.unquoted_line(detail)}") }
+    return failure.fault.exit_code
   }
 
   0

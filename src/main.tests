@@ -1,15 +1,103 @@
-// These tests run the real main on a simulated machine.
-import server/scenarios { CommandResult, run_command }
+// These tests run the real main, with the real Python, on a fake disk.
+import glue
+import system { FakeDisk, FakeEnv, FakeLog, FakeStdout }
 
-fn with_plan(plan: Str, scene: fn()) {
-  scenarios.run(main, autostart: false, files: [("plan.json", plan)], scene)
+// On the 6th, the draft gives the day to Ana and the late to Ben, who alone can work the night.
+const saturdays = """
+  \{
+    "month": "2027-02", "rest_hours": 11,
+    "shifts": [
+      \{"name": "day", "start": "07:00", "end": "15:00",
+       "needs": [\{"skill": "aide", "count": 1, "days": ["sat"]}]},
+      \{"name": "late", "start": "14:00", "end": "22:00",
+       "needs": [\{"skill": "nurse", "count": 1, "days": ["sat"]}]},
+      \{"name": "night", "start": "22:00", "end": "07:00",
+       "needs": [\{"skill": "charge", "count": 1, "days": ["sat"]}]}
+    ],
+    "staff": [
+      \{"name": "Ana", "skills": ["aide", "nurse"], "contracted_hours": 40},
+      \{"name": "Ben", "skills": ["nurse", "charge"], "contracted_hours": 40,
+       "leave": [\{"first": "2027-02-21", "last": "2027-02-21"}]},
+      \{"name": "Zoë", "skills": ["aide"], "contracted_hours": 24}
+    ],
+    "pins": [\{"date": "2027-02-27", "shift": "late", "skill": "nurse", "staff": "Ben"}]
+  }
+  """
+
+with Env = FakeEnv.new(),
+  Fs, Disk, FileInfo, FileControl = FakeDisk.new(),
+  Log = FakeLog.new(),
+  Stdout, Console = FakeStdout.new()
+
+fn run_on(plan: Str, roster: Str = "roster.csv") -> u8 {
+  Fs.files["plan.json"] = copy plan.bytes
+  Fs.files["roster.csv"] = copy "last time's".bytes
+  Env.arguments = ["plan.json", roster]
+  main()
 }
 
-test "a plan that's missing or wrong exits with 2" with scenarios {
-  with_plan(`{"month": "2027-02"}`, () => {
-    expect run_command("x")
-      == CommandResult { exit_code: 2, stderr: "mend-roster: \"x\": no such file or folder\n" }
-    wrong = run_command("plan.json")
-    expect wrong.exit_code == 2 and wrong.stderr.contains("rest_hours")
-  })
+fn saved() -> Text { Fs.files["roster.csv"].utf8_lossy() }
+
+test "the mended roster is published, with its pins and holes marked" {
+  expect run_on(saturdays) == 0
+  expect saved().starts_with("\u{feff}")
+  expect saved().lines() == [
+    "date,shift,start,end,skill,staff,note",
+    "2027-02-06,day,07:00,15:00,aide,Zoë,",
+    "2027-02-06,late,14:00,22:00,nurse,Ana,",
+    "2027-02-06,night,22:00,07:00,charge,Ben,",
+    "2027-02-13,day,07:00,15:00,aide,Zoë,",
+    "2027-02-13,late,14:00,22:00,nurse,Ana,",
+    "2027-02-13,night,22:00,07:00,charge,Ben,",
+    "2027-02-20,day,07:00,15:00,aide,Zoë,",
+    "2027-02-20,late,14:00,22:00,nurse,Ana,",
+    "2027-02-20,night,22:00,07:00,charge,,HOLE",
+    "2027-02-27,day,07:00,15:00,aide,Ana,",
+    "2027-02-27,late,14:00,22:00,nurse,Ben,pinned",
+    "2027-02-27,night,22:00,07:00,charge,,HOLE",
+  ]
+}
+
+test "a plan that's missing or wrong exits with 2" {
+  Env.arguments = ["x", "roster.csv"]
+  expect main() == 2 and Log.lines == [`mend-roster: "x": no such file or folder`]
+  expect run_on(`{"month": "2027-02"}`) == 2 and Log.lines[1].contains("rest_hours")
+  expect saved() == "last time's"
+}
+
+test "a pin during leave is refused" {
+  expect run_on(saturdays.replace("2027-02-21", "2027-02-27")) == 2
+  expect Log.lines == [
+    "mend-roster: plan.json: the pins break the rules",
+    "  Ben can't work Sat 27 Feb late (nurse, pinned): on leave",
+  ]
+  expect saved() == "last time's"
+}
+
+test "the roster can't overwrite the plan" {
+  expect run_on(saturdays, roster: "plan.json") == 2
+  expect Fs.files["plan.json"] == saturdays.bytes
+}
+
+test "a roster that can't be saved exits with 1" {
+  expect run_on(saturdays, roster: "nowhere/roster.csv") == 1 and Stdout.out == ""
+}
+
+test "nothing is published if the old scheduler fails" {
+  OldScheduler.schedule.answer_next(:failed(glue.LibraryError { message: "oops" }))
+  expect run_on(saturdays) == 1 and Log.lines == ["mend-roster: the old scheduler failed: oops"]
+  expect saved() == "last time's"
+}
+
+test "nothing is published if the old scheduler breaks a rule" {
+  var roster: List<Size?> = List.filled(12, none)
+  roster[8] = 1
+  OldScheduler.schedule.answer_next(:ok(OldRosters { draft: roster, repaired: roster }))
+  expect run_on(saturdays) == 1
+  expect Log.lines == [
+    "mend-roster: the old scheduler broke the rules",
+    "  Ben can't work Sat 20 Feb night (charge): on leave",
+    "  Sat 27 Feb late (nurse, pinned) isn't held by the person who's pinned to it",
+  ]
+  expect saved() == "last time's"
 }

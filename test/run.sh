@@ -3,4 +3,10 @@
 set -eu
 
 echo '{"month": "2027-02", "rest_hours": 11, "shifts": [], "staff": []}' > plan.json
-test "$("$PROGRAM" plan.json)" = '2027-02 has 0 slots and 0 staff'
+"$PROGRAM" plan.json roster.csv
+test "$(wc -l < roster.csv)" -eq 1
+
+code=0
+"$PROGRAM" plan.json ./plan.json 2> err || code=$?
+test "$code" = 2
+grep -q 'would overwrite the plan' err

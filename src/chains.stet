@@ -54,11 +54,7 @@ fn Search.new(plan: Plan, roster: [Holder]) -> Search {
 fn candidates_for(plan: Plan, slot: Slot) -> List<Size> {
   var candidates = List<Size>()
   for who, person in plan.staff {
-    if person.skills.has(slot.skill)
-        and not person.is_on_leave(slot.span)
-        and not person.is_resting_from_last_month(slot.span, plan.rest) {
-      candidates.push(who)
-    }
+    if person.could_work(slot, plan.rest) { candidates.push(who) }
   }
 
   candidates

@@ -1,7 +1,7 @@
 // mend-roster PLAN ROSTER
 //
-// Has the old Python scheduler draft the month, fills the draft's holes by chains of trades, and
-// publishes the roster.
+// Has the old Python scheduler draft the month, fills the draft's holes by chains of trades,
+// publishes the roster and prints a report.
 import cli
 import io
 import system
@@ -10,6 +10,7 @@ import ./legacy { OldRosters, OldScheduler }
 import ./mending
 import ./plan { Plan }
 import ./plan_file
+import ./report
 import ./sheet
 import ./wording
 
@@ -31,6 +32,7 @@ Options is cli.Cli { plan as "PLAN", roster as "ROSTER" }
 table Fault     | exit_code: u8 {
   not_published | 1
   bad_input     | 2
+  report_lost   | 3
 }
 
 type Failure { fault: Fault, message: Text, details: List<Text> = [] }
@@ -82,6 +84,13 @@ fn run(options: Options) {
 
   io.save(options.roster.path(), sheet.text(mended)) catch e {
     fail Failure { fault: :not_published, message: "{e}" }
+  }
+
+  io.write_stdout(report.text(mended)) catch e {
+    fail Failure {
+      fault: :report_lost,
+      message: "the roster is published, but not its report: {e}",
+    }
   }
 }
 

@@ -101,3 +101,8 @@ test "nothing is published if the old scheduler breaks a rule" {
   ]
   expect saved() == "last time's"
 }
+
+test "a report that can't be printed exits with 3" {
+  Stdout.lost = true
+  expect run_on(saturdays) == 3 and saved().contains("Zoë")
+}

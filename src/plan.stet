@@ -46,6 +46,14 @@ pub fn Person.is_resting_from_last_month(self, shift: Span, rest: Length) -> Boo
   @last_shift_ended is some(ended) and shift.start < ended + rest
 }
 
+// Whether the person could work this slot if they had no other shifts this month.
+pub fn Person.could_work(self, slot: Slot, rest: Length) -> Bool {
+  @skills.has(slot.skill)
+    and slot.span.length() <= @contracted
+    and not @is_on_leave(slot.span)
+    and not @is_resting_from_last_month(slot.span, rest)
+}
+
 // The slots are in order of their starts.
 pub data Plan { month: time.YearMonth, rest: Length, slots: List<Slot>, staff: List<Person> }
 

@@ -106,3 +106,23 @@ test "a report that can't be printed exits with 3" {
   Stdout.lost = true
   expect run_on(saturdays) == 3 and saved().contains("Zoë")
 }
+
+test "the report shows the chain that the old repair missed, and what blocks the rest" {
+  expect run_on(saturdays) == 0
+  report = Stdout.out.utf8_lossy()
+  expect report.starts_with("Roster for 2027-02: 2 holes, where the old scheduler leaves 3.\n")
+  expect report.ends_with("""
+    TRADES (made on the draft, in this order)
+    1. Ben takes Sat 6 Feb night (charge)
+       Ana takes Sat 6 Feb late (nurse) from Ben
+       Zoë takes Sat 6 Feb day (aide) from Ana
+       Ana takes Sat 27 Feb day (aide) from Zoë
+
+    HOLES (with what stops each person who has the skill)
+    1. Sat 20 Feb night (charge)
+       Ben: on leave
+    2. Sat 27 Feb night (charge)
+       Ben: too close to Sat 27 Feb late (nurse, pinned)
+
+    """)
+}

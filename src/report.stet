@@ -6,7 +6,7 @@ import ./plan { Holder, Plan }
 import ./wording
 
 pub fn text(mended: Mended) -> Text {
-  [summary(mended), coverage(mended), fairness(mended), trades(mended)].join("\n")
+  [summary(mended), coverage(mended), fairness(mended), trades(mended), holes(mended)].join("\n")
 }
 
 fn summary(mended: Mended) -> Text {
@@ -118,6 +118,41 @@ fn trades(mended: Mended) -> Text {
   }
 
   section
+}
+
+fn holes(mended: Mended) -> Text {
+  var section = "HOLES (with what stops each person who has the skill)\n"
+  if mended.holes.is_empty() { section.add("None.\n") }
+  for index, hole in mended.holes {
+    slot = mended.plan.slots[hole]
+    number = "{index + 1}. "
+    section.add("{number}{wording.slot(slot)}\n")
+
+    is_repeat = index > 0 and mended.plan.slots[mended.holes[index - 1]] == slot
+    lines: List<Text> = if is_repeat { ["The same as above."] } else { blockers(mended, hole) }
+    for line in lines { section.add("{" ".repeat(number.size)}{line}\n") }
+  }
+
+  section
+}
+
+fn blockers(mended: Mended, hole: Size) -> List<Text> {
+  require hole < mended.published.size
+
+  plan = mended.plan
+  var lines = List<Text>()
+  for who, person in plan.staff {
+    var obstacles = audit.obstacles(plan, mended.published, hole, who)
+    if obstacles.has(:lacks_skill) { continue }
+
+    // No trade gets round leave, so the person's other shifts don't matter.
+    if obstacles.has(:on_leave) { obstacles = [:on_leave] }
+    reasons = obstacles.map(obstacle => wording.obstacle(plan, obstacle))
+    lines.push("{person.name}: {reasons.join("; ")}")
+  }
+
+  if lines.is_empty() { lines.push("Nobody on the staff has this skill.") }
+  lines
 }
 
 // The first column has names, and the others have numbers.

@@ -52,3 +52,26 @@ test "an empty plan has a report" {
   report = text(mending.mend(plan_of([], []), OldRosters { draft: [], repaired: [] }))
   expect report.contains("Nobody has a weekend shift") and report.contains("None.")
 }
+
+test "each hole is listed, with what stops each person" {
+  slots = [slot(7, pinned_to: 0), slot(14), slot(14), slot(48, "z")]
+  staff = [
+    person(hours: 10),
+    person(hours: 0, leave: span(0, 24)),
+    person(last_shift_ended: 7),
+    person("b"),
+  ]
+  roster: List<Holder> = [0, none, none, none]
+  mended = mending.mend(plan_of(slots, staff), OldRosters { draft: roster, repaired: roster })
+  expect holes(mended).lines() == [
+    "HOLES (with what stops each person who has the skill)",
+    "1. Mon 1 Feb s14 (a)",
+    "   P0: too close to Mon 1 Feb s7 (a, pinned); would be 6 h over contract",
+    "   P1: on leave",
+    "   P2: too little rest after last month",
+    "2. Mon 1 Feb s14 (a)",
+    "   The same as above.",
+    "3. Wed 3 Feb s0 (z)",
+    "   Nobody on the staff has this skill.",
+  ]
+}

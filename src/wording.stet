@@ -21,7 +21,7 @@ pub fn obstacle(plan: Plan, obstacle: Obstacle) -> Text {
     :resting_from_last_month => "too little rest after last month"
     :too_close_to(other) => "too close to {slot(plan.slots[other])}"
     // Rounding up keeps a few seconds from showing as 0.
-    :over_hours(excess) => "{hours(excess.round_up(36))} h over contract"
+    :over_hours(excess) => "would be {hours(excess.round_up(36))} h over contract"
   }
 }
 

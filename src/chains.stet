@@ -70,15 +70,22 @@ fn Search.round(edit self) -> List<Chain> {
   }
 
   while not open.is_empty() {
-    var deeper = List<(Size, Int)>()
+    var deeper = List<(Size, Int)>(), just_failed: Size? = none
     for (hole, reached_before) in open {
-      @tried = List.filled(@roster.size, 0)
-      if @cover(hole, none, depth) {
-        chains.push(@finish_chain())
-      } else {
-        reached = @tried.count(tried => tried > 0)
-        if reached > reached_before { deeper.push((hole, reached)) }
+      // A shift's holes are side by side, and if one can't be filled, the same goes for the next.
+      is_repeat = just_failed is some(other) and @plan.slots[other] == @plan.slots[hole]
+      if not is_repeat {
+        @tried = List.filled(@roster.size, 0)
+        if @cover(hole, none, depth) {
+          chains.push(@finish_chain())
+          just_failed = none
+          continue
+        }
       }
+
+      just_failed = hole
+      reached = @tried.count(tried => tried > 0)
+      if reached > reached_before { deeper.push((hole, reached)) }
     }
 
     open = deeper

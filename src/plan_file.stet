@@ -9,10 +9,11 @@ import ./plan { Person, Plan, Slot, Span }
 type Name = Text where is_name(it), "can't be blank, or hold a control character"
 type Hundredths = Decimal(2)
 type Hours = Hundredths where 0 <= it <= 10_000
+type Month = time.YearMonth where it.year >= 1, "can't be in the year 0, which Python lacks"
 type Weekday = mon | tue | wed | thu | fri | sat | sun
 
 data PlanFile is Json {
-  month: time.YearMonth,
+  month: Month,
   time_zone: Text = "UTC",
   rest_hours: Hours,
   shifts: List<Shift>,

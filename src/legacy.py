@@ -6,7 +6,9 @@ from stet import OldRosters, Plan
 
 def schedule(plan: Plan) -> OldRosters:
     slots = [
-        old_scheduler.Slot(slot.span.start, slot.span.end, slot.skill, slot.is_weekend, slot.pinned_to)
+        old_scheduler.Slot(
+            slot.span.start, slot.span.end, slot.skill, slot.is_weekend, slot.pinned_to
+        )
         for slot in plan.slots
     ]
     staff = [

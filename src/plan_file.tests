@@ -4,7 +4,8 @@ const sample = """
   \{
     "month": "2027-03", "time_zone": "Europe/London", "rest_hours": 11.5,
     "shifts": [
-      \{"name": "night", "start": "22:00", "end": "06:00", "needs": [\{"skill": "nurse", "count": 2}]},
+      \{"name": "night", "start": "22:00", "end": "06:00",
+       "needs": [\{"skill": "nurse", "count": 2}]},
       \{"name": "clinic", "start": "09:00", "end": "12:30",
        "needs": [\{"skill": "aide", "count": 1, "days": ["mon", "sun"]}]}
     ],

@@ -10,9 +10,10 @@ pub fn text(mended: Mended) -> Text {
 }
 
 fn summary(mended: Mended) -> Text {
-  old_holes = mended.old_rosters.repaired.count(holder => holder is none)
+  old_holes = mended.old_rosters.repaired.count(holder => holder is none).with_commas()
+  new_holes = mended.holes.size.with_noun("hole", "holes")
   """
-    Roster for {mended.plan.month}: {mended.holes.size.with_noun("hole", "holes")}, where the old scheduler leaves {old_holes}.
+    Roster for {mended.plan.month}: {new_holes}, where the old scheduler leaves {old_holes}.
     Both rosters passed the audit of leave, rest, pins, skills and contracted hours.
 
     """

@@ -16,3 +16,15 @@ SPEC.md is a brief, so these were decided without the owner.
 4. Nobody works a shift without its skill, or beyond their contracted hours.
 5. The published roster has no more holes than the old scheduler's.
 6. Every hole in the published roster is listed.
+
+## Other rules
+- A shift belongs to the day on which it starts. If its end isn't after its start, it ends the next day.
+- Leave runs from midnight on its first day to midnight after its last. It doesn't lower contracted hours, so give the hours that can be rostered.
+- Hours and rest are real time. If the clocks skip or repeat a time, a start takes the earlier reading and an end the later.
+- One person fills one place on a shift, however many skills they have.
+- A chain may fork, and moves each shift at most once. It never opens one hole to fill another.
+- Chains with fewer links are tried first, and earlier holes before later ones. Among equal takers, a weekend shift goes to whoever has fewest, and then any shift to whoever has most hours to spare.
+- The chains start from the draft. If that leaves more holes than the old repair does, they start from the old roster instead, and the report says so.
+- A plan is refused if it has an unknown field, or two people or two shifts whose names differ only in case or surrounding spaces. Pins and skills have to be spelled exactly.
+- Hours are from 0 to 10,000, with up to two decimal places. A need is for at most 65,535 people. Shifts start and end on whole minutes.
+- The roster's file is replaced whole or not at all, and can't be the plan's file.

@@ -3,10 +3,15 @@
 set -eu
 
 echo '{"month": "2027-02", "rest_hours": 11, "shifts": [], "staff": []}' > plan.json
-"$PROGRAM" plan.json roster.csv
+"$PROGRAM" plan.json roster.csv > report
 test "$(wc -l < roster.csv)" -eq 1
 
 code=0
 "$PROGRAM" plan.json ./plan.json 2> err || code=$?
 test "$code" = 2
 grep -q 'would overwrite the plan' err
+
+# The example in README.md.
+"$PROGRAM" "$(dirname "$0")/../example/ward.json" roster.csv > report
+grep -qx 'Roster for 2027-03: 2 holes, where the old scheduler leaves 5.' report
+test "$(grep -c ',HOLE' roster.csv)" -eq 2

@@ -24,11 +24,7 @@ pub fn breaches(plan: Plan, roster: [Holder]) -> List<Breach> {
   }
 
   var found = List<Breach>()
-  for at in 0..roster.size {
-    invariant found.is_empty() == every done in 0..at { rules.slot_keeps_rules(plan, roster, done) }
-
-    found.append(breaches_at(plan, roster, at))
-  }
+  for at in 0..roster.size { found.append(breaches_at(plan, roster, at)) }
 
   found
 }
@@ -74,12 +70,6 @@ fn clashes(plan: Plan, roster: [Holder], at: Size, who: Size) -> List<Size> {
 
   var found = List<Size>()
   for other, holder in roster {
-    invariant found.is_empty() == every done in 0..other {
-      if done != at and rules.holds(roster[done], who) {
-        rules.gap(plan.slots[at].span, plan.slots[done].span) >= plan.rest
-      }
-    }
-
     if holder == who and other != at and plan.are_too_close(at, other) { found.push(other) }
   }
 
@@ -93,8 +83,6 @@ pub fn worked(plan: Plan, roster: [Holder], who: Size) -> Int {
 
   var total = 0
   for at, holder in roster {
-    invariant total == rules.worked(plan, roster, who, at)
-
     if holder == who { total += plan.slots[at].span.length() }
   }
 

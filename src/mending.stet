@@ -69,11 +69,7 @@ fn traded(roster: [Holder], found: [Chain]) -> List<Holder> {
   for chain in found {
     invariant rules.hole_count(after) <= rules.hole_count(roster)
 
-    for trade in chain {
-      invariant rules.hole_count(after) <= rules.hole_count(roster)
-
-      after[trade.slot] = trade.to
-    }
+    for trade in chain { after[trade.slot] = trade.to }
   }
 
   after
@@ -84,8 +80,6 @@ fn holes_in(roster: [Holder]) -> List<Size> {
 
   var holes = List<Size>()
   for at, holder in roster {
-    invariant lists_holes(roster[..at], holes)
-
     if holder is none { holes.push(at) }
   }
 

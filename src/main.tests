@@ -58,6 +58,15 @@ test "the mended roster is published, with its pins and holes marked" {
   ]
 }
 
+test "nobody is rostered in any of their periods of leave" {
+  from_january = `"leave": [{"first": "2027-01-25", "last": "2027-02-06"}, `
+  expect run_on(saturdays.replace(`"leave": [`, from_january)) == 0
+  expect saved().lines().filter(line => line.contains("Ben")) == [
+    "2027-02-13,night,22:00,07:00,charge,Ben,",
+    "2027-02-27,late,14:00,22:00,nurse,Ben,pinned",
+  ]
+}
+
 test "a plan that's missing or wrong exits with 2" {
   Env.arguments = ["x", "roster.csv"]
   expect main() == 2 and Log.lines == [`mend-roster: "x": no such file or folder`]

@@ -54,6 +54,84 @@ test "leave covers whole days, and a pin takes one slot" {
   expect plan.slots.count(slot => slot.pinned_to is not none) == 1
 }
 
+// Reads Ana's leave, given as first and last days, in place of the sample's.
+fn leave_in(time_zone: Str, periods: [(Str, Str)]) -> List<Span> {
+  written = periods.map(((first, last)) => "\{\"first\": \"{first}\", \"last\": \"{last}\"}")
+  source = sample.replace(`{"first": "2027-03-02", "last": "2027-03-03"}`, written.join(", "))
+  read(source.replace("Europe/London", time_zone)).staff[0].leave
+}
+
+test "every period of leave is kept, even if they overlap or are out of order" {
+  periods = [
+    ("2027-03-20", "2027-03-21"),
+    ("2027-03-05", "2027-03-09"),
+    ("2027-03-07", "2027-03-07"),
+  ]
+  expect leave_in("UTC", periods) == [
+    span("2027-03-20T00:00:00Z", "2027-03-22T00:00:00Z"),
+    span("2027-03-05T00:00:00Z", "2027-03-10T00:00:00Z"),
+    span("2027-03-07T00:00:00Z", "2027-03-08T00:00:00Z"),
+  ]
+}
+
+test "leave may run in from the month before, or begin in the month after" {
+  expect leave_in("UTC", [("2026-12-24", "2027-03-02"), ("2027-04-01", "2027-04-30")]) == [
+    span("2026-12-24T00:00:00Z", "2027-03-03T00:00:00Z"),
+    span("2027-04-01T00:00:00Z", "2027-05-01T00:00:00Z"),
+  ]
+}
+
+test "a day of leave has 23 or 25 hours when the clocks change" {
+  expect leave_in("Europe/London", [("2027-03-28", "2027-03-28"), ("2027-10-31", "2027-10-31")])
+    == [
+      span("2027-03-28T00:00:00Z", "2027-03-28T23:00:00Z"),
+      span("2027-10-30T23:00:00Z", "2027-11-01T00:00:00Z"),
+    ]
+}
+
+// In 2024, Havana's clocks went from 00:00 to 01:00 on 10 March, and back again on 3 November.
+test "a midnight that the clocks skip or repeat is read so as to lengthen the leave" {
+  expect leave_in("America/Havana", [("2024-03-09", "2024-03-09"), ("2024-03-10", "2024-03-10")])
+    == [
+      span("2024-03-09T05:00:00Z", "2024-03-10T05:00:00Z"),
+      span("2024-03-10T04:00:00Z", "2024-03-11T04:00:00Z"),
+    ]
+  expect leave_in("America/Havana", [("2024-11-02", "2024-11-02"), ("2024-11-03", "2024-11-03")])
+    == [
+      span("2024-11-02T04:00:00Z", "2024-11-03T05:00:00Z"),
+      span("2024-11-03T04:00:00Z", "2024-11-04T05:00:00Z"),
+    ]
+}
+
+// St John's went back across midnight in 2010, and Samoa skipped a whole day in 2011.
+test "leave covers every moment at which the local calendar shows one of its days" {
+  time_zone = each("America/St_Johns", "America/Sao_Paulo", "Pacific/Apia", "Australia/Lord_Howe")
+  clocks = try tzdata.load(time_zone)
+  var change = try time.parse("2010-01-01T00:00:00Z")
+  for _ in 0..4 {
+    change = try clocks.next_change(change)
+    for offset in -1..=1 {
+      day = try time.date(change).plus_days(offset)
+      leave = leave_in(time_zone, [("{day}", "{day}")])[0]
+      for quarter in -300..300 {
+        now = change + 15m * quarter
+        expect clocks.to_local(now).date != day or leave.start <= now.seconds() < leave.end
+      }
+    }
+  }
+}
+
+test "every pin is kept, when one shift or one person has several" {
+  pins = """
+    "pins": [
+      \{"date": "2027-03-31", "shift": "night", "skill": "nurse", "staff": "Ben"},
+      \{"date": "2027-03-01", "shift": "night", "skill": "nurse", "staff": "Ana"},
+    """
+  pinned = read(sample.replace(`"pins": [`, pins)).slots
+    .filter_map(slot => { "{slot.date.day} {slot.shift} {try slot.pinned_to}" })
+  expect pinned == ["1 night 0", "1 night 1", "31 night 1"]
+}
+
 test "the night on which the clocks go forward is an hour shorter" {
   night = try read(sample).slots.first_where(slot => slot.date.day == 27)
   expect night.span == span("2027-03-27T22:00:00Z", "2027-03-28T05:00:00Z")
@@ -84,8 +162,9 @@ test "a mistake in the file is named" {
   expect refusal(`"2027-03"`, `"0000-03"`).contains("year 0")
   expect refusal("150", "-1").contains("staff[0].contracted_hours")
 
-  // If this were skipped, Ana would be rostered during her leave.
+  // If these were accepted, Ana would be rostered during her leave.
   expect refusal(`"leave"`, `"leaves"`).contains("leaves")
+  expect refusal(`"2027-03-03"}]`, `"2027-03-03"}], "leave": []`) != "accepted"
 }
 
 test "a pin has to name a person and a free slot" {

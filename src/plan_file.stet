@@ -1,10 +1,13 @@
 // Reads the supervisor's JSON file, and lays its shifts out as the month's slots.
+part plan_file_spec
+
 import json { Json }
 import time
 import tzdata
 import unicode
 import zone
-import ./plan { Person, Plan, Slot, Span }
+import ./plan { Holder, Person, Plan, Slot, Span }
+import ./rules
 
 type Name = Text where is_name(it), "can't be blank, or hold a control character"
 type Hundredths = Decimal(2)
@@ -45,12 +48,25 @@ fn is_name(text: Str) -> Bool {
 }
 
 pub fn read(source: [u8]) -> Plan {
+  // Nothing that the file says is lost or changed. Parsing JSON and loading a time zone are left
+  // to their libraries.
+  claim if succeeds {
+    json.decode_strict<PlanFile>(source) returns file
+      and tzdata.load(file.time_zone) is some(clocks)
+      and is_plan(result, file, clocks)
+  }
+
   file = json.decode_strict<PlanFile>(source) catch e { fail InvalidPlan { message: "{e}" } }
   clocks = tzdata.load(file.time_zone)
     else fail InvalidPlan { message: "there's no time zone named {file.time_zone}" }
 
   refuse_repeats("shifts", file.shifts.map(shift => copy shift.name))
   refuse_repeats("staff", file.staff.map(employee => copy employee.name))
+  lay_out(file, clocks)
+}
+
+fn lay_out(file: PlanFile, clocks: zone.Zone) -> Plan {
+  claim if succeeds { is_plan(result, file, clocks) }
 
   var plan = Plan {
     month: file.month,
@@ -59,7 +75,12 @@ pub fn read(source: [u8]) -> Plan {
     staff: file.staff.map(employee => person(employee, clocks)),
   }
 
-  for pin in file.pins { place_pin(edit plan, pin) }
+  for done, pin in file.pins {
+    invariant has_pins(plan, file.pins[..done])
+
+    place_pin(edit plan, pin)
+  }
+
   plan
 }
 
@@ -75,10 +96,18 @@ fn refuse_repeats(list: Str, names: [Name]) {
 fn seconds_in(hours: Hours) -> Int { hours.units * 36 }
 
 fn month_of_slots(month: time.YearMonth, shifts: [Shift], clocks: zone.Zone) -> List<Slot> {
+  claim if succeeds {
+    every slot in result { slot.pinned_to is none }
+  }
+
   var slots = List<Slot>()
   for date in month.first_day().through(month.last_day()) {
+    invariant every slot in slots { slot.pinned_to is none }
+
     weekday = Weekday.all[date.weekday() - 1]
     for shift in shifts {
+      invariant every slot in slots { slot.pinned_to is none }
+
       end_date = if shift.start < shift.end { date } else { day_after(date) }
       span = Span {
         start: earliest(zone.LocalTime { date, time: shift.start }, clocks),
@@ -86,6 +115,8 @@ fn month_of_slots(month: time.YearMonth, shifts: [Shift], clocks: zone.Zone) -> 
       }
 
       for need in shift.needs {
+        invariant every slot in slots { slot.pinned_to is none }
+
         if need.days is some(days) and not days.has(weekday) { continue }
         slots.grow_by(need.count, Slot {
           date,
@@ -106,6 +137,8 @@ fn month_of_slots(month: time.YearMonth, shifts: [Shift], clocks: zone.Zone) -> 
 }
 
 fn person(employee: Employee, clocks: zone.Zone) -> Person {
+  claim if succeeds { is_person(result, employee, clocks) }
+
   Person {
     name: employee.name,
     skills: employee.skills.map(skill => "{skill}"),
@@ -119,6 +152,14 @@ fn person(employee: Employee, clocks: zone.Zone) -> Person {
 }
 
 fn place_pin(edit plan: Plan, pin: Pin) {
+  claim plan.staff == old plan.staff and plan.rest == old plan.rest and plan.month == old plan.month
+  claim if succeeds {
+    every other: Pin {
+      plan.slots.count(slot => is_pinned_by(slot, other, plan.staff))
+        == (old plan.slots).count(slot => is_pinned_by(slot, other, plan.staff)) + Int(other == pin)
+    }
+  }
+
   pinned = "{pin.staff} is pinned to {pin.date} {pin.shift} ({pin.skill})"
   who = plan.staff.find_where(person => person.name == pin.staff)
     else fail InvalidPlan { message: "{pinned}, but isn't on the staff" }
@@ -146,13 +187,19 @@ fn midnight(date: time.Date) -> zone.LocalTime {
 // When the clocks change, a time can be read in two ways. Starts take the earlier and ends the
 // later, so that neither rest nor leave is cut short.
 fn earliest(wall: zone.LocalTime, clocks: zone.Zone) -> Int {
+  claim is_start(result, wall, clocks)
+
   match clocks.to_moment(wall) {
-    :unique(moment) | :ambiguous(moment, _) | :skipped(moment, _) => moment.seconds()
+    :unique(moment) => moment.seconds()
+    :ambiguous(a, b) | :skipped(a, b) => min(a, b).seconds()
   }
 }
 
 fn latest(wall: zone.LocalTime, clocks: zone.Zone) -> Int {
+  claim is_end(result, wall, clocks)
+
   match clocks.to_moment(wall) {
-    :unique(moment) | :ambiguous(_, moment) | :skipped(_, moment) => moment.seconds()
+    :unique(moment) => moment.seconds()
+    :ambiguous(a, b) | :skipped(a, b) => max(a, b).seconds()
   }
 }

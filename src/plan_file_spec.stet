@@ -1,0 +1,120 @@
+// What a plan's file means, in the words that the claims on reading it use. None of this runs.
+part of plan_file
+
+spec fn is_plan(plan: Plan, file: PlanFile, clocks: zone.Zone) -> Bool {
+  plan.month == file.month
+    and is_length(plan.rest, file.rest_hours)
+    and has_staff(plan.staff, file, clocks)
+    and has_pins(plan, file.pins)
+}
+
+// The staff are the file's, in order, each with all of their skills, hours and leave.
+spec fn has_staff(staff: [Person], file: PlanFile, clocks: zone.Zone) -> Bool {
+  staff.size == file.staff.size
+    and every who in 0..staff.size { is_person(staff[who], file.staff[who], clocks) }
+}
+
+spec fn is_person(person: Person, employee: Employee, clocks: zone.Zone) -> Bool {
+  person.name == employee.name
+    and person.skills.size == employee.skills.size
+    and (every at in 0..person.skills.size { person.skills[at] == employee.skills[at] })
+    and is_length(person.contracted, employee.contracted_hours)
+    and person.leave.size == employee.leave.size
+    and (every at in 0..person.leave.size {
+      is_leave(person.leave[at], employee.leave[at], clocks)
+    })
+    and match employee.last_shift_ended {
+      some(wall) => person.last_shift_ended is some(ended) and is_end(ended, wall, clocks)
+      none => person.last_shift_ended is none
+    }
+}
+
+spec fn is_length(seconds: Int, hours: Hours) -> Bool { seconds * 100 == hours.units * 60 * 60 }
+
+// Leave runs from midnight on its first day to midnight after its last.
+spec fn is_leave(span: Span, leave: Leave, clocks: zone.Zone) -> Bool {
+  zero = time.TimeOfDay { hour: 0, minute: 0, second: 0, ms: 0 }
+  is_start(span.start, zone.LocalTime { date: leave.first, time: zero }, clocks)
+    and leave.last.plus_days(1) is some(back)
+    and is_end(span.end, zone.LocalTime { date: back, time: zero }, clocks)
+}
+
+// If the clocks skip or repeat a time, a start takes the earlier reading, and an end the later.
+spec fn is_start(second: Int, wall: zone.LocalTime, clocks: zone.Zone) -> Bool {
+  match clocks.to_moment(wall) {
+    :unique(only) => second == only.seconds()
+    :ambiguous(a, b) | :skipped(a, b) => second == min(a.seconds(), b.seconds())
+  }
+}
+
+spec fn is_end(second: Int, wall: zone.LocalTime, clocks: zone.Zone) -> Bool {
+  match clocks.to_moment(wall) {
+    :unique(only) => second == only.seconds()
+    :ambiguous(a, b) | :skipped(a, b) => second == max(a.seconds(), b.seconds())
+  }
+}
+
+// Each pin has a slot of its own, and no other slot is pinned.
+spec fn has_pins(plan: Plan, pins: [Pin]) -> Bool {
+  every pin: Pin {
+    plan.slots.count(slot => is_pinned_by(slot, pin, plan.staff)) == pins.count(each => each == pin)
+  }
+}
+
+spec fn is_pinned_by(slot: Slot, pin: Pin, staff: [Person]) -> Bool {
+  slot.date == pin.date
+    and slot.shift == pin.shift
+    and slot.skill == pin.skill
+    and slot.pinned_to is some(who)
+    and who < staff.size
+    and staff[who].name == pin.staff
+}
+
+// The lemmas below follow leave and pins from the file to any roster that keeps the rules.
+
+// Nobody is at work between a moment when the clocks show the midnight that begins any of their
+// leave, and one when they show the midnight that ends it. The library of time zones makes no
+// promises about the years 0 and 9999.
+pub proof fn written_leave_is_kept(
+  file: PlanFile,
+  clocks: zone.Zone,
+  plan: Plan,
+  roster: [Holder],
+  at: Size,
+  who: Size,
+  period: Size,
+  back: time.Date,
+  begins: Moment,
+  ends: Moment,
+) {
+  require is_plan(plan, file, clocks), rules.keeps_rules(plan, roster)
+  require at < roster.size, roster[at] == who, period < file.staff[who].leave.size
+
+  spec leave = file.staff[who].leave[period]
+
+  require leave.last.plus_days(1) == back, 0 < leave.first.year < 9999, 0 < back.year < 9999
+  require clocks.shows(begins, midnight(leave.first)), clocks.shows(ends, midnight(back))
+
+  claim plan.slots[at].span.end <= begins.seconds() or plan.slots[at].span.start >= ends.seconds()
+}
+
+// Whoever a pin names is on that shift, with that skill.
+pub proof fn written_pin_is_kept(
+  file: PlanFile,
+  clocks: zone.Zone,
+  plan: Plan,
+  roster: [Holder],
+  pin: Pin,
+) {
+  require is_plan(plan, file, clocks), rules.keeps_rules(plan, roster), file.pins.has(pin)
+  claim any at, slot in plan.slots {
+    slot.date == pin.date
+      and slot.shift == pin.shift
+      and slot.skill == pin.skill
+      and roster[at] is some(who)
+      and file.staff[who].name == pin.staff
+  }
+
+  prove file.pins.count(each => each == pin) > 0
+  prove plan.slots.count(slot => is_pinned_by(slot, pin, plan.staff)) > 0
+}

@@ -77,6 +77,7 @@ fn lay_out(file: PlanFile, clocks: zone.Zone) -> Plan {
 
   for done, pin in file.pins {
     invariant has_pins(plan, file.pins[..done])
+    invariant has_slots(plan.slots, file, clocks)
 
     place_pin(edit plan, pin)
   }
@@ -97,42 +98,88 @@ fn seconds_in(hours: Hours) -> Int { hours.units * 36 }
 
 fn month_of_slots(month: time.YearMonth, shifts: [Shift], clocks: zone.Zone) -> List<Slot> {
   claim if succeeds {
-    every slot in result { slot.pinned_to is none }
+    are_new(result, shifts, clocks) and meets_needs(result, month, shifts)
   }
 
   var slots = List<Slot>()
-  for date in month.first_day().through(month.last_day()) {
-    invariant every slot in slots { slot.pinned_to is none }
-
-    weekday = Weekday.all[date.weekday() - 1]
-    for shift in shifts {
-      invariant every slot in slots { slot.pinned_to is none }
-
-      end_date = if shift.start < shift.end { date } else { day_after(date) }
-      span = Span {
-        start: earliest(zone.LocalTime { date, time: shift.start }, clocks),
-        end: latest(zone.LocalTime { date: end_date, time: shift.end }, clocks),
-      }
-
-      for need in shift.needs {
-        invariant every slot in slots { slot.pinned_to is none }
-
-        if need.days is some(days) and not days.has(weekday) { continue }
-        slots.grow_by(need.count, Slot {
-          date,
-          shift: shift.name,
-          starts_at: shift.start,
-          ends_at: shift.end,
-          span,
-          skill: need.skill,
-          is_weekend: weekday is :sat | :sun,
-          pinned_to: none,
-        })
-      }
+  dates = month.first_day().through(month.last_day())
+  for done, date in dates {
+    invariant are_new(slots, shifts, clocks)
+    invariant every post: Post {
+      places(slots, post) == if dates[..done].has(post.date) { needed(shifts, post) } else { 0 }
     }
+
+    slots.append(day_of_slots(date, shifts, clocks))
   }
 
   slots.sort_by(slot => slot.span.start)
+  slots
+}
+
+fn day_of_slots(date: time.Date, shifts: [Shift], clocks: zone.Zone) -> List<Slot> {
+  claim if succeeds { are_new(result, shifts, clocks) }
+  claim if succeeds {
+    every post: Post {
+      places(result, post) == if post.date == date { needed(shifts, post) } else { 0 }
+    }
+  }
+
+  var slots = List<Slot>()
+  for done, shift in shifts {
+    invariant are_new(slots, shifts, clocks)
+    invariant every post: Post {
+      places(slots, post) == if post.date == date { needed(shifts[..done], post) } else { 0 }
+    }
+
+    slots.append(shift_slots(date, shift, clocks))
+  }
+
+  slots
+}
+
+fn shift_slots(date: time.Date, shift: Shift, clocks: zone.Zone) -> List<Slot> {
+  claim if succeeds {
+    every slot in result { slot.pinned_to is none and is_on_shift(slot, shift, clocks) }
+  }
+
+  claim if succeeds {
+    every post: Post {
+      places(result, post) == if post.date == date { needed_on(shift, post) } else { 0 }
+    }
+  }
+
+  weekday = Weekday.all[date.weekday() - 1]
+  end_date = if shift.start < shift.end { date } else { day_after(date) }
+  span = Span {
+    start: earliest(zone.LocalTime { date, time: shift.start }, clocks),
+    end: latest(zone.LocalTime { date: end_date, time: shift.end }, clocks),
+  }
+
+  var slots = List<Slot>()
+  for done, need in shift.needs {
+    invariant every slot in slots { slot.pinned_to is none and is_on_shift(slot, shift, clocks) }
+    invariant every post: Post {
+      places(slots, post)
+        == if post.date == date and post.shift == shift.name {
+          asked_for(shift.needs[..done], post)
+        } else {
+          0
+        }
+    }
+
+    if need.days is some(days) and not days.has(weekday) { continue }
+    slots.grow_by(need.count, Slot {
+      date,
+      shift: shift.name,
+      starts_at: shift.start,
+      ends_at: shift.end,
+      span,
+      skill: need.skill,
+      is_weekend: weekday is :sat | :sun,
+      pinned_to: none,
+    })
+  }
+
   slots
 }
 
@@ -153,6 +200,12 @@ fn person(employee: Employee, clocks: zone.Zone) -> Person {
 
 fn place_pin(edit plan: Plan, pin: Pin) {
   claim plan.staff == old plan.staff and plan.rest == old plan.rest and plan.month == old plan.month
+  claim plan.slots.size == old plan.slots.size
+  claim every at, slot in plan.slots {
+    slot == Slot { ..(old plan.slots)[at], pinned_to: slot.pinned_to }
+  }
+
+  claim every post: Post { places(plan.slots, post) == places(old plan.slots, post) }
   claim if succeeds {
     every other: Pin {
       plan.slots.count(slot => is_pinned_by(slot, other, plan.staff))

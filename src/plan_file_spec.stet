@@ -5,6 +5,7 @@ spec fn is_plan(plan: Plan, file: PlanFile, clocks: zone.Zone) -> Bool {
   plan.month == file.month
     and is_length(plan.rest, file.rest_hours)
     and has_staff(plan.staff, file, clocks)
+    and has_slots(plan.slots, file, clocks)
     and has_pins(plan, file.pins)
 }
 
@@ -51,6 +52,72 @@ spec fn is_end(second: Int, wall: zone.LocalTime, clocks: zone.Zone) -> Bool {
   match clocks.to_moment(wall) {
     :unique(only) => second == only.seconds()
     :ambiguous(a, b) | :skipped(a, b) => second == max(a.seconds(), b.seconds())
+  }
+}
+
+// Every slot has its shift's times, and the month has just as many as the file asks for. A slot
+// that was left out would be a hole that's never listed.
+spec fn has_slots(slots: [Slot], file: PlanFile, clocks: zone.Zone) -> Bool {
+  meets_needs(slots, file.month, file.shifts)
+    and every slot in slots { is_on_a_shift(slot, file.shifts, clocks) }
+}
+
+// The slots as they are before any pin is placed.
+spec fn are_new(slots: [Slot], shifts: [Shift], clocks: zone.Zone) -> Bool {
+  every slot in slots {
+    slot.pinned_to is none and is_on_a_shift(slot, shifts, clocks)
+  }
+}
+
+spec fn is_on_a_shift(slot: Slot, shifts: [Shift], clocks: zone.Zone) -> Bool {
+  any shift in shifts { is_on_shift(slot, shift, clocks) }
+}
+
+// A shift belongs to the day on which it starts. If its end isn't after its start, it ends the
+// next.
+spec fn is_on_shift(slot: Slot, shift: Shift, clocks: zone.Zone) -> Bool {
+  last_day = if shift.end <= shift.start { slot.date.plus_days(1) } else { some(slot.date) }
+  slot.shift == shift.name
+    and slot.starts_at == shift.start
+    and slot.ends_at == shift.end
+    and slot.is_weekend == (slot.date.weekday() >= 6)
+    and is_start(slot.span.start, zone.LocalTime { date: slot.date, time: shift.start }, clocks)
+    and last_day is some(date)
+    and is_end(slot.span.end, zone.LocalTime { date, time: shift.end }, clocks)
+}
+
+// One skill on one day's shift, which may need several people.
+data Post { date: time.Date, shift: Text, skill: Text }
+
+spec fn meets_needs(slots: [Slot], month: time.YearMonth, shifts: [Shift]) -> Bool {
+  every post: Post {
+    places(slots, post) == if post.date.year_month() == month { needed(shifts, post) } else { 0 }
+  }
+}
+
+spec fn places(slots: [Slot], post: Post) -> Int {
+  slots.count(
+    slot => slot.date == post.date and slot.shift == post.shift and slot.skill == post.skill
+  )
+}
+
+spec fn needed(shifts: [Shift], post: Post) -> Int { shifts.sum(shift => needed_on(shift, post)) }
+
+spec fn needed_on(shift: Shift, post: Post) -> Int {
+  if shift.name == post.shift { asked_for(shift.needs, post) } else { 0 }
+}
+
+spec fn asked_for(needs: [Need], post: Post) -> Int {
+  needs.sum(need => if need.skill == post.skill and applies_on(need, post.date) {
+    Int(need.count)
+  } else {
+    0
+  })
+}
+
+spec fn applies_on(need: Need, date: time.Date) -> Bool {
+  if need.days is some(days) {
+    any day in days { Int(day) + 1 == date.weekday() }
   }
 }
 

@@ -5,7 +5,9 @@
 // chain can fork, as when a night clashes with both the day before and the day after.
 //
 // The search only proposes. It may miss a chain, and what it finds is audited.
+import ./board { Board }
 import ./plan { Holder, Plan, Slot }
+import ./rules
 
 pub data Trade { slot: Size, from: Holder, to: Size }
 
@@ -13,22 +15,18 @@ pub data Trade { slot: Size, from: Holder, to: Size }
 pub type Chain = List<Trade>
 
 type Search {
-  plan: read Plan,
+  board: Board,
   // For each slot, the people who could work it if they had no other shifts.
   candidates: List<List<Size>>,
-  roster: List<Holder>,
-  workloads: List<Workload>,
-  // The changes made for the chain in progress, each with the slot's previous holder.
-  trail: List<(Size, Holder)> = [],
   // For each slot, the greatest depth at which covering it has failed, or is being tried, for
   // this hole. Never trying it again that shallowly keeps the search from taking exponential time.
   tried: List<Int> = [],
 }
 
-type Workload { slots: List<Size> = [], spare: Int, weekends: Int = 0 }
-
-// Returns chains in the order that they have to be made. The roster must keep the rules.
+// Returns chains in the order that they have to be made.
 pub fn find(plan: Plan, roster: [Holder]) -> List<Chain> {
+  proved require rules.keeps_rules(plan, roster)
+
   var search = Search(plan, roster), chains = List<Chain>()
 
   // One chain can open the way for another, so go round until nothing more is found.
@@ -40,15 +38,12 @@ pub fn find(plan: Plan, roster: [Holder]) -> List<Chain> {
 }
 
 fn Search.new(plan: Plan, roster: [Holder]) -> Search {
-  var search = Search {
-    plan,
-    candidates: plan.slots.map(slot => candidates_for(plan, slot)),
-    roster: List.filled(plan.slots.size, none),
-    workloads: plan.staff.map(person => Workload { spare: person.contracted }),
-  }
+  proved require rules.keeps_rules(plan, roster)
 
-  for at, holder in roster { search.set_holder(at, holder) }
-  search
+  Search {
+    board: Board(plan, roster),
+    candidates: plan.slots.map(slot => candidates_for(plan, slot)),
+  }
 }
 
 fn candidates_for(plan: Plan, slot: Slot) -> List<Size> {
@@ -65,7 +60,7 @@ fn candidates_for(plan: Plan, slot: Slot) -> List<Size> {
 fn Search.round(edit self) -> List<Chain> {
   // These are the holes that are worth a deeper try, with how many slots their last try reached.
   var open = List<(Size, Int)>(), chains = List<Chain>(), depth = 1
-  for at, holder in @roster {
+  for at, holder in @board.roster {
     if holder is none { open.push((at, 0)) }
   }
 
@@ -73,9 +68,9 @@ fn Search.round(edit self) -> List<Chain> {
     var deeper = List<(Size, Int)>(), just_failed: Size? = none
     for (hole, reached_before) in open {
       // A shift's holes are side by side, and if one can't be filled, the same goes for the next.
-      is_repeat = just_failed is some(other) and @plan.slots[other] == @plan.slots[hole]
+      is_repeat = just_failed is some(other) and @board.plan.slots[other] == @board.plan.slots[hole]
       if not is_repeat {
-        @tried = List.filled(@roster.size, 0)
+        @tried = List.filled(@board.roster.size, 0)
         if @cover(hole, none, depth) {
           chains.push(@finish_chain())
           just_failed = none
@@ -103,7 +98,7 @@ fn Search.cover(edit self, at: Size, giver: Holder, depth: Int) -> Bool {
 
   takers = @candidates[at].filter(who => giver != who).sorted_by(who => @burden(who, at))
   if takers.first_where(who => @has_room(who, at)) is some(who) {
-    @change(at, who)
+    @board.change(at, who)
   } else if depth == 1 or not takers.any(who => @take_by_trading(who, at, depth - 1)) {
     return false
   }
@@ -115,96 +110,74 @@ fn Search.cover(edit self, at: Size, giver: Holder, depth: Int) -> Bool {
 // Gives a person an empty slot, and covers what they have to hand on. Changes nothing if it can't.
 fn Search.take_by_trading(edit self, who: Size, at: Size, depth: Int) -> Bool {
   // Without these tests, a branch could be searched over and over for a sibling that's hopeless.
-  if @workloads[who].slots.any(held => @plan.are_too_close(at, held) and not @can_move(held, depth))
-      or @workloads[who].spare + @movable_time(who, depth) < @length(at) {
+  if @board.workloads[who].slots.any(
+    held => @board.plan.are_too_close(at, held) and not @can_move(held, depth)
+  ) or @board.workloads[who].spare + @movable_time(who, depth) < @length(at) {
     return false
   }
 
-  start = @trail.size
-  clashes = @workloads[who].slots.filter(held => @plan.are_too_close(at, held))
-  for clash in clashes { @change(clash, none) }
-  @change(at, who)
+  start = @board.trail.size
+  clashes = @board.workloads[who].slots.filter(held => @board.plan.are_too_close(at, held))
+  for clash in clashes { @board.change(clash, none) }
+  @board.change(at, who)
   if clashes.all(clash => @cover(clash, who, depth)) and @shed_hours(who, depth) { return true }
 
-  @undo_to(start)
+  @board.undo_to(start)
   false
 }
 
 // Hands on a person's shifts, longest first, until they're within their hours.
 fn Search.shed_hours(edit self, who: Size, depth: Int) -> Bool {
-  for held in @workloads[who].slots.sorted_by(held => (-@length(held), held)) {
-    if @workloads[who].spare >= 0 { break }
+  for held in @board.workloads[who].slots.sorted_by(held => (-@length(held), held)) {
+    if @board.workloads[who].spare >= 0 { break }
     if not @can_move(held, depth) { continue }
-    start = @trail.size
-    @change(held, none)
-    if not @cover(held, who, depth) { @undo_to(start) }
+    start = @board.trail.size
+    @board.change(held, none)
+    if not @cover(held, who, depth) { @board.undo_to(start) }
   }
 
-  @workloads[who].spare >= 0
+  @board.workloads[who].spare >= 0
 }
 
 // Orders the takers of a slot: by fewest weekends if it's on one, and then by most hours to spare.
 fn Search.burden(self, who: Size, at: Size) -> (Int, Int) {
-  (if @plan.slots[at].is_weekend { @workloads[who].weekends } else { 0 }, -@workloads[who].spare)
+  (
+    if @board.plan.slots[at].is_weekend { @board.workloads[who].weekends } else { 0 },
+    -@board.workloads[who].spare,
+  )
 }
 
 fn Search.has_room(self, who: Size, at: Size) -> Bool {
-  @workloads[who].spare >= @length(at)
-    and not @workloads[who].slots.any(held => @plan.are_too_close(at, held))
+  @board.workloads[who].spare >= @length(at)
+    and not @board.workloads[who].slots.any(held => @board.plan.are_too_close(at, held))
 }
 
 // A pinned slot never moves, and no slot moves twice in one chain.
 fn Search.can_move(self, at: Size, depth: Int) -> Bool {
-  @tried[at] < depth and @plan.slots[at].pinned_to is none and not @trail.any(step => step.0 == at)
+  @tried[at] < depth
+    and @board.plan.slots[at].pinned_to is none
+    and not @board.trail.any(step => step.slot == at)
 }
 
 fn Search.movable_time(self, who: Size, depth: Int) -> Int {
-  @workloads[who].slots.sum(held => if @can_move(held, depth) { @length(held) } else { 0 })
+  @board.workloads[who].slots.sum(held => if @can_move(held, depth) { @length(held) } else { 0 })
 }
 
-fn Search.length(self, at: Size) -> Int { @plan.slots[at].span.length() }
+fn Search.length(self, at: Size) -> Int { @board.plan.slots[at].span.length() }
 
 fn Search.finish_chain(edit self) -> Chain {
   // A slot that's handed on has one step that empties it, and a later one that fills it.
   var chain = Chain(), givers = Map<Size, Size>()
-  for (at, previous) in @trail {
-    if previous is some(giver) {
+  for step in @board.trail {
+    at = step.slot
+    if step.previous is some(giver) {
       givers[at] = giver
     } else {
-      to = @roster[at] else panic("a chain leaves no slot empty")
+      to = @board.roster[at] else panic("a chain leaves no slot empty")
       chain.push(Trade { slot: at, from: givers.get(at), to })
     }
   }
 
-  @trail.clear()
+  @board.keep_changes()
   chain
-}
-
-fn Search.change(edit self, at: Size, holder: Holder) {
-  @trail.push((at, @roster[at]))
-  @set_holder(at, holder)
-}
-
-fn Search.undo_to(edit self, size: Size) {
-  while @trail.size > size and @trail.pop() is some((at, previous)) { @set_holder(at, previous) }
-}
-
-fn Search.set_holder(edit self, at: Size, holder: Holder) {
-  length = @length(at)
-  weekends = if @plan.slots[at].is_weekend { 1 } else { 0 }
-  if @roster[at] is some(who) {
-    edit workload = @workloads[who]
-    workload.slots.retain(held => held != at)
-    workload.spare += length
-    workload.weekends -= weekends
-  }
-
-  if holder is some(who) {
-    edit workload = @workloads[who]
-    workload.slots.push(at)
-    workload.spare -= length
-    workload.weekends += weekends
-  }
-
-  @roster[at] = holder
 }

@@ -61,6 +61,17 @@ pub spec fn worked(plan: Plan, roster: [Holder], who: Int, count: Int) -> Int {
     + if holds(roster[count - 1], who) { span.end - span.start } else { 0 }
 }
 
+pub spec fn weekend_shifts(plan: Plan, roster: [Holder], who: Int) -> Int {
+  range_list(0, min(roster.size, plan.slots.size))
+    .count(at => plan.slots[at].is_weekend and holds(roster[at], who))
+}
+
+pub spec fn has_no_repeats(positions: [Size]) -> Bool {
+  every second in 0..positions.size {
+    every first in 0..second { positions[first] != positions[second] }
+  }
+}
+
 pub spec fn hole_count(roster: [Holder]) -> Int { roster.count(holder => holder is none) }
 
 // The lemmas below say what the rules come to for the people who rely on them.

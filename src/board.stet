@@ -1,0 +1,163 @@
+// The roster that the search works on, with a tally for each person and a way to undo changes.
+import ./plan { Holder, Plan }
+import ./rules
+
+pub data Workload { slots: List<Size> = [], spare: Int, weekends: Int = 0 }
+
+// One change, which either empties a slot or fills an empty one.
+pub data Step { slot: Size, previous: Holder }
+
+pub type Board {
+  pub readonly plan: read Plan,
+  pub readonly roster: List<Holder>,
+  pub readonly workloads: List<Workload>,
+  // The changes that can still be undone.
+  pub readonly trail: List<Step> = [],
+  // The roster as it was before each of those changes, and then as it is now.
+  pub readonly history: ProofOnly<List<List<Holder>>>,
+}
+  claim are_tallied(@plan, @roster, @workloads)
+  claim @history.size == @trail.size + 1 and @history[@trail.size] == @roster
+  claim every past in @history { rules.fits(@plan, past) }
+  claim every index, step in @trail { is_step(step, @history[index], @history[index + 1]) }
+
+spec fn are_tallied(plan: Plan, roster: [Holder], workloads: [Workload]) -> Bool {
+  rules.fits(plan, roster)
+    and workloads.size == plan.staff.size
+    and every who, workload in workloads {
+      workload.spare == plan.staff[who].contracted - rules.worked(plan, roster, who, roster.size)
+        and workload.weekends == rules.weekend_shifts(plan, roster, who)
+        and rules.has_no_repeats(workload.slots)
+        and (every held in workload.slots { held < roster.size and rules.holds(roster[held], who) })
+        and every at in 0..roster.size {
+          if rules.holds(roster[at], who) { workload.slots.has(at) }
+        }
+    }
+}
+
+spec fn is_step(step: Step, before: [Holder], after: [Holder]) -> Bool {
+  step.slot < after.size
+    and before == after.with_item_at(step.slot, step.previous)
+    and (step.previous is none) != (after[step.slot] is none)
+}
+
+// This board is `earlier` with some more changes, which can be undone.
+pub spec fn Board.follows(self, earlier: Board) -> Bool {
+  @plan == earlier.plan
+    and earlier.trail.is_prefix_of(@trail)
+    and earlier.history.is_prefix_of(@history)
+}
+
+pub fn Board.new(plan: Plan, start: [Holder]) -> Board {
+  proved require rules.fits(plan, start)
+  claim result.plan == plan and result.roster == start and result.trail.is_empty()
+
+  var roster: List<Holder> = List.filled(plan.slots.size, none)
+  var workloads = plan.staff.map(person => Workload { spare: person.contracted })
+  prove every who in 0..plan.staff.size { rules.worked(plan, roster, who, roster.size) == 0 }
+  for at, holder in start {
+    invariant are_tallied(plan, roster, workloads)
+    invariant roster[..at] == start[..at]
+
+    set_holder(plan, edit roster, edit workloads, at, holder)
+  }
+
+  Board { plan, roster, workloads, history: proof_only([start]) }
+}
+
+pub fn Board.change(edit self, at: Size, holder: Holder) {
+  proved require at < @roster.size and (@roster[at] is none) != (holder is none)
+  proved require if holder is some(who) { who < @plan.staff.size }
+  claim @follows(old self) and @roster == (old @roster).with_item_at(at, holder)
+  claim @trail.size == old @trail.size + 1 and @trail[old @trail.size].slot == at
+
+  @trail.push(Step { slot: at, previous: @roster[at] })
+  set_holder(@plan, edit @roster, edit @workloads, at, holder)
+  @history = proof_only(@history + [@roster])
+}
+
+// Goes back to when the trail had this size.
+pub fn Board.undo_to(edit self, size: Size) {
+  proved require size <= @trail.size
+  claim (old self).follows(self) and @trail.size == size
+
+  while @trail.size > size and @trail.pop() is some(step) {
+    invariant are_tallied(@plan, @roster, @workloads)
+    invariant size <= @trail.size and @trail.is_prefix_of(old @trail)
+    invariant @roster == @history[@trail.size]
+
+    set_holder(@plan, edit @roster, edit @workloads, step.slot, step.previous)
+  }
+
+  @history = proof_only(@history[..size + 1])
+}
+
+// Keeps the changes so far, for good.
+pub fn Board.keep_changes(edit self) {
+  claim @plan == old @plan and @roster == old @roster and @trail.is_empty()
+
+  @trail.clear()
+  @history = proof_only([@roster])
+}
+
+fn set_holder(
+  plan: Plan,
+  edit roster: List<Holder>,
+  edit workloads: List<Workload>,
+  at: Size,
+  holder: Holder,
+) {
+  proved require are_tallied(plan, roster, workloads) and at < roster.size
+  proved require if holder is some(who) { who < plan.staff.size }
+  claim roster == (old roster).with_item_at(at, holder) and are_tallied(plan, roster, workloads)
+
+  length = plan.slots[at].span.length()
+  weekends = if plan.slots[at].is_weekend { 1 } else { 0 }
+  if roster[at] is some(who) {
+    edit workload = workloads[who]
+    workload.slots.retain(held => held != at)
+    workload.spare += length
+    workload.weekends -= weekends
+  }
+
+  if holder is some(who) {
+    edit workload = workloads[who]
+    workload.slots.push(at)
+    workload.spare -= length
+    workload.weekends += weekends
+  }
+
+  roster[at] = holder
+  prove every who, workload in workloads {
+    workload.spare == plan.staff[who].contracted - rules.worked(plan, roster, who, roster.size)
+      and workload.weekends == rules.weekend_shifts(plan, roster, who)
+  } by {
+    hours_move_with_slot(plan, old roster, at, holder, who, roster.size)
+    weekends_move_with_slot(plan, old roster, at, holder, who)
+  }
+}
+
+proof fn hours_move_with_slot(
+  plan: Plan,
+  roster: [Holder],
+  at: Size,
+  holder: Holder,
+  who: Int,
+  count: Int,
+) {
+  require roster.size == plan.slots.size, at < roster.size, 0 <= count <= roster.size
+
+  spec length = if at < count { plan.slots[at].span.length() } else { 0 }
+  claim rules.worked(plan, roster.with_item_at(at, holder), who, count)
+    == rules.worked(plan, roster, who, count)
+      + (if rules.holds(holder, who) { length } else { 0 })
+      - (if rules.holds(roster[at], who) { length } else { 0 })
+}
+
+proof fn weekends_move_with_slot(plan: Plan, roster: [Holder], at: Size, holder: Holder, who: Int) {
+  require roster.size == plan.slots.size, at < roster.size
+  claim rules.weekend_shifts(plan, roster.with_item_at(at, holder), who)
+    == rules.weekend_shifts(plan, roster, who)
+      + Int(plan.slots[at].is_weekend and rules.holds(holder, who))
+      - Int(plan.slots[at].is_weekend and rules.holds(roster[at], who))
+}

@@ -70,6 +70,9 @@ pub fn Board.change(edit self, at: Size, holder: Holder) {
   proved require if holder is some(who) { who < @plan.staff.size }
   claim @follows(old self) and @roster == (old @roster).with_item_at(at, holder)
   claim @trail.size == old @trail.size + 1 and @trail[old @trail.size].slot == at
+  claim every who, workload in @workloads {
+    holder == who or workload.spare >= (old @workloads)[who].spare
+  }
 
   @trail.push(Step { slot: at, previous: @roster[at] })
   set_holder(@plan, edit @roster, edit @workloads, at, holder)
@@ -110,6 +113,9 @@ fn set_holder(
   proved require are_tallied(plan, roster, workloads) and at < roster.size
   proved require if holder is some(who) { who < plan.staff.size }
   claim roster == (old roster).with_item_at(at, holder) and are_tallied(plan, roster, workloads)
+  claim every who, workload in workloads {
+    holder == who or workload.spare >= (old workloads)[who].spare
+  }
 
   length = plan.slots[at].span.length()
   weekends = if plan.slots[at].is_weekend { 1 } else { 0 }

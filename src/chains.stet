@@ -4,7 +4,9 @@
 // hours. Each of those is covered in the same way, until people are found who have room. So a
 // chain can fork, as when a night clashes with both the day before and the day after.
 //
-// The search only proposes. It may miss a chain, and what it finds is audited.
+// The search may miss a chain, but those that it finds are proved to keep the rules.
+part chains_spec
+
 import ./board { Board }
 import ./plan { Holder, Plan, Slot }
 import ./rules
@@ -20,33 +22,62 @@ type Search {
   candidates: List<List<Size>>,
   // For each slot, the greatest depth at which covering it has failed, or is being tried, for
   // this hole. Never trying it again that shallowly keeps the search from taking exponential time.
-  tried: List<Int> = [],
+  tried: List<Int>,
 }
+  // Partway through a chain, someone may be over their hours. No other rule is ever broken.
+  claim keeps_all_but_hours(@board.plan, @board.roster)
+  claim @tried.size == @board.roster.size and @candidates.size == @board.roster.size
+  claim every at, listed in @candidates {
+    lists_candidates(@board.plan, @board.plan.slots[at], listed)
+  }
 
 // Returns chains in the order that they have to be made.
 pub fn find(plan: Plan, roster: [Holder]) -> List<Chain> {
   proved require rules.keeps_rules(plan, roster)
+  claim every chain in result { is_in_plan(plan, chain) }
+  claim rules.keeps_rules(plan, after_chains(roster, result))
 
   var search = Search(plan, roster), chains = List<Chain>()
 
   // One chain can open the way for another, so go round until nothing more is found.
   loop {
+    invariant search.board.plan == plan and is_settled(search.board)
+    invariant search.board.roster == after_chains(roster, chains)
+    invariant every chain in chains { is_in_plan(plan, chain) }
+
     found = search.round()
     if found.is_empty() { return chains }
+    proof chains_add_up(roster, chains, found)
     chains.append(found)
   }
 }
 
 fn Search.new(plan: Plan, roster: [Holder]) -> Search {
   proved require rules.keeps_rules(plan, roster)
+  claim result.board.plan == plan and result.board.roster == roster and is_settled(result.board)
+
+  prove every who, person in plan.staff {
+    rules.worked(plan, roster, who, roster.size) <= person.contracted
+  } by {
+    only_holders_work(plan, roster, who, roster.size)
+  }
+
+  prove every at, slot in plan.slots {
+    if roster[at] is some(who) { is_eligible(plan, slot, who) }
+  } by {
+    if roster[at] is some(holder) { only_holders_work(plan, roster, holder, roster.size) }
+  }
 
   Search {
     board: Board(plan, roster),
     candidates: plan.slots.map(slot => candidates_for(plan, slot)),
+    tried: List.filled(roster.size, 0),
   }
 }
 
 fn candidates_for(plan: Plan, slot: Slot) -> List<Size> {
+  claim lists_candidates(plan, slot, result)
+
   var candidates = List<Size>()
   for who, person in plan.staff {
     if person.could_work(slot, plan.rest) { candidates.push(who) }
@@ -58,24 +89,41 @@ fn candidates_for(plan: Plan, slot: Slot) -> List<Size> {
 // Short chains disturb fewer people, so every hole is tried at one depth before any at the next.
 // The depth is the most people that a chain may have on one branch.
 fn Search.round(edit self) -> List<Chain> {
+  proved require is_settled(@board)
+  claim @board.plan == old @board.plan and is_settled(@board)
+  claim @board.roster == after_chains(old @board.roster, result)
+  claim every chain in result { is_in_plan(@board.plan, chain) }
+
   // These are the holes that are worth a deeper try, with how many slots their last try reached.
   var open = List<(Size, Int)>(), chains = List<Chain>(), depth = 1
   for at, holder in @board.roster {
+    invariant are_holes(@board.roster, open) and every entry in open { entry.0 < at }
+
     if holder is none { open.push((at, 0)) }
   }
 
   while not open.is_empty() {
+    invariant @board.plan == old @board.plan and is_settled(@board)
+    invariant @board.roster == after_chains(old @board.roster, chains)
+    invariant every chain in chains { is_in_plan(@board.plan, chain) }
+    invariant are_holes(@board.roster, open)
+
     var deeper = List<(Size, Int)>(), just_failed: Size? = none
-    for (hole, reached_before) in open {
+    for done, (hole, reached_before) in open {
+      invariant @board.plan == old @board.plan and is_settled(@board)
+      invariant @board.roster == after_chains(old @board.roster, chains)
+      invariant every chain in chains { is_in_plan(@board.plan, chain) }
+      invariant are_holes(@board.roster, deeper)
+      invariant every left in done..open.size {
+        @board.roster[open[left].0] is none and every entry in deeper { entry.0 < open[left].0 }
+      }
+
       // A shift's holes are side by side, and if one can't be filled, the same goes for the next.
       is_repeat = just_failed is some(other) and @board.plan.slots[other] == @board.plan.slots[hole]
-      if not is_repeat {
-        @tried = List.filled(@board.roster.size, 0)
-        if @cover(hole, none, depth) {
-          chains.push(@finish_chain())
-          just_failed = none
-          continue
-        }
+      if not is_repeat and @fill(hole, depth) is some(chain) {
+        chains.push(chain)
+        just_failed = none
+        continue
       }
 
       just_failed = hole
@@ -90,8 +138,29 @@ fn Search.round(edit self) -> List<Chain> {
   chains
 }
 
+// Makes a chain that fills the hole. Changes nothing if it can't.
+fn Search.fill(edit self, hole: Size, depth: Int) -> Chain? {
+  proved require is_settled(@board) and hole < @board.roster.size and @board.roster[hole] is none
+  claim @board.plan == old @board.plan and is_settled(@board)
+  claim match result {
+    some(chain) => is_in_plan(@board.plan, chain)
+      and @board.roster == after_trades(old @board.roster, chain)
+      and fills_just(old @board.roster, @board.roster, [hole])
+    none => @board.roster == old @board.roster
+  }
+
+  @tried = List.filled(@board.roster.size, 0)
+  if not @cover(hole, none, depth) { return none }
+  chain = chain_on(@board)
+  @board.keep_changes()
+  chain
+}
+
 // Finds a holder for an empty slot, other than the one who gave it up. Changes nothing if it can't.
 fn Search.cover(edit self, at: Size, giver: Holder, depth: Int) -> Bool {
+  proved require at < @board.roster.size and @board.roster[at] is none
+  claim if result { has_covered(@board, old @board, [at]) } else { is_undone(@board, old @board) }
+
   tried_before = @tried[at]
   if tried_before >= depth { return false }
   @tried[at] = depth
@@ -99,7 +168,7 @@ fn Search.cover(edit self, at: Size, giver: Holder, depth: Int) -> Bool {
   takers = @candidates[at].filter(who => giver != who).sorted_by(who => @burden(who, at))
   if takers.first_where(who => @has_room(who, at)) is some(who) {
     @board.change(at, who)
-  } else if depth == 1 or not takers.any(who => @take_by_trading(who, at, depth - 1)) {
+  } else if depth == 1 or not @offer_to(takers, at, depth - 1) {
     return false
   }
 
@@ -107,8 +176,27 @@ fn Search.cover(edit self, at: Size, giver: Holder, depth: Int) -> Bool {
   true
 }
 
+// Gives an empty slot to the first of the takers who can trade for it.
+fn Search.offer_to(edit self, takers: [Size], at: Size, depth: Int) -> Bool {
+  proved require at < @board.roster.size and @board.roster[at] is none
+  proved require every who in takers { is_eligible(@board.plan, @board.plan.slots[at], who) }
+  claim if result { has_covered(@board, old @board, [at]) } else { is_undone(@board, old @board) }
+
+  for who in takers {
+    invariant is_undone(@board, old @board)
+
+    if @take_by_trading(who, at, depth) { return true }
+  }
+
+  false
+}
+
 // Gives a person an empty slot, and covers what they have to hand on. Changes nothing if it can't.
 fn Search.take_by_trading(edit self, who: Size, at: Size, depth: Int) -> Bool {
+  proved require at < @board.roster.size and @board.roster[at] is none
+  proved require is_eligible(@board.plan, @board.plan.slots[at], who)
+  claim if result { has_covered(@board, old @board, [at]) } else { is_undone(@board, old @board) }
+
   // Without these tests, a branch could be searched over and over for a sibling that's hopeless.
   if @board.workloads[who].slots.any(
     held => @board.plan.are_too_close(at, held) and not @can_move(held, depth)
@@ -117,18 +205,93 @@ fn Search.take_by_trading(edit self, who: Size, at: Size, depth: Int) -> Bool {
   }
 
   start = @board.trail.size
-  clashes = @board.workloads[who].slots.filter(held => @board.plan.are_too_close(at, held))
-  for clash in clashes { @board.change(clash, none) }
-  @board.change(at, who)
-  if clashes.all(clash => @cover(clash, who, depth)) and @shed_hours(who, depth) { return true }
+  clashes = @displace(who, at)
+  if @cover_all(clashes, who, depth) and @shed_hours(who, depth) { return true }
 
   @board.undo_to(start)
   false
 }
 
+// Gives a person an empty slot, whatever their hours. Empties and returns those of their slots that
+// are too close to it.
+fn Search.displace(edit self, who: Size, at: Size) -> List<Size> {
+  proved require at < @board.roster.size and @board.roster[at] is none
+  proved require is_eligible(@board.plan, @board.plan.slots[at], who)
+  proved require every held in @board.workloads[who].slots {
+    if @board.plan.are_too_close(at, held) { @board.plan.slots[held].pinned_to is none }
+  }
+
+  claim @board.follows(old @board) and rules.has_no_repeats(result)
+  claim every clash in result {
+    clash < @board.roster.size and (old @board.roster)[clash] == who
+  }
+
+  claim every slot, holder in @board.roster {
+    holder
+      == if slot == at {
+        some(who)
+      } else if result.has(slot) {
+        none
+      } else {
+        (old @board.roster)[slot]
+      }
+  }
+
+  claim every index in old @board.trail.size..@board.trail.size {
+    @board.trail[index].slot == at or result.has(@board.trail[index].slot)
+  }
+
+  claim every other, workload in @board.workloads {
+    other == who or workload.spare >= (old @board.workloads)[other].spare
+  }
+
+  clashes = @board.workloads[who].slots.filter(held => @board.plan.are_too_close(at, held))
+  for done, clash in clashes {
+    invariant @board.follows(old @board)
+    invariant every slot, holder in @board.roster {
+      holder == if clashes[..done].has(slot) { none } else { (old @board.roster)[slot] }
+    }
+
+    invariant every index in old @board.trail.size..@board.trail.size {
+      clashes.has(@board.trail[index].slot)
+    }
+
+    invariant every other, workload in @board.workloads {
+      workload.spare >= (old @board.workloads)[other].spare
+    }
+
+    @board.change(clash, none)
+  }
+
+  @board.change(at, who)
+  clashes
+}
+
+// Covers each of the empty slots. If it can't, the caller has to undo those that it did cover.
+fn Search.cover_all(edit self, slots: [Size], giver: Size, depth: Int) -> Bool {
+  proved require rules.has_no_repeats(slots)
+  proved require every at in slots { at < @board.roster.size and @board.roster[at] is none }
+  claim @board.follows(old @board)
+  claim if result { has_covered(@board, old @board, slots) }
+
+  for done, at in slots {
+    invariant has_covered(@board, old @board, slots[..done])
+
+    if not @cover(at, giver, depth) { return false }
+  }
+
+  true
+}
+
 // Hands on a person's shifts, longest first, until they're within their hours.
 fn Search.shed_hours(edit self, who: Size, depth: Int) -> Bool {
+  proved require who < @board.workloads.size
+  claim has_covered(@board, old @board, [])
+  claim if result { @board.workloads[who].spare >= 0 }
+
   for held in @board.workloads[who].slots.sorted_by(held => (-@length(held), held)) {
+    invariant has_covered(@board, old @board, [])
+
     if @board.workloads[who].spare >= 0 { break }
     if not @can_move(held, depth) { continue }
     start = @board.trail.size
@@ -165,19 +328,30 @@ fn Search.movable_time(self, who: Size, depth: Int) -> Int {
 
 fn Search.length(self, at: Size) -> Int { @board.plan.slots[at].span.length() }
 
-fn Search.finish_chain(edit self) -> Chain {
+// Turns the board's changes into trades.
+fn chain_on(board: Board) -> Chain {
+  proved require every step in board.trail { board.roster[step.slot] is not none }
+  claim is_in_plan(board.plan, result) and after_trades(board.history[0], result) == board.roster
+
   // A slot that's handed on has one step that empties it, and a later one that fills it.
   var chain = Chain(), givers = Map<Size, Size>()
-  for step in @board.trail {
-    at = step.slot
+  for done, step in board.trail {
+    spec traded = after_trades(board.history[0], chain)
+
+    invariant is_in_plan(board.plan, chain)
+    invariant every at, holder in board.history[done] {
+      traded[at] == board.roster[at]
+        or traded[at] == holder
+        or (holder is none and board.roster[at] is not none)
+    }
+
     if step.previous is some(giver) {
-      givers[at] = giver
+      givers[step.slot] = giver
     } else {
-      to = @board.roster[at] else panic("a chain leaves no slot empty")
-      chain.push(Trade { slot: at, from: givers.get(at), to })
+      to = board.roster[step.slot] else panic("a chain leaves no slot empty")
+      chain.push(Trade { slot: step.slot, from: givers.get(step.slot), to })
     }
   }
 
-  @board.keep_changes()
   chain
 }

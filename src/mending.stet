@@ -51,6 +51,8 @@ pub fn mend(plan: Plan, old_rosters: OldRosters) -> Mended {
     published = traded(old_rosters.repaired, found)
   }
 
+  // SPEC.md asks for an audit of both rosters, so this one is run, though it's proved to pass.
+  prove rules.keeps_rules(plan, published)
   if not audit.breaches(plan, published).is_empty() { panic("a chain of trades broke a rule") }
   Mended { plan, old_rosters, start, chains: found, holes: holes_in(published), published }
 }
@@ -63,13 +65,20 @@ fn refuse_unsafe(plan: Plan, roster: [Holder]) {
 }
 
 fn traded(roster: [Holder], found: [Chain]) -> List<Holder> {
+  claim result == chains.after_chains(roster, found)
   claim rules.hole_count(result) <= rules.hole_count(roster)
 
   var after = copy roster
-  for chain in found {
+  for done, chain in found {
+    invariant after == chains.after_chains(roster, found[..done])
     invariant rules.hole_count(after) <= rules.hole_count(roster)
 
-    for trade in chain { after[trade.slot] = trade.to }
+    spec before = after
+    for made, trade in chain {
+      invariant after == chains.after_trades(before, chain[..made])
+
+      after[trade.slot] = trade.to
+    }
   }
 
   after

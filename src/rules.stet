@@ -1,6 +1,6 @@
 // The rules of a roster, in the words that the claims use. None of this runs: audit.stet is the
 // code that tests a roster, and it's proved to agree with these.
-import ./plan { Holder, Person, Plan, Span }
+import ./plan { Holder, Person, Plan, Slot, Span }
 
 // There's an entry for each slot, and each holder is on the staff.
 pub spec fn fits(plan: Plan, roster: [Holder]) -> Bool {
@@ -38,6 +38,14 @@ pub spec fn may_hold(plan: Plan, roster: [Holder], at: Int, who: Int) -> Bool {
         gap(slot.span, plan.slots[other].span) >= plan.rest
       }
     }
+}
+
+// Whether a person may hold this slot if they have no other.
+pub spec fn could_work(person: Person, slot: Slot, rest: Int) -> Bool {
+  person.skills.has(slot.skill)
+    and is_clear_of_leave(person, slot.span)
+    and is_rested_from_last_month(person, slot.span, rest)
+    and slot.span.end - slot.span.start <= person.contracted
 }
 
 pub spec fn holds(holder: Holder, who: Int) -> Bool { holder is some(person) and person == who }

@@ -1,0 +1,101 @@
+// The words that the search's claims use. None of this runs.
+part of chains
+
+pub spec fn after_chains(roster: [Holder], chains: [Chain]) -> [Holder] {
+  claim result.size == roster.size
+
+  last = chains.last() else return roster
+  after_trades(after_chains(roster, chains[..chains.size - 1]), last)
+}
+
+pub spec fn after_trades(roster: [Holder], trades: [Trade]) -> [Holder] {
+  claim result.size == roster.size
+
+  last = trades.last() else return roster
+  before = after_trades(roster, trades[..trades.size - 1])
+  if last.slot < before.size { before.with_item_at(last.slot, some(last.to)) } else { before }
+}
+
+pub spec fn is_in_plan(plan: Plan, trades: [Trade]) -> Bool {
+  every trade in trades { trade.slot < plan.slots.size and trade.to < plan.staff.size }
+}
+
+spec fn is_eligible(plan: Plan, slot: Slot, who: Int) -> Bool {
+  0 <= who < plan.staff.size and rules.could_work(plan.staff[who], slot, plan.rest)
+}
+
+spec fn lists_candidates(plan: Plan, slot: Slot, listed: [Size]) -> Bool {
+  every who in listed { is_eligible(plan, slot, who) }
+}
+
+spec fn keeps_all_but_hours(plan: Plan, roster: [Holder]) -> Bool {
+  roster.size == plan.slots.size
+    and (every at, slot in plan.slots { slot.pinned_to is none or roster[at] == slot.pinned_to })
+    and (every at, slot in plan.slots {
+      if roster[at] is some(who) { is_eligible(plan, slot, who) }
+    })
+    and every at in 0..roster.size {
+      every other in 0..roster.size {
+        if other != at and roster[at] is not none and roster[other] == roster[at] {
+          rules.gap(plan.slots[at].span, plan.slots[other].span) >= plan.rest
+        }
+      }
+    }
+}
+
+// No chain is in progress, and everyone is within their hours.
+spec fn is_settled(board: Board) -> Bool {
+  board.trail.is_empty() and every workload in board.workloads { workload.spare >= 0 }
+}
+
+// Each entry begins with a hole, and they're in order.
+spec fn are_holes(roster: [Holder], entries: [(Size, Int)]) -> Bool {
+  every index, entry in entries {
+    entry.0 < roster.size
+      and roster[entry.0] is none
+      and every earlier in 0..index { entries[earlier].0 < entry.0 }
+  }
+}
+
+// These slots have been filled, and there's no other change in which slots are empty.
+spec fn fills_just(before: [Holder], after: [Holder], slots: [Size]) -> Bool {
+  after.size == before.size and every at, holder in after {
+    (holder is none) == (before[at] is none and not slots.has(at))
+  }
+}
+
+// The changes since `earlier` fill these slots, and put nobody else over their hours.
+spec fn has_covered(board: Board, earlier: Board, slots: [Size]) -> Bool {
+  board.follows(earlier)
+    and fills_just(earlier.roster, board.roster, slots)
+    and (every index in earlier.trail.size..board.trail.size {
+      board.roster[board.trail[index].slot] is not none
+    })
+    and every who, workload in board.workloads {
+      workload.spare >= 0 or earlier.workloads[who].spare < 0
+    }
+}
+
+spec fn is_undone(board: Board, earlier: Board) -> Bool {
+  board.plan == earlier.plan
+    and board.roster == earlier.roster
+    and board.trail == earlier.trail
+    and board.history == earlier.history
+}
+
+proof fn chains_add_up(roster: [Holder], first: [Chain], then: [Chain]) {
+  claim after_chains(roster, first + then) == after_chains(after_chains(roster, first), then)
+}
+
+// A person's hours include each of their slots, and are 0 if they have none.
+proof fn only_holders_work(plan: Plan, roster: [Holder], who: Int, count: Int) {
+  require roster.size == plan.slots.size, 0 <= count <= roster.size
+  claim rules.worked(plan, roster, who, count) >= 0
+  claim rules.worked(plan, roster, who, count) == 0
+    or any at in 0..count { rules.holds(roster[at], who) }
+  claim every at in 0..count {
+    if rules.holds(roster[at], who) {
+      plan.slots[at].span.length() <= rules.worked(plan, roster, who, count)
+    }
+  }
+}

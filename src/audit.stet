@@ -1,5 +1,5 @@
 // Tests a roster against the rules, whoever made it.
-import ./plan { Holder, Plan }
+import ./plan { Holder, Plan, Total, as_total }
 import ./rules
 
 // A reason why a person can't hold a slot.
@@ -77,13 +77,13 @@ fn clashes(plan: Plan, roster: [Holder], at: Size, who: Size) -> List<Size> {
 }
 
 // Returns the total length of a person's shifts.
-pub fn worked(plan: Plan, roster: [Holder], who: Size) -> Int {
+pub fn worked(plan: Plan, roster: [Holder], who: Size) -> Total {
   proved require roster.size == plan.slots.size
   claim result == rules.worked(plan, roster, who, roster.size)
 
-  var total = 0
+  var total: Total = 0
   for at, holder in roster {
-    if holder == who { total += plan.slots[at].span.length() }
+    if holder == who { total = as_total(total + plan.slots[at].span.length()) }
   }
 
   total

@@ -1,8 +1,8 @@
 // The roster that the search works on, with a tally for each person and a way to undo changes.
-import ./plan { Holder, Plan }
+import ./plan { Holder, Plan, Total, as_total }
 import ./rules
 
-pub data Workload { slots: List<Size> = [], spare: Int, weekends: Int = 0 }
+pub data Workload { slots: List<Size> = [], spare: Total, weekends: Int = 0 }
 
 // One change, which either empties a slot or fills an empty one.
 pub data Step { slot: Size, previous: Holder }
@@ -122,14 +122,14 @@ fn set_holder(
   if roster[at] is some(who) {
     edit workload = workloads[who]
     workload.slots.retain(held => held != at)
-    workload.spare += length
+    workload.spare = as_total(workload.spare + length)
     workload.weekends -= weekends
   }
 
   if holder is some(who) {
     edit workload = workloads[who]
     workload.slots.push(at)
-    workload.spare -= length
+    workload.spare = as_total(workload.spare - length)
     workload.weekends += weekends
   }
 

@@ -8,7 +8,7 @@
 part chains_spec
 
 import ./board { Board }
-import ./plan { Holder, Plan, Slot }
+import ./plan { Holder, Plan, Slot, Total, as_total }
 import ./rules
 
 pub data Trade { slot: Size, from: Holder, to: Size }
@@ -41,6 +41,7 @@ pub fn find(plan: Plan, roster: [Holder]) -> List<Chain> {
 
   // One chain can open the way for another, so go round until nothing more is found.
   loop {
+    decreases rules.hole_count(search.board.roster)
     invariant search.board.plan == plan and is_settled(search.board)
     invariant search.board.roster == after_chains(roster, chains)
     invariant every chain in chains { is_in_plan(plan, chain) }
@@ -92,12 +93,14 @@ fn Search.round(edit self) -> List<Chain> {
   proved require is_settled(@board)
   claim @board.plan == old @board.plan and is_settled(@board)
   claim @board.roster == after_chains(old @board.roster, result)
+  claim rules.hole_count(@board.roster) == rules.hole_count(old @board.roster) - result.size
   claim every chain in result { is_in_plan(@board.plan, chain) }
 
   // These are the holes that are worth a deeper try, with how many slots their last try reached.
   var open = List<(Size, Int)>(), chains = List<Chain>(), depth = 1
   for at, holder in @board.roster {
-    invariant are_holes(@board.roster, open) and every entry in open { entry.0 < at }
+    invariant are_holes(@board.roster, open)
+      and every entry in open { entry.0 < at and entry.1 == 0 }
 
     if holder is none { open.push((at, 0)) }
   }
@@ -106,14 +109,22 @@ fn Search.round(edit self) -> List<Chain> {
     invariant @board.plan == old @board.plan and is_settled(@board)
     invariant @board.roster == after_chains(old @board.roster, chains)
     invariant every chain in chains { is_in_plan(@board.plan, chain) }
+    invariant rules.hole_count(@board.roster) == rules.hole_count(old @board.roster) - chains.size
     invariant are_holes(@board.roster, open)
+
+    // A hole only stays open if each try reaches more slots than the last, which limits the depth.
+    invariant depth >= 1 and every entry in open { depth - 1 <= entry.1 <= @board.roster.size }
+    decreases @board.roster.size + 2 - depth
 
     var deeper = List<(Size, Int)>(), just_failed: Size? = none
     for done, (hole, reached_before) in open {
       invariant @board.plan == old @board.plan and is_settled(@board)
       invariant @board.roster == after_chains(old @board.roster, chains)
       invariant every chain in chains { is_in_plan(@board.plan, chain) }
+      invariant rules.hole_count(@board.roster) == rules.hole_count(old @board.roster) - chains.size
       invariant are_holes(@board.roster, deeper)
+      invariant every entry in deeper { depth <= entry.1 <= @board.roster.size }
+      invariant if just_failed is some(failed) { failed < @board.roster.size }
       invariant every left in done..open.size {
         @board.roster[open[left].0] is none and every entry in deeper { entry.0 < open[left].0 }
       }
@@ -140,17 +151,20 @@ fn Search.round(edit self) -> List<Chain> {
 
 // Makes a chain that fills the hole. Changes nothing if it can't.
 fn Search.fill(edit self, hole: Size, depth: Int) -> Chain? {
+  proved require depth >= 1
   proved require is_settled(@board) and hole < @board.roster.size and @board.roster[hole] is none
   claim @board.plan == old @board.plan and is_settled(@board)
   claim match result {
     some(chain) => is_in_plan(@board.plan, chain)
       and @board.roster == after_trades(old @board.roster, chain)
       and fills_just(old @board.roster, @board.roster, [hole])
+      and rules.hole_count(@board.roster) == rules.hole_count(old @board.roster) - 1
     none => @board.roster == old @board.roster
   }
 
   @tried = List.filled(@board.roster.size, 0)
   if not @cover(hole, none, depth) { return none }
+  proof one_hole_fewer(old @board.roster, @board.roster, hole)
   chain = chain_on(@board)
   @board.keep_changes()
   chain
@@ -158,8 +172,10 @@ fn Search.fill(edit self, hole: Size, depth: Int) -> Chain? {
 
 // Finds a holder for an empty slot, other than the one who gave it up. Changes nothing if it can't.
 fn Search.cover(edit self, at: Size, giver: Holder, depth: Int) -> Bool {
+  proved require depth >= 1
   proved require at < @board.roster.size and @board.roster[at] is none
   claim if result { has_covered(@board, old @board, [at]) } else { is_undone(@board, old @board) }
+  decreases (depth, 0)
 
   tried_before = @tried[at]
   if tried_before >= depth { return false }
@@ -178,9 +194,11 @@ fn Search.cover(edit self, at: Size, giver: Holder, depth: Int) -> Bool {
 
 // Gives an empty slot to the first of the takers who can trade for it.
 fn Search.offer_to(edit self, takers: [Size], at: Size, depth: Int) -> Bool {
+  proved require depth >= 1
   proved require at < @board.roster.size and @board.roster[at] is none
   proved require every who in takers { is_eligible(@board.plan, @board.plan.slots[at], who) }
   claim if result { has_covered(@board, old @board, [at]) } else { is_undone(@board, old @board) }
+  decreases (depth, 3)
 
   for who in takers {
     invariant is_undone(@board, old @board)
@@ -193,9 +211,11 @@ fn Search.offer_to(edit self, takers: [Size], at: Size, depth: Int) -> Bool {
 
 // Gives a person an empty slot, and covers what they have to hand on. Changes nothing if it can't.
 fn Search.take_by_trading(edit self, who: Size, at: Size, depth: Int) -> Bool {
+  proved require depth >= 1
   proved require at < @board.roster.size and @board.roster[at] is none
   proved require is_eligible(@board.plan, @board.plan.slots[at], who)
   claim if result { has_covered(@board, old @board, [at]) } else { is_undone(@board, old @board) }
+  decreases (depth, 2)
 
   // Without these tests, a branch could be searched over and over for a sibling that's hopeless.
   if @board.workloads[who].slots.any(
@@ -269,10 +289,12 @@ fn Search.displace(edit self, who: Size, at: Size) -> List<Size> {
 
 // Covers each of the empty slots. If it can't, the caller has to undo those that it did cover.
 fn Search.cover_all(edit self, slots: [Size], giver: Size, depth: Int) -> Bool {
+  proved require depth >= 1
   proved require rules.has_no_repeats(slots)
   proved require every at in slots { at < @board.roster.size and @board.roster[at] is none }
   claim @board.follows(old @board)
   claim if result { has_covered(@board, old @board, slots) }
+  decreases (depth, 1)
 
   for done, at in slots {
     invariant has_covered(@board, old @board, slots[..done])
@@ -285,9 +307,11 @@ fn Search.cover_all(edit self, slots: [Size], giver: Size, depth: Int) -> Bool {
 
 // Hands on a person's shifts, longest first, until they're within their hours.
 fn Search.shed_hours(edit self, who: Size, depth: Int) -> Bool {
+  proved require depth >= 1
   proved require who < @board.workloads.size
   claim has_covered(@board, old @board, [])
   claim if result { @board.workloads[who].spare >= 0 }
+  decreases (depth, 1)
 
   for held in @board.workloads[who].slots.sorted_by(held => (-@length(held), held)) {
     invariant has_covered(@board, old @board, [])
@@ -304,6 +328,8 @@ fn Search.shed_hours(edit self, who: Size, depth: Int) -> Bool {
 
 // Orders the takers of a slot: by fewest weekends if it's on one, and then by most hours to spare.
 fn Search.burden(self, who: Size, at: Size) -> (Int, Int) {
+  proved require who < @board.workloads.size and at < @board.roster.size
+
   (
     if @board.plan.slots[at].is_weekend { @board.workloads[who].weekends } else { 0 },
     -@board.workloads[who].spare,
@@ -311,22 +337,37 @@ fn Search.burden(self, who: Size, at: Size) -> (Int, Int) {
 }
 
 fn Search.has_room(self, who: Size, at: Size) -> Bool {
+  proved require who < @board.workloads.size and at < @board.roster.size
+
   @board.workloads[who].spare >= @length(at)
     and not @board.workloads[who].slots.any(held => @board.plan.are_too_close(at, held))
 }
 
 // A pinned slot never moves, and no slot moves twice in one chain.
 fn Search.can_move(self, at: Size, depth: Int) -> Bool {
+  proved require at < @board.roster.size
+
   @tried[at] < depth
     and @board.plan.slots[at].pinned_to is none
     and not @board.trail.any(step => step.slot == at)
 }
 
-fn Search.movable_time(self, who: Size, depth: Int) -> Int {
-  @board.workloads[who].slots.sum(held => if @can_move(held, depth) { @length(held) } else { 0 })
+fn Search.movable_time(self, who: Size, depth: Int) -> Total {
+  proved require who < @board.workloads.size
+
+  var total: Total = 0
+  for held in @board.workloads[who].slots {
+    if @can_move(held, depth) { total = as_total(total + @length(held)) }
+  }
+
+  total
 }
 
-fn Search.length(self, at: Size) -> Int { @board.plan.slots[at].span.length() }
+fn Search.length(self, at: Size) -> Int {
+  proved require at < @board.roster.size
+
+  @board.plan.slots[at].span.length()
+}
 
 // Turns the board's changes into trades.
 fn chain_on(board: Board) -> Chain {

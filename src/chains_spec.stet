@@ -99,3 +99,12 @@ proof fn only_holders_work(plan: Plan, roster: [Holder], who: Int, count: Int) {
     }
   }
 }
+
+proof fn one_hole_fewer(before: [Holder], after: [Holder], hole: Size) {
+  require hole < before.size, before[hole] is none, fills_just(before, after, [hole])
+  claim rules.hole_count(after) == rules.hole_count(before) - 1
+
+  prove every count in 0..=before.size {
+    rules.hole_count(after[..count]) == rules.hole_count(before[..count]) - Int(hole < count)
+  }
+}

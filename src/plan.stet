@@ -6,6 +6,13 @@ import time
 pub type Seconds = Int where -1_000_000_000_000 <= it <= 1_000_000_000_000
 pub type Length = Int where 0 <= it <= 1_000_000_000_000
 
+// A sum of shifts' lengths. The range leaves room to add two of them.
+pub type Total = Int where -4_000_000_000_000_000_000 <= it <= 4_000_000_000_000_000_000
+
+pub fn as_total(seconds: Int) -> Total {
+  Total.of(seconds) else panic("one person's shifts come to over 100 billion years")
+}
+
 // A span includes its start and not its end.
 pub data Span { start: Seconds, end: Seconds } where start < end
 

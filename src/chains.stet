@@ -36,6 +36,7 @@ pub fn find(plan: Plan, roster: [Holder]) -> List<Chain> {
   proved require rules.keeps_rules(plan, roster)
   claim every chain in result { is_in_plan(plan, chain) }
   claim rules.keeps_rules(plan, after_chains(roster, result))
+  claim rules.every_hole_is_blocked(plan, after_chains(roster, result))
 
   var search = Search(plan, roster), chains = List<Chain>()
 
@@ -94,6 +95,7 @@ fn Search.round(edit self) -> List<Chain> {
   claim @board.plan == old @board.plan and is_settled(@board)
   claim @board.roster == after_chains(old @board.roster, result)
   claim rules.hole_count(@board.roster) == rules.hole_count(old @board.roster) - result.size
+  claim if result.is_empty() { rules.every_hole_is_blocked(@board.plan, @board.roster) }
   claim every chain in result { is_in_plan(@board.plan, chain) }
 
   // These are the holes that are worth a deeper try, with how many slots their last try reached.
@@ -112,6 +114,8 @@ fn Search.round(edit self) -> List<Chain> {
     invariant rules.hole_count(@board.roster) == rules.hole_count(old @board.roster) - chains.size
     invariant are_holes(@board.roster, open)
 
+    invariant if chains.is_empty() { others_are_blocked(@board, open) }
+
     // A hole only stays open if each try reaches more slots than the last, which limits the depth.
     invariant depth >= 1 and every entry in open { depth - 1 <= entry.1 <= @board.roster.size }
     decreases @board.roster.size + 2 - depth
@@ -124,7 +128,13 @@ fn Search.round(edit self) -> List<Chain> {
       invariant rules.hole_count(@board.roster) == rules.hole_count(old @board.roster) - chains.size
       invariant are_holes(@board.roster, deeper)
       invariant every entry in deeper { depth <= entry.1 <= @board.roster.size }
-      invariant if just_failed is some(failed) { failed < @board.roster.size }
+      invariant if just_failed is some(failed) {
+        failed < @board.roster.size
+          and @board.roster[failed] is none
+          and rules.is_blocked(@board.plan, @board.roster, failed)
+      }
+
+      invariant if chains.is_empty() { others_are_blocked(@board, open[done..]) }
       invariant every left in done..open.size {
         @board.roster[open[left].0] is none and every entry in deeper { entry.0 < open[left].0 }
       }
@@ -159,7 +169,8 @@ fn Search.fill(edit self, hole: Size, depth: Int) -> Chain? {
       and @board.roster == after_trades(old @board.roster, chain)
       and fills_just(old @board.roster, @board.roster, [hole])
       and rules.hole_count(@board.roster) == rules.hole_count(old @board.roster) - 1
-    none => @board.roster == old @board.roster
+    none =>
+      @board.roster == old @board.roster and rules.is_blocked(@board.plan, @board.roster, hole)
   }
 
   @tried = List.filled(@board.roster.size, 0)
@@ -175,6 +186,10 @@ fn Search.cover(edit self, at: Size, giver: Holder, depth: Int) -> Bool {
   proved require depth >= 1
   proved require at < @board.roster.size and @board.roster[at] is none
   claim if result { has_covered(@board, old @board, [at]) } else { is_undone(@board, old @board) }
+  claim if not result and giver is none and (old @tried)[at] < depth {
+    rules.is_blocked(old @board.plan, old @board.roster, at)
+  }
+
   decreases (depth, 0)
 
   tried_before = @tried[at]
@@ -338,7 +353,11 @@ fn Search.burden(self, who: Size, at: Size) -> (Int, Int) {
 
 fn Search.has_room(self, who: Size, at: Size) -> Bool {
   proved require who < @board.workloads.size and at < @board.roster.size
+  claim if @board.roster[at] is none {
+    rules.may_hold(@board.plan, @board.roster, at, who) == (result and @candidates[at].has(who))
+  }
 
+  proof only_holders_work(@board.plan, @board.roster, who, @board.roster.size)
   @board.workloads[who].spare >= @length(at)
     and not @board.workloads[who].slots.any(held => @board.plan.are_too_close(at, held))
 }

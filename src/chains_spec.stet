@@ -25,7 +25,9 @@ spec fn is_eligible(plan: Plan, slot: Slot, who: Int) -> Bool {
 }
 
 spec fn lists_candidates(plan: Plan, slot: Slot, listed: [Size]) -> Bool {
-  every who in listed { is_eligible(plan, slot, who) }
+  (every who in listed { is_eligible(plan, slot, who) }) and every who in 0..plan.staff.size {
+    if is_eligible(plan, slot, who) { listed.has(who) }
+  }
 }
 
 spec fn keeps_all_but_hours(plan: Plan, roster: [Holder]) -> Bool {
@@ -54,6 +56,15 @@ spec fn are_holes(roster: [Holder], entries: [(Size, Int)]) -> Bool {
     entry.0 < roster.size
       and roster[entry.0] is none
       and every earlier in 0..index { entries[earlier].0 < entry.0 }
+  }
+}
+
+// Every hole is blocked, except perhaps those that have an entry.
+spec fn others_are_blocked(board: Board, entries: [(Size, Int)]) -> Bool {
+  every at, holder in board.roster {
+    if holder is none {
+      rules.is_blocked(board.plan, board.roster, at) or any entry in entries { entry.0 == at }
+    }
   }
 }
 

@@ -21,6 +21,7 @@ pub type Mended {
   claim rules.keeps_rules(@plan, @published)
   claim rules.hole_count(@published) <= rules.hole_count(@old_rosters.repaired)
   claim lists_holes(@published, @holes)
+  claim rules.every_hole_is_blocked(@plan, @published)
 
 spec fn lists_holes(roster: [Holder], holes: [Size]) -> Bool {
   holes.size == rules.hole_count(roster)

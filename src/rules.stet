@@ -40,6 +40,17 @@ pub spec fn may_hold(plan: Plan, roster: [Holder], at: Int, who: Int) -> Bool {
     }
 }
 
+// Nobody could take this slot without a trade.
+pub spec fn is_blocked(plan: Plan, roster: [Holder], at: Int) -> Bool {
+  every who in 0..plan.staff.size { not may_hold(plan, roster, at, who) }
+}
+
+pub spec fn every_hole_is_blocked(plan: Plan, roster: [Holder]) -> Bool {
+  every at, holder in roster {
+    if holder is none { is_blocked(plan, roster, at) }
+  }
+}
+
 // Whether a person may hold this slot if they have no other.
 pub spec fn could_work(person: Person, slot: Slot, rest: Int) -> Bool {
   person.skills.has(slot.skill)

@@ -7,19 +7,49 @@ import io
 import system
 import ./audit { Breach }
 import ./legacy { OldRosters, OldScheduler }
-import ./mending
+import ./mending { Mended }
 import ./plan { Plan }
 import ./plan_file
 import ./report
 import ./sheet
 import ./wording
 
-// All that's ever saved is the sheet of a Mended, whose type carries the rules.
-claim before io.save(_, contents, _) {
-  any sheet.text(_) returned text { contents == text.bytes }
+// All that's ever saved is the sheet of a Mended, whose type carries the rules. It's made from the
+// plan that the command line names, and from the rosters that the old scheduler gave for that plan.
+claim before io.save(path, contents, _) {
+  any cli.read<Options>(_, _, _, _, _) returned options {
+    path == options.roster.path() and any sheet.text(mended) returned text {
+      contents == text.bytes and was_read(mended.plan, options) and was_scheduled(mended)
+    }
+  }
+}
+
+// All that's printed, apart from help, is the report of the Mended whose sheet has been saved.
+claim before io.write_stdout(printed) {
+  any report.text(mended) returned text { printed == text.bytes and was_saved(mended) }
 }
 
 claim never uses files except [files.read, io.save]
+claim never uses Stdout except [cli.read, cli.report, io.write_stdout]
+
+spec fn was_read(plan: Plan, options: Options) -> Bool {
+  any io.read(path, _) returned contents {
+    path == options.plan.path()
+      and any plan_file.read(source) returned found { source == contents and found == plan }
+  }
+}
+
+spec fn was_scheduled(mended: Mended) -> Bool {
+  any OldScheduler.schedule(plan) returned answer {
+    plan == mended.plan and answer is :ok(rosters) and rosters == mended.old_rosters
+  }
+}
+
+spec fn was_saved(mended: Mended) -> Bool {
+  any sheet.text(shown) returned text {
+    shown == mended and any io.save(_, contents, _) returned _ { contents == text.bytes }
+  }
+}
 
 // Drafts a month's roster, and fills its holes by chains of trades.
 data Options {
@@ -95,6 +125,11 @@ fn run(options: Options) {
 }
 
 fn main() -> u8 {
+  // The exit code says whether the roster was saved, and whether its report was printed.
+  claim io.save.calls.size <= 1
+  claim (result == 0 or result == 3) == (io.save returned _)
+  claim (result == 0) == (io.write_stdout returned _)
+
   options = cli.read<Options>("mend-roster") catch e { return cli.report(e) }
   run(options) catch failure {
     Log.line("mend-roster: {system.unquoted_line(failure.message)}")

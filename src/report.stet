@@ -6,6 +6,11 @@ import ./plan { Holder, Plan }
 import ./wording
 
 pub fn text(mended: Mended) -> Text {
+  // Each hole has a numbered line.
+  claim every index, hole in mended.holes {
+    result.contains("{index + 1}. {wording.slot(mended.plan.slots[hole])}\n")
+  }
+
   [summary(mended), coverage(mended), fairness(mended), trades(mended), holes(mended)].join("\n")
 }
 
@@ -122,16 +127,24 @@ fn trades(mended: Mended) -> Text {
 }
 
 fn holes(mended: Mended) -> Text {
+  claim every index, hole in mended.holes {
+    result.contains("{index + 1}. {wording.slot(mended.plan.slots[hole])}\n")
+  }
+
   var section = "HOLES (with what stops each person who has the skill)\n"
   if mended.holes.is_empty() { section.add("None.\n") }
   for index, hole in mended.holes {
+    invariant every done in 0..index {
+      section.contains("{done + 1}. {wording.slot(mended.plan.slots[mended.holes[done]])}\n")
+    }
+
     slot = mended.plan.slots[hole]
     number = "{index + 1}. "
     section.add("{number}{wording.slot(slot)}\n")
 
     is_repeat = index > 0 and mended.plan.slots[mended.holes[index - 1]] == slot
     lines: List<Text> = if is_repeat { ["The same as above."] } else { blockers(mended, hole) }
-    for line in lines { section.add("{" ".repeat(number.size)}{line}\n") }
+    section.add(lines.map(line => "{" ".repeat(number.size)}{line}\n").join(""))
   }
 
   section

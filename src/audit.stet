@@ -43,6 +43,9 @@ fn breaches_at(plan: Plan, roster: [Holder], at: Size) -> List<Breach> {
 pub fn obstacles(plan: Plan, roster: [Holder], at: Size, who: Size) -> List<Obstacle> {
   proved require rules.fits(plan, roster) and at < roster.size and who < plan.staff.size
   claim result.is_empty() == rules.may_hold(plan, roster, at, who)
+  claim every obstacle: Obstacle {
+    result.has(obstacle) == stops(obstacle, plan, roster, at, who)
+  }
 
   slot = plan.slots[at]
   person = plan.staff[who]
@@ -59,6 +62,35 @@ pub fn obstacles(plan: Plan, roster: [Holder], at: Size, who: Size) -> List<Obst
   found
 }
 
+// What each obstacle means, by the rules.
+pub spec fn stops(obstacle: Obstacle, plan: Plan, roster: [Holder], at: Int, who: Int) -> Bool {
+  slot = plan.slots.get(at) else return false
+  person = plan.staff.get(who) else return false
+  added = if rules.holds(roster.get(at) else none, who) {
+    0
+  } else {
+    slot.span.end - slot.span.start
+  }
+
+  match obstacle {
+    :lacks_skill => not person.skills.has(slot.skill)
+    :on_leave => not rules.is_clear_of_leave(person, slot.span)
+    :resting_from_last_month => not rules.is_rested_from_last_month(person, slot.span, plan.rest)
+    :too_close_to(other) => is_clash(plan, roster, at, who, other)
+    :over_hours(excess) => excess > 0
+      and rules.worked(plan, roster, who, roster.size) + added == person.contracted + excess
+  }
+}
+
+spec fn is_clash(plan: Plan, roster: [Holder], at: Int, who: Int, other: Int) -> Bool {
+  roster.size == plan.slots.size
+    and 0 <= at < roster.size
+    and 0 <= other < roster.size
+    and other != at
+    and rules.holds(roster[other], who)
+    and rules.gap(plan.slots[at].span, plan.slots[other].span) < plan.rest
+}
+
 // Returns the person's other slots that leave too little rest before or after this one.
 fn clashes(plan: Plan, roster: [Holder], at: Size, who: Size) -> List<Size> {
   proved require roster.size == plan.slots.size and at < roster.size
@@ -67,6 +99,8 @@ fn clashes(plan: Plan, roster: [Holder], at: Size, who: Size) -> List<Size> {
       rules.gap(plan.slots[at].span, plan.slots[other].span) >= plan.rest
     }
   }
+
+  claim every other: Size { result.has(other) == is_clash(plan, roster, at, who, other) }
 
   var found = List<Size>()
   for other, holder in roster {

@@ -1,6 +1,6 @@
 // The supervisor's report, which sets the published roster beside the old scheduler's.
 import unicode
-import ./audit
+import ./audit { Obstacle }
 import ./mending { Mended }
 import ./plan { Holder, Plan }
 import ./wording
@@ -151,22 +151,41 @@ fn holes(mended: Mended) -> Text {
 }
 
 fn blockers(mended: Mended, hole: Size) -> List<Text> {
-  require hole < mended.published.size
+  proved require mended.holes.has(hole)
+  claim every who, person in mended.plan.staff {
+    if person.skills.has(mended.plan.slots[hole].skill) { result.has(blocker(mended, hole, who)) }
+  }
 
-  plan = mended.plan
   var lines = List<Text>()
-  for who, person in plan.staff {
-    var obstacles = audit.obstacles(plan, mended.published, hole, who)
-    if obstacles.has(:lacks_skill) { continue }
-
-    // No trade gets round leave, so the person's other shifts don't matter.
-    if obstacles.has(:on_leave) { obstacles = [:on_leave] }
-    reasons = obstacles.map(obstacle => wording.obstacle(plan, obstacle))
-    lines.push("{person.name}: {reasons.join("; ")}")
+  for who, person in mended.plan.staff {
+    if person.skills.has(mended.plan.slots[hole].skill) { lines.push(blocker(mended, hole, who)) }
   }
 
   if lines.is_empty() { lines.push("Nobody on the staff has this skill.") }
   lines
+}
+
+fn blocker(mended: Mended, hole: Size, who: Size) -> Text {
+  proved require mended.holes.has(hole) and who < mended.plan.staff.size
+
+  worded = reasons(mended, hole, who).map(obstacle => wording.obstacle(mended.plan, obstacle))
+  "{mended.plan.staff[who].name}: {worded.join("; ")}"
+}
+
+fn reasons(mended: Mended, hole: Size, who: Size) -> List<Obstacle> {
+  proved require mended.holes.has(hole) and who < mended.plan.staff.size
+  claim not result.is_empty()
+  claim if audit.stops(:on_leave, mended.plan, mended.published, hole, who) {
+    result == [:on_leave]
+  } else {
+    every obstacle: Obstacle {
+      result.has(obstacle) == audit.stops(obstacle, mended.plan, mended.published, hole, who)
+    }
+  }
+
+  // No trade gets round leave, so the person's other shifts don't matter.
+  obstacles = audit.obstacles(mended.plan, mended.published, hole, who)
+  if obstacles.has(:on_leave) { [:on_leave] } else { obstacles }
 }
 
 // The first column has names, and the others have numbers.

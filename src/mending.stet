@@ -17,6 +17,7 @@ pub type Mended {
   pub readonly published: List<Holder>,
   pub readonly holes: List<Size>,
 }
+  claim rules.keeps_rules(@plan, @old_rosters.draft)
   claim rules.keeps_rules(@plan, @old_rosters.repaired)
   claim rules.keeps_rules(@plan, @published)
   claim rules.hole_count(@published) <= rules.hole_count(@old_rosters.repaired)

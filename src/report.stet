@@ -1,8 +1,11 @@
 // The supervisor's report, which sets the published roster beside the old scheduler's.
+part report_spec
+
 import unicode
 import ./audit { Obstacle }
 import ./mending { Mended }
-import ./plan { Holder, Plan }
+import ./plan { Holder, Person, Plan, Slot }
+import ./rules
 import ./wording
 
 pub fn text(mended: Mended) -> Text {
@@ -15,6 +18,17 @@ pub fn text(mended: Mended) -> Text {
 }
 
 fn summary(mended: Mended) -> Text {
+  spec left = rules.hole_count(mended.published)
+  spec old_left = rules.hole_count(mended.old_rosters.repaired)
+  claim result.starts_with(
+    "Roster for {mended.plan.month}: "
+      + decimal_with_commas(left)
+      + (if left == 1 { " hole" } else { " holes" })
+      + ", where the old scheduler leaves "
+      + decimal_with_commas(old_left)
+      + ".\n"
+  )
+
   old_holes = mended.old_rosters.repaired.count(holder => holder is none).with_commas()
   new_holes = mended.holes.size.with_noun("hole", "holes")
   """
@@ -25,37 +39,69 @@ fn summary(mended: Mended) -> Text {
 }
 
 fn coverage(mended: Mended) -> Text {
+  claim any numbers_table(rows) returned laid_out {
+    is_coverage_table(rows, mended) and result.ends_with(laid_out)
+  }
+
   var shifts = List<Text>()
   for slot in mended.plan.slots { shifts.push_unique(slot.shift) }
 
   var rows: List<List<Text>> = [["Shift", "Needed", "Draft", "Old", "Published"]]
-  for shift in shifts { rows.push(coverage_row(mended, shift)) }
+  for done, shift in shifts {
+    invariant rows.size == 1 + done
+    invariant every at in 0..done {
+      rows[1 + at].first() == shifts[at] and is_coverage_row(rows[1 + at], mended, shifts[at])
+    }
+
+    rows.push(coverage_row(mended, shift))
+  }
+
   rows.push(coverage_row(mended, none))
+  prove every at in 1..rows.size - 1 {
+    rows[at].first() == shifts[at - 1] and is_coverage_row(rows[at], mended, shifts[at - 1])
+  }
+
+  prove every slot in mended.plan.slots { shifts.has(slot.shift) }
+  prove every at, shift in shifts { rows[1 + at].first() == shift }
+  prove is_coverage_table(rows, mended)
   "COVERAGE (slots filled)\n{numbers_table(rows)}"
 }
 
 // Counts one shift's slots, or with no shift, the whole month's.
 fn coverage_row(mended: Mended, shift: Str?) -> List<Text> {
-  is_counted = mended.plan.slots.map(slot => shift is none or shift == slot.shift[..])
+  claim is_coverage_row(result, mended, shift)
+
+  plan = mended.plan
   [
     shift else "Total",
-    "{is_counted.count(counted => counted)}",
-    "{filled(mended.old_rosters.draft, is_counted)}",
-    "{filled(mended.old_rosters.repaired, is_counted)}",
-    "{filled(mended.published, is_counted)}",
+    "{plan.slots.count(slot => is_counted(slot, shift))}",
+    "{filled(plan, mended.old_rosters.draft, shift)}",
+    "{filled(plan, mended.old_rosters.repaired, shift)}",
+    "{filled(plan, mended.published, shift)}",
   ]
 }
 
-fn filled(roster: [Holder], is_counted: [Bool]) -> Int {
+fn is_counted(slot: Slot, shift: Str?) -> Bool { shift is none or shift == slot.shift[..] }
+
+fn filled(plan: Plan, roster: [Holder], shift: Str?) -> Int {
+  proved require roster.size == plan.slots.size
+  claim result == held_on(plan, roster, shift)
+
   var count = 0
   for at, holder in roster {
-    if is_counted[at] and holder is not none { count += 1 }
+    if is_counted(plan.slots[at], shift) and holder is not none { count += 1 }
   }
 
   count
 }
 
 fn fairness(mended: Mended) -> Text {
+  claim any numbers_table(rows) returned laid_out {
+    rows.size == 1 + mended.plan.staff.size
+      and (every who in 0..mended.plan.staff.size { is_fairness_row(rows[1 + who], mended, who) })
+      and result.ends_with(laid_out)
+  }
+
   plan = mended.plan
   var rows: List<List<Text>> = [
     ["Staff", "Old weekend shifts", "Published", "Old hours", "Published", "Contracted"],
@@ -74,28 +120,54 @@ fn fairness(mended: Mended) -> Text {
   "WEEKEND FAIRNESS\n{weekend_spread(mended)}\n{numbers_table(rows)}"
 }
 
-// This leaves out anyone who couldn't work a weekend, since their 0 says nothing about fairness.
 fn weekend_spread(mended: Mended) -> Text {
-  plan = mended.plan
-  var before = List<Int>(), after = List<Int>()
+  before = weekend_range(mended.plan, mended.old_rosters.repaired)
+    else return "Nobody has a weekend shift that they could work."
+  after =
+    weekend_range(mended.plan, mended.published) else panic("both rosters have the same staff")
+  ranges = "old {range_text(before)}, published {range_text(after)}"
+  "Weekend shifts each, among those who can work one: {ranges}."
+}
+
+data Extremes { fewest: Int, most: Int }
+
+// This leaves out anyone who couldn't work a weekend, since their 0 says nothing about fairness.
+fn weekend_range(plan: Plan, roster: [Holder]) -> Extremes? {
+  proved require roster.size == plan.slots.size
+  claim (result is not none) == any person in plan.staff { could_work_a_weekend(plan, person) }
+  claim if result is some(range) {
+    someone_has(plan, roster, range.fewest)
+      and someone_has(plan, roster, range.most)
+      and every count: Int {
+        if someone_has(plan, roster, count) { range.fewest <= count <= range.most }
+      }
+  }
+
+  var counts = List<Int>()
   for who, person in plan.staff {
+    invariant every count in counts { someone_has(plan, roster, count) }
+    invariant every done in 0..who {
+      if could_work_a_weekend(plan, plan.staff[done]) {
+        any count in counts { count == rules.weekend_shifts(plan, roster, done) }
+      }
+    }
+
     if plan.slots.any(slot => slot.is_weekend and person.could_work(slot, plan.rest)) {
-      before.push(weekend_shifts(plan, mended.old_rosters.repaired, who))
-      after.push(weekend_shifts(plan, mended.published, who))
+      counts.push(weekend_shifts(plan, roster, who))
     }
   }
 
-  old_range = range_of(before) else return "Nobody has a weekend shift that they could work."
-  new_range = range_of(after) else panic("both lists have the same people")
-  "Weekend shifts each, among those who can work one: old {old_range}, published {new_range}."
+  Extremes { fewest: try counts.min(), most: try counts.max() }
 }
 
-fn range_of(counts: [Int]) -> Text? {
-  (fewest, most) = (try counts.min(), try counts.max())
-  if fewest == most { "{most}" } else { "{fewest} to {most}" }
+fn range_text(range: Extremes) -> Text {
+  if range.fewest == range.most { "{range.most}" } else { "{range.fewest} to {range.most}" }
 }
 
 fn weekend_shifts(plan: Plan, roster: [Holder], who: Size) -> Int {
+  proved require roster.size == plan.slots.size
+  claim result == rules.weekend_shifts(plan, roster, who)
+
   var count = 0
   for at, slot in plan.slots {
     if slot.is_weekend and roster[at] == who { count += 1 }

@@ -1,0 +1,207 @@
+"""A slow, plain model of reading a plan, the rules, the CSV and the report, from NOTES.md.
+
+It shares only the old scheduler with the program, and has Python's own dates and time zones. It
+doesn't search, but replays the trades that the report lists.
+"""
+
+import math
+import re
+import sys
+from dataclasses import dataclass
+from datetime import date, datetime, timedelta
+from pathlib import Path
+from zoneinfo import ZoneInfo
+
+sys.path.insert(0, str(Path(__file__).parent.parent / "legacy"))
+import old_scheduler
+
+DAY = timedelta(days=1)
+WEEKDAYS = ["mon", "tue", "wed", "thu", "fri", "sat", "sun"]
+
+
+@dataclass
+class Slot:
+    day: date
+    shift: dict
+    skill: str
+    start: int
+    end: int
+    pin: int | None = None
+
+    @property
+    def post(self):
+        return {"date": str(self.day), "shift": self.shift["name"], "skill": self.skill}
+
+    @property
+    def is_weekend(self):
+        return self.day.weekday() >= 5
+
+    def __str__(self):
+        pinned = "" if self.pin is None else ", pinned"
+        day = f"{self.day:%a} {self.day.day} {self.day:%b}"
+        return f"{day} {self.shift['name']} ({self.skill}{pinned})"
+
+
+def seconds(hours):
+    return round(hours * 3600)
+
+
+class Ward:
+    def __init__(self, plan):
+        self.plan, self.staff, self.rest = plan, plan["staff"], seconds(plan["rest_hours"])
+        self.names = [person["name"] for person in self.staff]
+        self.contracted = [seconds(person["contracted_hours"]) for person in self.staff]
+        self.leave = [[self.away(leave) for leave in person["leave"]] for person in self.staff]
+        ends = [person.get("last_shift_ended") for person in self.staff]
+        self.last_ended = [end and max(self.readings(end)) for end in ends]
+
+        first = date.fromisoformat(plan["month"] + "-01")
+        days = [first + n * DAY for n in range(31) if (first + n * DAY).month == first.month]
+        self.slots = [slot for day in days for slot in self.slots_on(day)]
+        self.slots.sort(key=lambda slot: slot.start)
+        for pin in plan["pins"]:
+            free = (slot for slot in self.slots if slot.pin is None)
+            slot = next(slot for slot in free if slot.post.items() <= pin.items())
+            slot.pin = self.names.index(pin["staff"])
+
+    def readings(self, wall):
+        local = datetime.fromisoformat(wall).replace(tzinfo=ZoneInfo(self.plan["time_zone"]))
+        return [int(local.replace(fold=fold).timestamp()) for fold in (0, 1)]
+
+    def away(self, leave):
+        back = date.fromisoformat(leave["last"]) + DAY
+        return min(self.readings(leave["first"])), max(self.readings(str(back)))
+
+    def slots_on(self, day):
+        for shift in self.plan["shifts"]:
+            last_day = day if shift["end"] > shift["start"] else day + DAY
+            start = min(self.readings(f"{day}T{shift['start']}"))
+            end = max(self.readings(f"{last_day}T{shift['end']}"))
+            for need in shift["needs"]:
+                if WEEKDAYS[day.weekday()] in need.get("days", WEEKDAYS):
+                    for _ in range(need["count"]):
+                        yield Slot(day, shift, need["skill"], start, end)
+
+    def name(self, who):
+        return "" if who is None else self.names[who]
+
+    def old_rosters(self):
+        slots = [
+            old_scheduler.Slot(slot.start, slot.end, slot.skill, slot.is_weekend, slot.pin)
+            for slot in self.slots
+        ]
+        skills = [person["skills"] for person in self.staff]
+        staff = map(old_scheduler.Person, skills, self.contracted, self.leave, self.last_ended)
+        scheduler = old_scheduler.Scheduler(slots, list(staff), self.rest)
+        return scheduler.draft(), scheduler.repair()
+
+    def replay(self, start, trades):
+        roster, labels = list(start), [str(slot) for slot in self.slots]
+        for line in [] if trades == ["None."] else trades:
+            trade = re.fullmatch(r"(\d+\.)? +(.+) takes (.+\))(?: from (.+))?", line)
+            number, taker, label, giver = trade.groups("")
+            assert bool(number) != bool(giver), line
+            at = list(zip(labels, map(self.name, roster))).index((label, giver))
+            roster[at] = self.names.index(taker)
+        return roster
+
+    def held(self, roster, who):
+        return [slot for slot, holder in zip(self.slots, roster) if holder == who]
+
+    def reasons(self, roster, at, who):
+        """Says why a person can't hold a slot along with their others."""
+        slot, others = self.slots[at], self.held(roster[:at] + [None] + roster[at + 1 :], who)
+        if slot.skill not in self.staff[who]["skills"]:
+            return ["lacks the skill"]
+        if any(start < slot.end and slot.start < end for start, end in self.leave[who]):
+            return ["on leave"]
+
+        found = [
+            f"too close to {other}"
+            for other in others
+            if max(other.start - slot.end, slot.start - other.end) < self.rest
+        ]
+        if self.last_ended[who] and slot.start - self.last_ended[who] < self.rest:
+            found.append("too little rest after last month")
+        excess = sum(each.end - each.start for each in others + [slot]) - self.contracted[who]
+        if excess > 0:
+            found.append(f"would be {math.ceil(excess / 36) / 100:g} h over contract")
+        return found
+
+    def check_rules(self, roster):
+        for at, (slot, who) in enumerate(zip(self.slots, roster)):
+            assert slot.pin in (None, who), slot
+            assert who is None or not self.reasons(roster, at, who), slot
+
+    def sheet(self, roster):
+        rows = [["date", "shift", "start", "end", "skill", "staff", "note"]]
+        for slot, who in zip(self.slots, roster):
+            note = "HOLE" if who is None else "" if slot.pin is None else "pinned"
+            shift = [slot.shift[key] for key in ("name", "start", "end")]
+            rows.append([str(slot.day), *shift, slot.skill, self.name(who), note])
+        return rows
+
+    def summary(self, old, published):
+        month, count = self.plan["month"], published.count(None)
+        holes = "1 hole" if count == 1 else f"{count} holes"
+        return f"Roster for {month}: {holes}, where the old scheduler leaves {old.count(None)}."
+
+    def coverage(self, *rosters):
+        def row(label, places):
+            filled = (sum(roster[at] is not None for at in places) for roster in rosters)
+            return [label, str(len(places)), *map(str, filled)]
+
+        by_shift = {}
+        for at, slot in enumerate(self.slots):
+            by_shift.setdefault(slot.shift["name"], []).append(at)
+        return [
+            ["Shift", "Needed", "Draft", "Old", "Published"],
+            *(row(shift, places) for shift, places in by_shift.items()),
+            row("Total", range(len(self.slots))),
+        ]
+
+    def weekends(self, roster, who):
+        return sum(slot.is_weekend for slot in self.held(roster, who))
+
+    def weekend_spread(self, old, published):
+        empty = [None] * len(self.slots)
+        weekend = [at for at, slot in enumerate(self.slots) if slot.is_weekend]
+        people = range(len(self.staff))
+        able = [who for who in people if any(not self.reasons(empty, at, who) for at in weekend)]
+        if not able:
+            return "Nobody has a weekend shift that they could work."
+
+        def spread(roster):
+            counts = [self.weekends(roster, who) for who in able]
+            return " to ".join(map(str, sorted({min(counts), max(counts)})))
+
+        spreads = f"old {spread(old)}, published {spread(published)}"
+        return f"Weekend shifts each, among those who can work one: {spreads}."
+
+    def fairness(self, *rosters):
+        rows = [
+            ["Staff", "Old weekend shifts", "Published", "Old hours", "Published", "Contracted"]
+        ]
+        for who, name in enumerate(self.names):
+            weekends = [str(self.weekends(roster, who)) for roster in rosters]
+            held = (self.held(roster, who) for roster in rosters)
+            worked = [sum(slot.end - slot.start for slot in slots) for slots in held]
+            hours = [f"{round(length / 3600, 2):g}" for length in [*worked, self.contracted[who]]]
+            rows.append([name, *weekends, *hours])
+        return rows
+
+    def holes(self, roster):
+        lines, previous = [], None
+        for number, at in enumerate((at for at, who in enumerate(roster) if who is None), 1):
+            slot = self.slots[at]
+            lines.append(f"{number}. {slot}")
+            if slot == previous:
+                lines.append("The same as above.")
+                continue
+            previous = slot
+            lines += [
+                f"{person['name']}: {'; '.join(self.reasons(roster, at, who))}"
+                for who, person in enumerate(self.staff)
+                if slot.skill in person["skills"]
+            ] or ["Nobody on the staff has this skill."]
+        return lines or ["None."]

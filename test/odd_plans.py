@@ -1,0 +1,136 @@
+#!/usr/bin/env python3
+"""Runs the built program on awkward plans, and compares all that it writes with model.py's."""
+
+import csv
+import json
+import os
+import random
+import re
+import subprocess
+import sys
+from collections import Counter
+from datetime import date
+
+sys.dont_write_bytecode = True
+from model import DAY, WEEKDAYS, Ward
+
+# Each has a day of note, which is mostly when the clocks change. They're in the past, so that
+# Python's copy of the zone database agrees with Stet's.
+MONTHS = [
+    ("UTC", date(2024, 2, 29)),
+    ("Asia/Kolkata", date(2023, 12, 31)),
+    ("Europe/London", date(2024, 3, 31)),
+    ("Europe/London", date(2024, 10, 27)),
+    ("America/Havana", date(2024, 3, 10)),  # Midnight is skipped.
+    ("America/Havana", date(2020, 11, 1)),  # Midnight comes twice.
+    ("America/Santiago", date(2024, 4, 7)),  # The hour before midnight comes twice.
+    ("Australia/Lord_Howe", date(2023, 10, 1)),  # The change is half an hour.
+]
+TIMES = ["00:00", "00:30", "01:30", "02:10", "07:00", "14:20", "22:00", "23:30"]
+SKILLS = ["aide", "nurse", "charge"]
+NAMES = ["Ana", "Zoë", "Lee, Jo", 'Al "Doc" Roy', "O'Neil", "Total", "HOLE"]
+
+
+def odd_plan(seed):
+    rng = random.Random(seed)
+    zone, noted = MONTHS[seed % len(MONTHS)]
+    first_day = noted.replace(day=1)
+
+    def need():
+        need = {"skill": rng.choice(SKILLS), "count": rng.choice([0, 1, 1, 2])}
+        if rng.random() < 0.7:
+            need["days"] = rng.sample(WEEKDAYS, rng.randint(0, 5))
+        return need
+
+    def shift(name):
+        needs = [need() for _ in range(rng.randint(1, 3))]
+        return {"name": name, "start": rng.choice(TIMES), "end": rng.choice(TIMES), "needs": needs}
+
+    def leave():
+        day = rng.choice([first_day, noted - DAY, noted, first_day + rng.randint(-1, 31) * DAY])
+        before, after = rng.choices([0, 0, 0, 1, 5], k=2)
+        return {"first": str(day - before * DAY), "last": str(day + after * DAY)}
+
+    def person(name):
+        person = {
+            "name": name,
+            "skills": rng.sample(SKILLS, rng.randint(1, 3)),
+            "contracted_hours": rng.choice([0, 37.33, 80, 150.5, 400]),
+            "leave": [leave() for _ in range(rng.randint(0, 3))],
+        }
+        if rng.random() < 0.4:
+            person["last_shift_ended"] = f"{first_day}T{rng.choice(TIMES)}"
+        return person
+
+    plan = {
+        "month": f"{noted:%Y-%m}",
+        "time_zone": zone,
+        "rest_hours": rng.choice([0, 11, 11.25, 30]),
+        "shifts": [shift(name) for name in ["ward", "on call", "clinic"][: rng.randint(1, 3)]],
+        "staff": [person(name) for name in rng.sample(NAMES, rng.randint(0, len(NAMES)))],
+        "pins": [],
+    }
+
+    # The pins are ones that can be kept, since the plan would be refused otherwise.
+    ward = Ward(plan)
+    pinned = [None] * len(ward.slots)
+    for at in rng.sample(range(len(pinned)), len(pinned) // 8):
+        free = [who for who in range(len(ward.staff)) if not ward.reasons(pinned, at, who)]
+        if free:
+            pinned[at] = rng.choice(free)
+            plan["pins"].append(ward.slots[at].post | {"staff": ward.name(pinned[at])})
+    return plan
+
+
+def check(plan):
+    """Returns the report."""
+    with open("plan.json", "w") as file:
+        json.dump(plan, file)
+    command = [os.environ["PROGRAM"], "plan.json", "roster.csv"]
+    report = subprocess.check_output(command, encoding="utf-8")
+    summary, coverage, fairness, trades, holes = map(str.splitlines, report.split("\n\n"))
+
+    ward = Ward(plan)
+    draft, old = ward.old_rosters()
+    published = ward.replay(draft if "made on the draft," in trades[0] else old, trades[1:])
+    ward.check_rules(published)
+    assert published.count(None) <= old.count(None)
+
+    with open("roster.csv", encoding="utf-8-sig", newline="") as file:
+        assert list(csv.reader(file)) == ward.sheet(published)
+    assert summary[0] == ward.summary(old, published)
+    assert cells(coverage[1:]) == ward.coverage(draft, old, published)
+    assert fairness[1] == ward.weekend_spread(old, published)
+    assert cells(fairness[2:]) == ward.fairness(old, published)
+    assert [line.strip() for line in holes[1:]] == ward.holes(published)
+    return report
+
+
+def cells(table):
+    return [re.split(r"  +", line) for line in table]
+
+
+# The plans have to reach each of these, or the comparison would say little about it.
+PHRASES = [
+    ": 0 holes",
+    ": 1 hole,",
+    ") from ",
+    ", pinned)",
+    "on leave",
+    "too close to",
+    "after last month",
+    "over contract",
+    "The same as above",
+    "Nobody on the staff",
+    "Nobody has a weekend shift",
+]
+
+seen = Counter()
+for seed in range(240):
+    try:
+        report = check(odd_plan(seed))
+    except Exception as error:
+        error.add_note(f"with seed {seed}")
+        raise
+    seen.update(phrase for phrase in PHRASES if phrase in report)
+assert set(seen) == set(PHRASES), seen

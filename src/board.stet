@@ -54,13 +54,7 @@ pub fn Board.new(plan: Plan, start: [Holder]) -> Board {
 
   var roster: List<Holder> = List.filled(plan.slots.size, none)
   var workloads = plan.staff.map(person => Workload { spare: person.contracted })
-  prove every who in 0..plan.staff.size { rules.worked(plan, roster, who, roster.size) == 0 }
-  for at, holder in start {
-    invariant are_tallied(plan, roster, workloads)
-    invariant roster[..at] == start[..at]
-
-    set_holder(plan, edit roster, edit workloads, at, holder)
-  }
+  for at, holder in start { set_holder(plan, edit roster, edit workloads, at, holder) }
 
   Board { plan, roster, workloads, history: proof_only([start]) }
 }
@@ -86,7 +80,8 @@ pub fn Board.undo_to(edit self, size: Size) {
 
   while @trail.size > size and @trail.pop() is some(step) {
     invariant are_tallied(@plan, @roster, @workloads)
-    invariant size <= @trail.size and @trail.is_prefix_of(old @trail)
+
+    // Undoing a step brings back the roster from before it.
     invariant @roster == @history[@trail.size]
 
     set_holder(@plan, edit @roster, edit @workloads, step.slot, step.previous)

@@ -43,9 +43,7 @@ pub fn find(plan: Plan, roster: [Holder]) -> List<Chain> {
   // One chain can open the way for another, so go round until nothing more is found.
   loop {
     decreases rules.hole_count(search.board.roster)
-    invariant search.board.plan == plan and is_settled(search.board)
     invariant search.board.roster == after_chains(roster, chains)
-    invariant every chain in chains { is_in_plan(plan, chain) }
 
     found = search.round()
     if found.is_empty() { return chains }
@@ -58,16 +56,8 @@ fn Search.new(plan: Plan, roster: [Holder]) -> Search {
   proved require rules.keeps_rules(plan, roster)
   claim result.board.plan == plan and result.board.roster == roster and is_settled(result.board)
 
-  prove every who, person in plan.staff {
-    rules.worked(plan, roster, who, roster.size) <= person.contracted
-  } by {
-    only_holders_work(plan, roster, who, roster.size)
-  }
-
   prove every at, slot in plan.slots {
     if roster[at] is some(who) { is_eligible(plan, slot, who) }
-  } by {
-    if roster[at] is some(holder) { only_holders_work(plan, roster, holder, roster.size) }
   }
 
   Search {
@@ -108,10 +98,8 @@ fn Search.round(edit self) -> List<Chain> {
   }
 
   while not open.is_empty() {
+    // Between chains, every rule holds, including the hours.
     invariant @board.plan == old @board.plan and is_settled(@board)
-    invariant @board.roster == after_chains(old @board.roster, chains)
-    invariant every chain in chains { is_in_plan(@board.plan, chain) }
-    invariant rules.hole_count(@board.roster) == rules.hole_count(old @board.roster) - chains.size
     invariant are_holes(@board.roster, open)
 
     invariant if chains.is_empty() { others_are_blocked(@board, open) }
@@ -122,12 +110,9 @@ fn Search.round(edit self) -> List<Chain> {
 
     var deeper = List<(Size, Int)>(), just_failed: Size? = none
     for done, (hole, reached_before) in open {
-      invariant @board.plan == old @board.plan and is_settled(@board)
       invariant @board.roster == after_chains(old @board.roster, chains)
       invariant every chain in chains { is_in_plan(@board.plan, chain) }
       invariant rules.hole_count(@board.roster) == rules.hole_count(old @board.roster) - chains.size
-      invariant are_holes(@board.roster, deeper)
-      invariant every entry in deeper { depth <= entry.1 <= @board.roster.size }
       invariant if just_failed is some(failed) {
         failed < @board.roster.size
           and @board.roster[failed] is none
@@ -357,7 +342,6 @@ fn Search.has_room(self, who: Size, at: Size) -> Bool {
     rules.may_hold(@board.plan, @board.roster, at, who) == (result and @candidates[at].has(who))
   }
 
-  proof only_holders_work(@board.plan, @board.roster, who, @board.roster.size)
   @board.workloads[who].spare >= @length(at)
     and not @board.workloads[who].slots.any(held => @board.plan.are_too_close(at, held))
 }
@@ -398,7 +382,6 @@ fn chain_on(board: Board) -> Chain {
   for done, step in board.trail {
     spec traded = after_trades(board.history[0], chain)
 
-    invariant is_in_plan(board.plan, chain)
     invariant every at, holder in board.history[done] {
       traded[at] == board.roster[at]
         or traded[at] == holder

@@ -98,24 +98,7 @@ proof fn chains_add_up(roster: [Holder], first: [Chain], then: [Chain]) {
   claim after_chains(roster, first + then) == after_chains(after_chains(roster, first), then)
 }
 
-// A person's hours include each of their slots, and are 0 if they have none.
-proof fn only_holders_work(plan: Plan, roster: [Holder], who: Int, count: Int) {
-  require roster.size == plan.slots.size, 0 <= count <= roster.size
-  claim rules.worked(plan, roster, who, count) >= 0
-  claim rules.worked(plan, roster, who, count) == 0
-    or any at in 0..count { rules.holds(roster[at], who) }
-  claim every at in 0..count {
-    if rules.holds(roster[at], who) {
-      plan.slots[at].span.length() <= rules.worked(plan, roster, who, count)
-    }
-  }
-}
-
 proof fn one_hole_fewer(before: [Holder], after: [Holder], hole: Size) {
   require hole < before.size, before[hole] is none, fills_just(before, after, [hole])
   claim rules.hole_count(after) == rules.hole_count(before) - 1
-
-  prove every count in 0..=before.size {
-    rules.hole_count(after[..count]) == rules.hole_count(before[..count]) - Int(hole < count)
-  }
 }

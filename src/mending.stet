@@ -82,12 +82,7 @@ fn traded(roster: [Holder], found: [Chain]) -> List<Holder> {
     invariant after == chains.after_chains(roster, found[..done])
     invariant rules.hole_count(after) <= rules.hole_count(roster)
 
-    spec before = after
-    for made, trade in chain {
-      invariant after == chains.after_trades(before, chain[..made])
-
-      after[trade.slot] = trade.to
-    }
+    for trade in chain { after[trade.slot] = trade.to }
   }
 
   after

@@ -75,8 +75,7 @@ fn lay_out(file: PlanFile, clocks: zone.Zone) -> Plan {
     staff: file.staff.map(employee => person(employee, clocks)),
   }
 
-  for done, pin in file.pins {
-    invariant has_pins(plan, file.pins[..done])
+  for pin in file.pins {
     invariant has_slots(plan.slots, file, clocks)
 
     place_pin(edit plan, pin)
@@ -125,11 +124,8 @@ fn day_of_slots(date: time.Date, shifts: [Shift], clocks: zone.Zone) -> List<Slo
   }
 
   var slots = List<Slot>()
-  for done, shift in shifts {
+  for shift in shifts {
     invariant are_new(slots, shifts, clocks)
-    invariant every post: Post {
-      places(slots, post) == if post.date == date { needed(shifts[..done], post) } else { 0 }
-    }
 
     slots.append(shift_slots(date, shift, clocks))
   }

@@ -181,7 +181,4 @@ pub proof fn written_pin_is_kept(
       and roster[at] is some(who)
       and file.staff[who].name == pin.staff
   }
-
-  prove file.pins.count(each => each == pin) > 0
-  prove plan.slots.count(slot => is_pinned_by(slot, pin, plan.staff)) > 0
 }

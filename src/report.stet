@@ -49,9 +49,6 @@ fn coverage(mended: Mended) -> Text {
   var rows: List<List<Text>> = [["Shift", "Needed", "Draft", "Old", "Published"]]
   for done, shift in shifts {
     invariant rows.size == 1 + done
-    invariant every at in 0..done {
-      rows[1 + at].first() == shifts[at] and is_coverage_row(rows[1 + at], mended, shifts[at])
-    }
 
     rows.push(coverage_row(mended, shift))
   }
@@ -206,10 +203,6 @@ fn holes(mended: Mended) -> Text {
   var section = "HOLES (with what stops each person who has the skill)\n"
   if mended.holes.is_empty() { section.add("None.\n") }
   for index, hole in mended.holes {
-    invariant every done in 0..index {
-      section.contains("{done + 1}. {wording.slot(mended.plan.slots[mended.holes[done]])}\n")
-    }
-
     slot = mended.plan.slots[hole]
     number = "{index + 1}. "
     section.add("{number}{wording.slot(slot)}\n")

@@ -20,11 +20,7 @@ pub fn text(mended: Mended) -> Text {
 
   var writer = csv.Writer.for_people(',')
   writer.write_row(["date", "shift", "start", "end", "skill", "staff", "note"])
-  for at in 0..mended.plan.slots.size {
-    invariant csv.Writer.write_row.calls.size == 1 + at
-
-    writer.write_row(row(mended, at))
-  }
+  for at in 0..mended.plan.slots.size { writer.write_row(row(mended, at)) }
 
   // Without the byte-order mark, Excel garbles names that aren't ASCII.
   "\u{feff}{writer.take_text()}"

@@ -4,6 +4,7 @@ import ./samples { person, plan_of, random_plan, slot, span }
 
 // Describes each chain by its trades, as "slot:from>to".
 fn described(plan: Plan, roster: [Holder]) -> List<Text> {
+  expect audit.breaches(plan, roster) == []  // The search is only ever given a safe roster.
   find(plan, roster).map(chain => {
     chain.map(trade => "{trade.slot}:{trade.from.map(who => "{who}") else ""}>{trade.to}").join(" ")
   })
@@ -40,7 +41,7 @@ test "a short chain is chosen over a long one" {
 }
 
 test "a chain forks when a night clashes with the days on both sides" {
-  plan = plan_of([slot(14), slot(22, "b"), slot(31)], [person("ab"), person("a"), person("a")])
+  plan = plan_of([slot(14), slot(22, "b"), slot(33)], [person("ab"), person("a"), person("a")])
   expect described(plan, [0, none, 0]) == ["1:>0 0:0>1 2:0>2"]
 }
 

@@ -83,6 +83,12 @@ test "a pin during leave is refused" {
   expect saved() == "last time's"
 }
 
+test "a pin for someone without the skill is refused" {
+  expect run_on(saturdays.replace(`"staff": "Ben"`, `"staff": "Zoë"`)) == 2
+  expect Log.lines[1..] == ["  Zoë can't work Sat 27 Feb late (nurse, pinned): lacks the skill"]
+  expect saved() == "last time's"
+}
+
 test "the roster can't overwrite the plan" {
   expect run_on(saturdays, roster: "plan.json") == 2
   expect Fs.files["plan.json"] == saturdays.bytes
@@ -90,6 +96,48 @@ test "the roster can't overwrite the plan" {
 
 test "a roster that can't be saved exits with 1" {
   expect run_on(saturdays, roster: "nowhere/roster.csv") == 1 and Stdout.out == ""
+}
+
+test "a disk that fails at any point leaves last time's roster or the whole new one" {
+  expect run_on(saturdays) == 0
+  whole = saved()
+  Fs.failing_changes = [each(0..10)]
+  code = run_on(saturdays)
+  expect code == 0 or code == 1
+  expect saved() == whole or (code == 1 and saved() == "last time's")
+}
+
+test "a power cut at any point leaves last time's roster or the whole new one" {
+  expect run_on(saturdays) == 0
+  whole = saved()
+  io.save("roster.csv", "last time's")
+  changes = each(0..10)
+  Disk.power_loss_after = changes
+  code = main()
+  Disk.restart(each(0..4))
+
+  // The earliest cut comes before the plan is read.
+  expect code == 0 or code == if changes == 0 { 2 } else { 1 }
+  expect saved() == whole or (code != 0 and saved() == "last time's")
+}
+
+test "a command line without both files exits with 2" {
+  Env.arguments = ["plan.json"]
+  expect main() == 2 and Log.lines[0].contains("ROSTER")
+}
+
+test "nothing is published if the old scheduler gives no answer" {
+  OldScheduler.schedule.answer_next(each(:timed_out, :canceled, :malformed))
+  expect run_on(saturdays) == 1
+  expect Log.lines == ["mend-roster: the old scheduler failed: it gave no answer"]
+  expect saved() == "last time's"
+}
+
+test "nothing is published if the old scheduler's rosters don't fit the plan" {
+  OldScheduler.schedule.answer_next(:ok(OldRosters { draft: [], repaired: [] }))
+  expect run_on(saturdays) == 1
+  expect Log.lines[1..] == ["  the roster doesn't match the plan's slots and staff"]
+  expect saved() == "last time's"
 }
 
 test "nothing is published if the old scheduler fails" {

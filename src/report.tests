@@ -48,6 +48,14 @@ test "each chain is told from its hole onward" {
   ]
 }
 
+test "the report says when the trades start from the old roster" {
+  // On the draft, P0 is given the long slot, and has no hours left for the two short ones.
+  slots = [slot(0), slot(24, hours: 4), slot(48, hours: 4)]
+  rosters = OldRosters { draft: [none, none, none], repaired: [none, 0, 0] }
+  expect trades(mending.mend(plan_of(slots, [person(hours: 8)]), rosters)).lines()
+    == ["TRADES (made on the old roster, since those on the draft left more holes)", "None."]
+}
+
 test "an empty plan has a report" {
   report = text(mending.mend(plan_of([], []), OldRosters { draft: [], repaired: [] }))
   expect report.contains("Nobody has a weekend shift") and report.contains("None.")

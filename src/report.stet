@@ -14,6 +14,10 @@ pub fn text(mended: Mended) -> Text {
     result.contains("{index + 1}. {wording.slot(mended.plan.slots[hole])}\n")
   }
 
+  // The sections, which have their own claims, are all there.
+  claim result.starts_with(summary(mended)) and result.ends_with(holes(mended))
+  claim result.contains(coverage(mended)) and result.contains(fairness(mended))
+
   [summary(mended), coverage(mended), fairness(mended), trades(mended), holes(mended)].join("\n")
 }
 
@@ -99,6 +103,8 @@ fn fairness(mended: Mended) -> Text {
       and result.ends_with(laid_out)
   }
 
+  claim result.contains(weekend_spread(mended))
+
   plan = mended.plan
   var rows: List<List<Text>> = [
     ["Staff", "Old weekend shifts", "Published", "Old hours", "Published", "Contracted"],
@@ -118,6 +124,11 @@ fn fairness(mended: Mended) -> Text {
 }
 
 fn weekend_spread(mended: Mended) -> Text {
+  claim if weekend_range(mended.plan, mended.old_rosters.repaired) is some(was) {
+    weekend_range(mended.plan, mended.published) is some(now)
+      and result.ends_with(": old {range_text(was)}, published {range_text(now)}.")
+  }
+
   before = weekend_range(mended.plan, mended.old_rosters.repaired)
     else return "Nobody has a weekend shift that they could work."
   after =
@@ -200,19 +211,43 @@ fn holes(mended: Mended) -> Text {
     result.contains("{index + 1}. {wording.slot(mended.plan.slots[hole])}\n")
   }
 
+  claim every index in 0..mended.holes.size { result.contains(hole_entry(mended, index)) }
+
   var section = "HOLES (with what stops each person who has the skill)\n"
   if mended.holes.is_empty() { section.add("None.\n") }
-  for index, hole in mended.holes {
-    slot = mended.plan.slots[hole]
-    number = "{index + 1}. "
-    section.add("{number}{wording.slot(slot)}\n")
+  for index in 0..mended.holes.size {
+    invariant every done in 0..index { section.contains(hole_entry(mended, done)) }
 
-    is_repeat = index > 0 and mended.plan.slots[mended.holes[index - 1]] == slot
-    lines: List<Text> = if is_repeat { ["The same as above."] } else { blockers(mended, hole) }
-    section.add(lines.map(line => "{" ".repeat(number.size)}{line}\n").join(""))
+    section.add(hole_entry(mended, index))
   }
 
   section
+}
+
+fn hole_entry(mended: Mended, index: Size) -> Text {
+  proved require index < mended.holes.size
+
+  spec listed = mended.plan.slots[mended.holes[index]]
+  claim result.starts_with("{index + 1}. {wording.slot(listed)}\n")
+
+  // The reasons are only left out if the hole above is for the same shift and skill.
+  claim (index > 0 and mended.plan.slots[mended.holes[index - 1]] == listed)
+    or every line in blockers(mended, mended.holes[index]) { result.contains(line) }
+
+  hole = mended.holes[index]
+  slot = mended.plan.slots[hole]
+  number = "{index + 1}. "
+  is_repeat = index > 0 and mended.plan.slots[mended.holes[index - 1]] == slot
+  lines: List<Text> = if is_repeat { ["The same as above."] } else { blockers(mended, hole) }
+
+  var entry = "{number}{wording.slot(slot)}\n"
+  for done, line in lines {
+    invariant every earlier in lines[..done] { entry.contains(earlier) }
+
+    entry.add("{" ".repeat(number.size)}{line}\n")
+  }
+
+  entry
 }
 
 fn blockers(mended: Mended, hole: Size) -> List<Text> {
@@ -232,9 +267,27 @@ fn blockers(mended: Mended, hole: Size) -> List<Text> {
 
 fn blocker(mended: Mended, hole: Size, who: Size) -> Text {
   proved require mended.holes.has(hole) and who < mended.plan.staff.size
+  claim result.starts_with("{mended.plan.staff[who].name}: ")
+  claim every reason in reasons(mended, hole, who) {
+    result.contains(wording.obstacle(mended.plan, reason))
+  }
 
   worded = reasons(mended, hole, who).map(obstacle => wording.obstacle(mended.plan, obstacle))
-  "{mended.plan.staff[who].name}: {worded.join("; ")}"
+  "{mended.plan.staff[who].name}: {in_one_line(worded)}"
+}
+
+fn in_one_line(phrases: [Text]) -> Text {
+  claim every phrase in phrases { result.contains(phrase) }
+
+  var line = ""
+  for done, phrase in phrases {
+    invariant every earlier in phrases[..done] { line.contains(earlier) }
+
+    if done > 0 { line.add("; ") }
+    line.add(phrase)
+  }
+
+  line
 }
 
 fn reasons(mended: Mended, hole: Size, who: Size) -> List<Obstacle> {

@@ -24,6 +24,13 @@ claim before io.save(path, contents, _) {
   }
 }
 
+// The roster is only saved once its file has been found not to be the plan's.
+claim before io.save(path, _, _) {
+  any io.is_same_file(plan_path, roster_path) returned is_same {
+    not is_same and roster_path == path and io.read(plan_path, _) returned _
+  }
+}
+
 // All that's printed, apart from help, is the report of the Mended whose sheet has been saved.
 claim before io.write_stdout(printed) {
   any report.text(mended) returned text { printed == text.bytes and was_saved(mended) }
@@ -125,7 +132,7 @@ fn run(options: Options) {
 }
 
 fn main() -> u8 {
-  // The exit code says whether the roster was saved, and whether its report was printed.
+  // The exit code says whether the save succeeded, and whether the report was printed.
   claim io.save.calls.size <= 1
   claim (result == 0 or result == 3) == (io.save returned _)
   claim (result == 0) == (io.write_stdout returned _)

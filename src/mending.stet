@@ -23,6 +23,10 @@ pub type Mended {
   claim rules.hole_count(@published) <= rules.hole_count(@old_rosters.repaired)
   claim lists_holes(@published, @holes)
   claim rules.every_hole_is_blocked(@plan, @published)
+  claim @published == chains.after_chains(
+    if @start is :draft { @old_rosters.draft } else { @old_rosters.repaired },
+    @chains,
+  )
 
 spec fn lists_holes(roster: [Holder], holes: [Size]) -> Bool {
   holes.size == rules.hole_count(roster)

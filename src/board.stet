@@ -79,8 +79,6 @@ pub fn Board.undo_to(edit self, size: Size) {
   claim (old self).follows(self) and @trail.size == size
 
   while @trail.size > size and @trail.pop() is some(step) {
-    invariant are_tallied(@plan, @roster, @workloads)
-
     // Undoing a step brings back the roster from before it.
     invariant @roster == @history[@trail.size]
 

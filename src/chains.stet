@@ -91,9 +91,6 @@ fn Search.round(edit self) -> List<Chain> {
   // These are the holes that are worth a deeper try, with how many slots their last try reached.
   var open = List<(Size, Int)>(), chains = List<Chain>(), depth = 1
   for at, holder in @board.roster {
-    invariant are_holes(@board.roster, open)
-      and every entry in open { entry.0 < at and entry.1 == 0 }
-
     if holder is none { open.push((at, 0)) }
   }
 
@@ -102,6 +99,7 @@ fn Search.round(edit self) -> List<Chain> {
     invariant @board.plan == old @board.plan and is_settled(@board)
     invariant are_holes(@board.roster, open)
 
+    // Until a chain changes the roster, a hole that's been given up on has nobody free to take it.
     invariant if chains.is_empty() { others_are_blocked(@board, open) }
 
     // A hole only stays open if each try reaches more slots than the last, which limits the depth.

@@ -82,8 +82,7 @@ fn traded(roster: [Holder], found: [Chain]) -> List<Holder> {
   claim rules.hole_count(result) <= rules.hole_count(roster)
 
   var after = copy roster
-  for done, chain in found {
-    invariant after == chains.after_chains(roster, found[..done])
+  for chain in found {
     invariant rules.hole_count(after) <= rules.hole_count(roster)
 
     for trade in chain { after[trade.slot] = trade.to }

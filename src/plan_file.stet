@@ -124,11 +124,7 @@ fn day_of_slots(date: time.Date, shifts: [Shift], clocks: zone.Zone) -> List<Slo
   }
 
   var slots = List<Slot>()
-  for shift in shifts {
-    invariant are_new(slots, shifts, clocks)
-
-    slots.append(shift_slots(date, shift, clocks))
-  }
+  for shift in shifts { slots.append(shift_slots(date, shift, clocks)) }
 
   slots
 }

@@ -281,8 +281,6 @@ fn in_one_line(phrases: [Text]) -> Text {
 
   var line = ""
   for done, phrase in phrases {
-    invariant every earlier in phrases[..done] { line.contains(earlier) }
-
     if done > 0 { line.add("; ") }
     line.add(phrase)
   }

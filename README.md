@@ -35,15 +35,26 @@ example/ward.json is a whole one. A field marked ? can be left out.
 | `pins`? | each with `date`, `shift`, `skill` and `staff` |
 
 ## What's proved
-- **The audit is exact.** It passes a roster just when nobody works during leave, without their rest, without the skill or beyond their hours, and every pinned shift is held by its person. src/rules.stet states those rules.
-- **Nothing is saved unless both rosters have passed that audit,** whatever Python returns. So those rules are checked on every run: the search isn't proved to keep them, and if it broke one, the program would stop without publishing.
-- **The published roster has no more holes than the old scheduler's.**
-- **The list of holes has every hole, once, and nothing else.**
+src/rules.stet states the rules of a roster, src/plan_file_spec.stet what a plan's file means, and src/report_spec.stet what the report's figures mean. The proofs trust Stet's libraries. Those about the report say what its text contains, and not that it has nothing else.
+
+- **Reading a plan loses nothing.** A plan that's accepted has every person's skills, hours and periods of leave, every pin, and just the slots that its shifts ask for, at their times. The proof starts from the parsed JSON and the time zone's rules.
+- **The audit is exact.** It passes a roster just when nobody works during leave, without their rest, without the skill or beyond their hours, and every pinned shift is held by its person.
+- **The search keeps those rules,** so the published roster always passes the audit. Making the search's trades, in order, gives that roster.
+- **Mending gives a roster whenever the old scheduler's two pass the audit.** It ends, and it can't panic unless it runs out of stack or one person's shifts come to 100 billion years. Time and memory aren't bounded.
+- **The published roster has no more holes than the old scheduler's,** and none that someone could take without a trade.
+- **What's saved is that roster,** made from the plan that the command line names and the rosters that the old scheduler returned for it. It's the only file that's saved, and only once it's been found not to be the plan's. The report is of the same roster, and is only printed once that's saved. Apart from `--help`, the exit code is 0 just when both succeeded.
+- **Every hole is shown.** The list of holes has each once, and nothing else. The CSV has a row for each slot, with its date, shift, skill and holder, marked HOLE just when it's a hole. The report has a numbered line for each hole. For the CSV, the proof stops at the cells that are given to the library.
+- **The reasons for a hole are true, and none is missing,** for each person who has the skill. Someone on leave is given that reason alone, and a hole that's just like the one above it doesn't repeat them.
+- **The report's counts are right:** the holes in both rosters, each shift's coverage, each person's weekend shifts, and the fewest and most that anyone has who could work one. For the tables, the proof stops at the cells that are laid out.
+
+## What's checked on every run
+- Nothing is proved about Python, so both of the old scheduler's rosters are audited. It's proved that nothing is saved unless they pass.
 
 ## What's only tested
-- Reading the plan, which includes turning dates, leave and pins into the times and slots that the proofs speak of.
-- Writing the roster and the list of holes out as CSV and as the report, and the report's figures and reasons.
-- The old scheduler.
-- How much the search finds. It isn't exhaustive, so a listed hole may still be fillable. In 500 small, crowded plans, trying every rearrangement could fill 6 of the 1,420 holes that it left.
+- That a valid plan is accepted and published, and that a malformed one is refused with its reason. Nothing outside mending is proved not to panic.
+- How slots, reasons, ranges and trades are worded, including whom a shift is taken from; the tables' headings and layout; the hours in the report; and the times and quoting in the CSV.
+- That the roster's file is replaced whole or not at all, if the disk fails or the power is cut.
+- The old scheduler, and the glue that calls it.
+- Which chain and which taker the search prefers, and how much it finds. It isn't exhaustive, so a listed hole may still be fillable by trades. In 500 small, crowded plans, trying every rearrangement could fill 6 of the 1,420 holes that it left.
 
-test/wards.py checks the built program's files against the rules, on made-up wards of up to 120 staff.
+test/odd_plans.py compares the built program's CSV and report with a plain model's, on 240 awkward plans. They have several periods of leave for one person, leave from the month before, and changes of the clocks. test/wards.py checks its files against the rules, on made-up wards of up to 120 staff.

@@ -67,6 +67,13 @@ test "nobody is rostered in any of their periods of leave" {
   ]
 }
 
+test "a last shift that's given a date and no time doesn't cost anyone their rest" {
+  // Ana worked until 22:00 on the Sunday, so she can't start at 07:00 on Monday the 1st.
+  mondays = saturdays.replace(`["sat"]}]},`, `["sat", "mon"]}]},`)
+  expect run_on(mondays.replace(`"Ana",`, `"Ana", "last_shift_ended": "2027-01-31",`)) == 2
+  expect Log.lines[0].contains("staff[0].last_shift_ended") and saved() == "last time's"
+}
+
 test "a plan that's missing or wrong exits with 2" {
   Env.arguments = ["x", "roster.csv"]
   expect main() == 2 and Log.lines == [`mend-roster: "x": no such file or folder`]

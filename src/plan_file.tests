@@ -54,6 +54,35 @@ test "leave covers whole days, and a pin takes one slot" {
   expect plan.slots.count(slot => slot.pinned_to is not none) == 1
 }
 
+// Reads when Ben's last shift ended, from this text in place of the sample's.
+fn last_shift_end(written: Str) -> Int? {
+  plan = read(sample.replace("2027-03-01T06:00", written)) catch _ { return none }
+  plan.staff[1].last_shift_ended
+}
+
+test "the end of a last shift is never read as earlier than it was, whatever is left out" {
+  (written, ended) = each(
+    ("2027-02-28T22:45", "2027-02-28T22:45:00Z"),
+    ("2027-02-28 22:45:00.000", "2027-02-28T22:45:00Z"),
+    ("2027-02-28T24:00", "2027-03-01T00:00:00Z"),
+    ("20270228T2245", "2027-02-28T22:45:00Z"),
+    ("2027-W08-7T22:45", "2027-02-28T22:45:00Z"),
+    ("2027-059T22:45", "2027-02-28T22:45:00Z"),
+  )
+  for size in 0..=written.size {
+    if last_shift_end(written[..size]) is some(second) { expect second == instant(ended) }
+  }
+}
+
+test "the end of a last shift is read exactly, or refused if it's partway through a second" (
+  time_of_day: time.TimeOfDay,
+) {
+  whole = time.TimeOfDay { ..time_of_day, ms: 0 }
+  second = instant("2027-02-28T00:00:00Z") + whole.ms_since_midnight() / 1000
+  expect last_shift_end("2027-02-28T{whole}") == second
+  expect time_of_day == whole or last_shift_end("2027-02-28T{time_of_day}") is none
+}
+
 // Reads Ana's leave, given as first and last days, in place of the sample's.
 fn leave_in(time_zone: Str, periods: [(Str, Str)]) -> List<Span> {
   written = periods.map(((first, last)) => "\{\"first\": \"{first}\", \"last\": \"{last}\"}")

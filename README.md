@@ -31,7 +31,7 @@ example/ward.json is a whole one. A field marked ? can be left out.
 | `time_zone`? | such as `"Europe/London"`, so that a change of the clocks is counted. The default is UTC. |
 | `rest_hours` | the least time from the end of a person's shift to the start of their next |
 | `shifts` | each with `name`, `start`, `end` and `needs`. A need has `skill`, `count` and `days`?, such as `["sat", "sun"]`. |
-| `staff` | each with `name`, `skills`, `contracted_hours` for the month, `leave`? as `first` and `last` dates, and `last_shift_ended`? from the month before |
+| `staff` | each with `name`, `skills`, `contracted_hours` for the month, `leave`? as `first` and `last` dates, and `last_shift_ended`? from the month before, such as `"2027-03-01T07:30"` |
 | `pins`? | each with `date`, `shift`, `skill` and `staff` |
 
 ## What's proved

@@ -35,7 +35,24 @@ data Employee {
   skills: List<Name>,
   contracted_hours: Hours,
   leave: List<Leave> = [],
-  last_shift_ended: zone.LocalTime?,
+  last_shift_ended: ShiftEnd?,
+}
+
+// A LocalTime alone would take a missing time for midnight, which would cut someone's rest short.
+data ShiftEnd { wall: zone.LocalTime }
+
+ShiftEnd is Shown {
+  fn text(self) -> Text { "{@wall}" }
+}
+
+ShiftEnd is FromText {
+  misfit = "must be a date and a time, with no zone or fraction, such as 2027-03-01T07:30"
+
+  fn read(text: Str) -> ShiftEnd? {
+    wall = try zone.LocalTime.read(text)
+    has_minutes = text.has(':')
+    if has_minutes and wall.time.ms == 0 { ShiftEnd { wall } } else { none }
+  }
 }
 
 data Leave { first: time.Date, last: time.Date } where first <= last, "ends before it starts"
@@ -186,7 +203,7 @@ fn person(employee: Employee, clocks: zone.Zone) -> Person {
       start: earliest(midnight(leave.first), clocks),
       end: latest(midnight(day_after(leave.last)), clocks),
     }),
-    last_shift_ended: employee.last_shift_ended.map(ended => latest(ended, clocks)),
+    last_shift_ended: employee.last_shift_ended.map(ended => latest(ended.wall, clocks)),
   }
 }
 

@@ -187,6 +187,8 @@ test "a mistake in the file is named" {
   expect refusal("Ana", `A\nna`).contains("control character")
   expect refusal("2027-03-03", "2027-03-01").contains("ends before it starts")
   expect refusal("2027-03-03", "9999-12-31") == "9999-12-31 is too late, as no day follows it"
+  expect refusal("T06:00", "").contains("must be a date and a time")
+  expect refusal("T06:00", "[GMT+08:00]").contains("must be a date and a time")
   expect refusal("12:30", "12:30:01").contains("whole minute")
   expect refusal(`"2027-03"`, `"0000-03"`).contains("year 0")
   expect refusal("150", "-1").contains("staff[0].contracted_hours")

@@ -25,7 +25,7 @@ spec fn is_person(person: Person, employee: Employee, clocks: zone.Zone) -> Bool
       is_leave(person.leave[at], employee.leave[at], clocks)
     })
     and match employee.last_shift_ended {
-      some(wall) => person.last_shift_ended is some(ended) and is_end(ended, wall, clocks)
+      some(end) => person.last_shift_ended is some(ended) and is_end(ended, end.wall, clocks)
       none => person.last_shift_ended is none
     }
 }

@@ -81,6 +81,18 @@ test "a plan that's missing or wrong exits with 2" {
   expect saved() == "last time's"
 }
 
+test "someone who's listed twice isn't rostered in their leave under a name that looks the same" {
+  pasted = "\{\"name\": \"Ben\u{200b}\", \"skills\": [\"charge\"], \"contracted_hours\": 40},"
+  expect run_on(saturdays.replace(`"staff": [`, `"staff": [` + pasted)) == 2
+  expect Log.lines == ["mend-roster: plan.json: two of the staff are named Ben"]
+  expect saved() == "last time's"
+}
+
+test "a name that can't be seen is refused, since its rows would look like unlisted holes" {
+  expect run_on(saturdays.replace("Zoë", "\u{200b}")) == 2
+  expect Log.lines[0].contains("can't be blank") and saved() == "last time's"
+}
+
 test "a pin during leave is refused" {
   expect run_on(saturdays.replace("2027-02-21", "2027-02-27")) == 2
   expect Log.lines == [

@@ -64,6 +64,9 @@ fn is_name(text: Str) -> Bool {
   not unicode.trim(text).is_empty() and not text.char_list().any(c => c.is_unsafe_to_print())
 }
 
+// Two names with the same key are taken for the same name.
+fn name_key(name: Str) -> Text { unicode.name_key(name) }
+
 pub fn read(source: [u8]) -> Plan {
   // Nothing that the file says is lost or changed. Parsing JSON and loading a time zone are left
   // to their libraries.
@@ -71,6 +74,13 @@ pub fn read(source: [u8]) -> Plan {
     json.decode_strict<PlanFile>(source) returns file
       and tzdata.load(file.time_zone) is some(clocks)
       and is_plan(result, file, clocks)
+  }
+
+  // The rules know people by their place in the list, and the roster shows them by name.
+  claim if succeeds {
+    every second, person in result.staff {
+      every first in 0..second { name_key(result.staff[first].name) != name_key(person.name) }
+    }
   }
 
   file = json.decode_strict<PlanFile>(source) catch e { fail InvalidPlan { message: "{e}" } }
@@ -102,9 +112,15 @@ fn lay_out(file: PlanFile, clocks: zone.Zone) -> Plan {
 }
 
 fn refuse_repeats(list: Str, names: [Name]) {
+  claim if succeeds {
+    every second, name in names {
+      every first in 0..second { name_key(names[first]) != name_key(name) }
+    }
+  }
+
   var seen = Set<Text>()
   for name in names {
-    if not seen.add(unicode.name_key(name)) {
+    if not seen.add(name_key(name)) {
       fail InvalidPlan { message: "two of the {list} are named {name}" }
     }
   }

@@ -198,6 +198,44 @@ test "a mistake in the file is named" {
   expect refusal(`"2027-03-03"}]`, `"2027-03-03"}], "leave": []`) != "accepted"
 }
 
+fn chars_with(property: Str) -> List<Char> {
+  ranges = unicode.property_ranges(property) else panic("not a property")
+  var chars = List<Char>()
+  for range in ranges.chunks(2) {
+    for code in range[0]..=range[1] { chars.push(Char.of(u32(code)) else panic("not a character")) }
+  }
+
+  chars
+}
+
+fn accepts_names(first: Str, second: Str) -> Bool {
+  staff = [first, second].map(name => {
+    "\{\"name\": {json.quote(name)}, \"skills\": [], \"contracted_hours\": 0}"
+  })
+
+  source = `{"month": "2027-03", "rest_hours": 0, "shifts": [], "staff": [` + staff.join(",") + "]}"
+  _ = read(source) catch _ { return false }
+  true
+}
+
+test "no invisible character and no kind of space makes a name, or tells two apart" {
+  for unseen in chars_with("Default_Ignorable_Code_Point") {
+    expect not accepts_names("Ana Lee", "{unseen} {unseen}")
+    expect not accepts_names("Ana Lee", "{unseen} A{unseen}na {unseen} Lee{unseen}")
+  }
+
+  for space in chars_with("White_Space") {
+    expect not accepts_names("Ana Lee", "{space}")
+    expect not accepts_names("Ana Lee", "Ana{space}Lee")
+    expect not accepts_names("Ana Lee", "{space}Ana {space}Lee{space}")
+  }
+}
+
+test "names that can be told apart are accepted" {
+  // Persian needs its zero-width non-joiner.
+  expect accepts_names("Ana Lee", each("AnaLee", "Ana Lée", "Lee Ana", "علی\u{200c}رضا"))
+}
+
 test "a pin has to name a person and a free slot" {
   expect refusal(`"staff": "Ben"`, `"staff": "Cy"`)
     == "Cy is pinned to 2027-03-01 night (nurse), but isn't on the staff"

@@ -25,7 +25,7 @@ SPEC.md is a brief, so these were decided without the owner.
 - A chain may fork, and moves each shift at most once. It never opens one hole to fill another.
 - Chains with fewer links are tried first, and earlier holes before later ones. Among equal takers, a weekend shift goes to whoever has fewest, and then any shift to whoever has most hours to spare.
 - The chains start from the draft. If that leaves more holes than the old repair does, they start from the old roster instead, and the report says so.
-- A plan is refused if it has an unknown field, or two people or two shifts whose names differ only in case or surrounding spaces. Pins and skills have to be spelled exactly.
+- A plan is refused if it has an unknown field, or two people or two shifts whose names differ only in case, in the kind or amount of space around their words, or in invisible characters. A name has to have something visible. Pins and skills have to be spelled exactly.
 - Hours are from 0 to 10,000, with up to two decimal places. A need is for at most 65,535 people. Shifts start and end on whole minutes.
 - `last_shift_ended` needs a date and a time with its minutes after a colon, and no fraction of a second.
 - The roster's file is replaced whole or not at all, and can't be the plan's file. If the disk fails at the very end of the save, the command exits with 1 though the new roster may be in place.

@@ -61,11 +61,18 @@ data Pin { date: time.Date, shift: Name, skill: Name, staff: Name }
 pub data InvalidPlan { message: Text }
 
 fn is_name(text: Str) -> Bool {
-  not unicode.trim(text).is_empty() and not text.char_list().any(c => c.is_unsafe_to_print())
+  not name_key(text).is_empty() and not text.char_list().any(c => c.is_unsafe_to_print())
 }
 
-// Two names with the same key are taken for the same name.
-fn name_key(name: Str) -> Text { unicode.name_key(name) }
+// Names have the same key if they differ only in case, in spacing or in what can't be seen.
+fn name_key(name: Str) -> Text {
+  var visible = ""
+  for c in name.chars {
+    if not unicode.is_default_ignorable(c) { visible.push_char(c) }
+  }
+
+  unicode.name_key(unicode.words(visible).join(" "))
+}
 
 pub fn read(source: [u8]) -> Plan {
   // Nothing that the file says is lost or changed. Parsing JSON and loading a time zone are left

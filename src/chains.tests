@@ -57,6 +57,12 @@ test "two people can swap with each other" {
   expect described(plan, [none, 0, 1]) == ["0:>0 1:0>1 2:1>0"]
 }
 
+test "a chain is found though the shorter tries have already reached its slots" {
+  slots = [slot(22, hours: 4), slot(31, hours: 10), slot(38, hours: 10), slot(55)]
+  plan = plan_of(slots, [person(hours: 16), person(hours: 26)])
+  expect described(plan, [1, 0, 1, none]) == ["3:>1 2:1>0 1:0>1 0:1>0"]
+}
+
 test "no chain moves a pin or calls on someone who's away" {
   pinned = plan_of([slot(0, pinned_to: 0), slot(8, "b")], [person("ab"), person("a")])
   expect described(pinned, [0, none]) == []

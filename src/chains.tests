@@ -86,6 +86,22 @@ test "each chain fills one hole, and leaves a roster that keeps the rules" {
   }
 }
 
+test "no hole is given up on that a deeper try would fill, up to eight links" {
+  for seed in 0..1000 {
+    plan = random_plan(u32(seed), slot_count: 14, staff_count: 6)
+    var roster = plan.slots.map(each_slot => each_slot.pinned_to)
+    for chain in find(plan, roster) {
+      for trade in chain { roster[trade.slot] = trade.to }
+    }
+
+    var search = Search(plan, roster)
+    for hole, holder in roster {
+      if holder is not none { continue }
+      for depth in 1..=8 { expect search.fill(hole, depth) is none }
+    }
+  }
+}
+
 // Tries every way to give the wanted slots, from `at` on, to the staff.
 fn can_fill(plan: Plan, wanted: [Bool], edit roster: List<Holder>, at: Size) -> Bool {
   if at == roster.size { return true }

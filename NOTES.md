@@ -23,6 +23,7 @@ SPEC.md is a brief, so these were decided without the owner.
 - Hours and rest are real time. If the clocks skip or repeat a time, a start takes the earlier reading and an end the later.
 - One person fills one place on a shift, however many skills they have.
 - A chain may fork, and moves each shift at most once. It never opens one hole to fill another.
+- Every hole is tried with chains of up to eight links on a branch, and with longer ones for as long as each try reaches more shifts than the last.
 - Chains with fewer links are tried first, and earlier holes before later ones. Among equal takers, a weekend shift goes to whoever has fewest, and then any shift to whoever has most hours to spare.
 - The chains start from the draft. If that leaves more holes than the old repair does, they start from the old roster instead, and the report says so.
 - A plan is refused if it has an unknown field, or two people or two shifts whose names differ only in case, in the kind or amount of space around their words, or in invisible characters. A name has to have something visible. Pins and skills have to be spelled exactly.

@@ -20,7 +20,7 @@ Here is part of that report:
        Ana: too close to Wed 31 Mar early (nurse); would be 10 h over contract
        Ben: would be 10 h over contract
 
-It exits with 0 once the roster is published, even with holes, 1 if the old scheduler or the save failed, 2 for a mistake in the plan or the command line, and 3 if only the report was lost. A month for 36 staff takes about a second at most, and one for 240 who are badly short of hours takes about 40.
+It exits with 0 once the roster is published, even with holes, 1 if the old scheduler or the save failed, 2 for a mistake in the plan or the command line, and 3 if only the report was lost. A month for 36 staff takes up to about 4 seconds, and one for 240 who are badly short of hours takes about 90.
 
 ## The plan
 example/ward.json is a whole one. A field marked ? can be left out.
@@ -55,6 +55,6 @@ src/rules.stet states the rules of a roster, src/plan_file_spec.stet what a plan
 - How slots, reasons, ranges and trades are worded, including whom a shift is taken from; the tables' headings and layout; the hours in the report; and the times and quoting in the CSV.
 - That the roster's file is replaced whole or not at all, if the disk fails or the power is cut.
 - The old scheduler, and the glue that calls it.
-- Which chain and which taker the search prefers, and how much it finds. It isn't exhaustive, so a listed hole may still be fillable by trades. In 500 small, crowded plans, trying every rearrangement could fill 6 of the 1,420 holes that it left.
+- Which chain and which taker the search prefers, and how much it finds. It isn't exhaustive, so a listed hole may still be fillable by trades. In 500 small, crowded plans, trying every rearrangement could fill 5 of the 1,419 holes that it left.
 
 test/odd_plans.py compares the built program's CSV and report with a plain model's, on 240 awkward plans. They have several periods of leave for one person, leave from the month before, and changes of the clocks. test/wards.py checks its files against the rules, on made-up wards of up to 120 staff.

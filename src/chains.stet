@@ -11,6 +11,10 @@ import ./board { Board }
 import ./plan { Holder, Plan, Slot, Total, as_total }
 import ./rules
 
+// Every hole is tried to this depth, since the same slots can make a longer chain. Past it, a hole
+// is only tried while each try reaches more slots than the last. Raising it trades time for holes.
+const assured_depth = 8
+
 pub data Trade { slot: Size, from: Holder, to: Size }
 
 // The first trade fills a hole, and each of the others covers a slot that someone handed on.
@@ -102,15 +106,19 @@ fn Search.round(edit self) -> List<Chain> {
     // Until a chain changes the roster, a hole that's been given up on has nobody free to take it.
     invariant if chains.is_empty() { others_are_blocked(@board, open) }
 
-    // A hole only stays open if each try reaches more slots than the last, which limits the depth.
-    invariant depth >= 1 and every entry in open { depth - 1 <= entry.1 <= @board.roster.size }
-    decreases @board.roster.size + 2 - depth
+    // In the end, each try has to reach more slots than the last, which limits the depth.
+    invariant depth >= 1 and every entry in open {
+      max(depth - assured_depth, 0) <= entry.1 <= @board.roster.size
+    }
 
-    var deeper = List<(Size, Int)>(), just_failed: Size? = none
+    decreases @board.roster.size + assured_depth + 1 - depth
+
+    var deeper = List<(Size, Int)>(), just_failed: Size? = none, reached = 0
     for done, (hole, reached_before) in open {
       invariant @board.roster == after_chains(old @board.roster, chains)
       invariant every chain in chains { is_in_plan(@board.plan, chain) }
       invariant rules.hole_count(@board.roster) == rules.hole_count(old @board.roster) - chains.size
+      invariant 0 <= reached <= @board.roster.size
       invariant if just_failed is some(failed) {
         failed < @board.roster.size
           and @board.roster[failed] is none
@@ -131,8 +139,8 @@ fn Search.round(edit self) -> List<Chain> {
       }
 
       just_failed = hole
-      reached = @tried.count(tried => tried > 0)
-      if reached > reached_before { deeper.push((hole, reached)) }
+      if not is_repeat { reached = @tried.count(tried => tried > 0) }
+      if depth < assured_depth or reached > reached_before { deeper.push((hole, reached)) }
     }
 
     open = deeper

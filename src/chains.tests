@@ -135,5 +135,5 @@ test "the search seldom leaves a hole that trying every rearrangement would fill
   }
 
   // The search isn't exhaustive. This is how well it does today, and it mustn't get worse.
-  expect holes > 1000 and missed <= 6
+  expect holes > 1000 and missed <= 5
 }

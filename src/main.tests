@@ -1,5 +1,6 @@
 // These tests run the real main, with the real Python, on a fake disk.
 import glue
+import sim
 import system { FakeDisk, FakeEnv, FakeLog, FakeStdout }
 
 // On the 6th, the draft gives the day to Ana and the late to Ben, who alone can work the night.
@@ -162,6 +163,20 @@ test "nothing is published if the old scheduler's rosters don't fit the plan" {
 test "nothing is published if the old scheduler fails" {
   OldScheduler.schedule.answer_next(:failed(glue.LibraryError { message: "oops" }))
   expect run_on(saturdays) == 1 and Log.lines == ["mend-roster: the old scheduler failed: oops"]
+  expect saved() == "last time's"
+}
+
+// A call into Python panics if its process dies, as when it's killed for using too much memory.
+type Killed {}
+
+Killed is OldScheduler {
+  fn schedule(self, _plan: Plan) -> OldScheduler.schedule { panic("its process ended") }
+}
+
+test "nothing is published if the old scheduler's process dies" with OldScheduler = Killed {} {
+  sim.allow_panics(1)
+  expect run_on(saturdays) == 1
+  expect Log.lines == ["mend-roster: the old scheduler failed: it crashed"]
   expect saved() == "last time's"
 }
 

@@ -5,6 +5,7 @@
 import cli
 import io
 import system
+import tasks
 import ./audit { Breach }
 import ./legacy { OldRosters, OldScheduler }
 import ./mending { Mended }
@@ -96,7 +97,12 @@ fn read_plan(options: Options) -> Plan {
 }
 
 fn run_old_scheduler(plan: Plan) -> OldRosters {
-  reason = match OldScheduler.schedule(plan) {
+  // The call panics if Python's process dies.
+  answer = tasks.isolated(() => OldScheduler.schedule(plan)) catch _ {
+    fail Failure { fault: :not_published, message: "the old scheduler failed: it crashed" }
+  }
+
+  reason = match answer {
     :ok(rosters) => return rosters
     :failed(e) => copy e.message
     :timed_out | :canceled | :malformed => "it gave no answer"

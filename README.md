@@ -20,7 +20,7 @@ Here is part of that report:
        Ana: too close to Wed 31 Mar early (nurse); would be 10 h over contract
        Ben: would be 10 h over contract
 
-It exits with 0 once the roster is published, even with holes, 1 if the old scheduler or the save failed, 2 for a mistake in the plan or the command line, and 3 if only the report was lost. A month for 36 staff takes up to about 4 seconds, and one for 240 who are badly short of hours takes about 90.
+It exits with 0 once the roster is published, even with holes, 1 if the old scheduler or the save failed, 2 for a mistake in the plan or the command line or if Python can't start, and 3 if only the report was lost. A month for 36 staff takes up to about 4 seconds, and one for 240 who are badly short of hours takes about 90.
 
 ## The plan
 example/ward.json is a whole one. A field marked ? can be left out.
@@ -37,14 +37,14 @@ example/ward.json is a whole one. A field marked ? can be left out.
 ## What's proved
 src/rules.stet states the rules of a roster, src/plan_file_spec.stet what a plan's file means, and src/report_spec.stet what the report's figures mean. The proofs trust Stet's libraries. Those about the report say what its text contains, and not that it has nothing else.
 
-- **Reading a plan loses nothing.** A plan that's accepted has every person's skills, hours and periods of leave, every pin, and just the slots that its shifts ask for, at their times. The proof starts from the parsed JSON and the time zone's rules.
+- **Reading a plan loses nothing.** A plan that's accepted has every person's skills, hours and periods of leave, every pin, and just the slots that its shifts ask for, at their times. No two of its people have the same name. The proof starts from the parsed JSON and the time zone's rules.
 - **The audit is exact.** It passes a roster just when nobody works during leave, without their rest, without the skill or beyond their hours, and every pinned shift is held by its person.
 - **The search keeps those rules,** so the published roster always passes the audit. Making the search's trades, in order, gives that roster.
 - **Mending gives a roster whenever the old scheduler's two pass the audit.** It ends, and it can't panic unless it runs out of stack or one person's shifts come to 100 billion years. Time and memory aren't bounded.
 - **The published roster has no more holes than the old scheduler's,** and none that someone could take without a trade.
 - **What's saved is that roster,** made from the plan that the command line names and the rosters that the old scheduler returned for it. It's the only file that's saved, and only once it's been found not to be the plan's. The report is of the same roster, and is only printed once that's saved. Apart from `--help`, the exit code is 0 just when both succeeded.
 - **Every hole is shown.** The list of holes has each once, and nothing else. The CSV has a row for each slot, with its date, shift, skill and holder, marked HOLE just when it's a hole. The report has a numbered line for each hole. For the CSV, the proof stops at the cells that are given to the library.
-- **The reasons for a hole are true, and none is missing,** for each person who has the skill. Someone on leave is given that reason alone, and a hole that's just like the one above it doesn't repeat them.
+- **The reasons for a hole are true, and none is missing,** for each person who has the skill. That the report gives no other reason is only tested. Someone on leave is given that reason alone, and a hole that's just like the one above it doesn't repeat them.
 - **The report's counts are right:** the holes in both rosters, each shift's coverage, each person's weekend shifts, and the fewest and most that anyone has who could work one. For the tables, the proof stops at the cells that are laid out.
 
 ## What's checked on every run
@@ -52,9 +52,10 @@ src/rules.stet states the rules of a roster, src/plan_file_spec.stet what a plan
 
 ## What's only tested
 - That a valid plan is accepted and published, and that a malformed one is refused with its reason. Nothing outside mending is proved not to panic.
+- How the text of `last_shift_ended` is read, and which different spellings count as the same name.
 - How slots, reasons, ranges and trades are worded, including whom a shift is taken from; the tables' headings and layout; the hours in the report; and the times and quoting in the CSV.
 - That the roster's file is replaced whole or not at all, if the disk fails or the power is cut.
 - The old scheduler, and the glue that calls it.
-- Which chain and which taker the search prefers, and how much it finds. It isn't exhaustive, so a listed hole may still be fillable by trades. In 500 small, crowded plans, trying every rearrangement could fill 5 of the 1,419 holes that it left.
+- Which chain and which taker the search prefers, and how much it finds. It isn't exhaustive, so a listed hole may still be fillable by trades. In 500 small, crowded plans, trying every rearrangement could fill 5 of the 1,419 holes that it left. On a real ward it misses more, and even a chain of three or four trades can be missed.
 
 test/odd_plans.py compares the built program's CSV and report with a plain model's, on 240 awkward plans. They have several periods of leave for one person, leave from the month before, and changes of the clocks. test/wards.py checks its files against the rules, on made-up wards of up to 120 staff.

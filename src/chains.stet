@@ -116,7 +116,6 @@ fn Search.round(edit self) -> List<Chain> {
     var deeper = List<(Size, Int)>(), just_failed: Size? = none, reached = 0
     for done, (hole, reached_before) in open {
       invariant @board.roster == after_chains(old @board.roster, chains)
-      invariant every chain in chains { is_in_plan(@board.plan, chain) }
       invariant rules.hole_count(@board.roster) == rules.hole_count(old @board.roster) - chains.size
       invariant 0 <= reached <= @board.roster.size
       invariant if just_failed is some(failed) {

@@ -25,6 +25,20 @@ const saturdays = """
   }
   """
 
+// London's clocks go forward in the night between Saturday the 27th and Sunday the 28th.
+const weekends = """
+  \{
+    "month": "2027-03", "time_zone": "Europe/London", "rest_hours": 11,
+    "shifts": [
+      \{"name": "late", "start": "14:00", "end": "22:00",
+       "needs": [\{"skill": "nurse", "count": 1, "days": ["sat"]}]},
+      \{"name": "day", "start": "09:00", "end": "17:00",
+       "needs": [\{"skill": "nurse", "count": 1, "days": ["sun"]}]}
+    ],
+    "staff": [\{"name": "Ana", "skills": ["nurse"], "contracted_hours": 160}]
+  }
+  """
+
 with Env = FakeEnv.new(),
   Fs, Disk, FileInfo, FileControl = FakeDisk.new(),
   Log = FakeLog.new(),
@@ -38,6 +52,13 @@ fn run_on(plan: Str, roster: Str = "roster.csv") -> u8 {
 }
 
 fn saved() -> Text { Fs.files["roster.csv"].utf8_lossy() }
+
+// Expects the plan to be refused with nothing published or printed, and returns the reason.
+fn refusal(plan: Str) -> Text {
+  expect run_on(plan) == 2
+  expect saved() == "last time's" and Stdout.out == ""
+  Log.lines.join("\n").trim_prefix("mend-roster: plan.json: ")
+}
 
 test "the mended roster is published, with its pins and holes marked" {
   expect run_on(saturdays) == 0
@@ -73,6 +94,37 @@ test "a last shift that's given a date and no time doesn't cost anyone their res
   mondays = saturdays.replace(`["sat"]}]},`, `["sat", "mon"]}]},`)
   expect run_on(mondays.replace(`"Ana",`, `"Ana", "last_shift_ended": "2027-01-31",`)) == 2
   expect Log.lines[0].contains("staff[0].last_shift_ended") and saved() == "last time's"
+}
+
+test "a plan with no time zone is refused, since a change of the clocks could cut a rest short" {
+  expect refusal(weekends.replace(`"time_zone": "Europe/London",`, "")).contains("time_zone")
+}
+
+test "the hour that the clocks skip isn't counted as rest" {
+  expect run_on(weekends) == 0
+  expect Stdout.out.utf8_lossy() == """
+    Roster for 2027-03: 1 hole, where the old scheduler leaves 1.
+    Both rosters passed the audit of leave, rest, pins, skills and contracted hours.
+
+    COVERAGE (slots filled)
+    Shift  Needed  Draft  Old  Published
+    late        4      4    4          4
+    day         4      3    3          3
+    Total       8      7    7          7
+
+    WEEKEND FAIRNESS
+    Weekend shifts each, among those who can work one: old 7, published 7.
+    Staff  Old weekend shifts  Published  Old hours  Published  Contracted
+    Ana                     7          7         56         56         160
+
+    TRADES (made on the draft, in this order)
+    None.
+
+    HOLES (with what stops each person who has the skill)
+    1. Sun 28 Mar day (nurse)
+       Ana: too close to Sat 27 Mar late (nurse)
+
+    """
 }
 
 test "a plan that's missing or wrong exits with 2" {

@@ -198,6 +198,48 @@ test "a mistake in the file is named" {
   expect refusal(`"2027-03-03"}]`, `"2027-03-03"}], "leave": []`) != "accepted"
 }
 
+// For each field at any depth, gives its name and the whole tree with that field left out.
+fn omissions(tree: json.Tree) -> List<(Text, json.Tree)> {
+  var found = List<(Text, json.Tree)>()
+  match tree {
+    :object(fields) => for at, name in fields.names {
+      var without = copy tree
+      _ = without.remove(name)
+      found.push((name, without))
+      for (inner, value) in omissions(fields.values[at]) {
+        var changed = copy tree
+        _ = changed.put(name, value)
+        found.push((inner, changed))
+      }
+    }
+    :list(items) => for at, item in items {
+      for (inner, value) in omissions(item) {
+        var changed = copy items
+        changed[at] = value
+        found.push((inner, :list(changed)))
+      }
+    }
+    else => {}
+  }
+
+  found
+}
+
+test "a field that's left out is never guessed, and the refusal names it" {
+  var optional = Set<Text>()
+  for (name, tree) in omissions(json.parse(sample).tree()) {
+    _ = read(tree.json()) catch e {
+      expect e.message.contains(name)
+      continue
+    }
+
+    _ = optional.add(name)
+  }
+
+  // Leaving one of these out just says that there's no such restriction.
+  expect optional.keys() == ["days", "leave", "last_shift_ended", "pins"]
+}
+
 fn chars_with(property: Str) -> List<Char> {
   ranges = unicode.property_ranges(property) else panic("not a property")
   var chars = List<Char>()

@@ -137,7 +137,7 @@ spec fn is_pinned_by(slot: Slot, pin: Pin, staff: [Person]) -> Bool {
     and staff[who].name == pin.staff
 }
 
-// The lemmas below follow leave and pins from the file to any roster that keeps the rules.
+// The lemmas below follow leave, rest and pins from the file to any roster that keeps the rules.
 
 // Nobody is at work between a moment when the clocks show the midnight that begins any of their
 // leave, and one when they show the midnight that ends it. The library of time zones makes no
@@ -163,6 +163,35 @@ pub proof fn written_leave_is_kept(
   require clocks.shows(begins, midnight(leave.first)), clocks.shows(ends, midnight(back))
 
   claim plan.slots[at].span.end <= begins.seconds() or plan.slots[at].span.start >= ends.seconds()
+}
+
+// From any moment when the clocks show the end of someone's shift, to any when they show the start
+// of a later one, the file's hours of rest go by in real time.
+pub proof fn written_rest_is_kept(
+  file: PlanFile,
+  clocks: zone.Zone,
+  plan: Plan,
+  roster: [Holder],
+  at: Size,
+  next: Size,
+  last_day: time.Date,
+  ends: Moment,
+  begins: Moment,
+) {
+  require is_plan(plan, file, clocks), rules.keeps_rules(plan, roster)
+  require at < roster.size, next < roster.size, next != at
+  require roster[at] is not none, roster[next] == roster[at]
+
+  spec first = plan.slots[at]
+  spec second = plan.slots[next]
+
+  require first.span.start <= second.span.start
+  require first.date.plus_days(Int(first.ends_at <= first.starts_at)) == last_day
+  require 0 < last_day.year < 9999, 0 < second.date.year < 9999
+  require clocks.shows(ends, zone.LocalTime { date: last_day, time: first.ends_at })
+  require clocks.shows(begins, zone.LocalTime { date: second.date, time: second.starts_at })
+
+  claim (begins.seconds() - ends.seconds()) * 100 >= file.rest_hours.units * 60 * 60
 }
 
 // Whoever a pin names is on that shift, with that skill.

@@ -9,17 +9,17 @@ SPEC.md is a brief, so these were decided without the owner.
 - **Is Friday night a weekend shift?** No. A weekend shift is one that starts on a Saturday or a Sunday.
 - **Must the weekends be fair?** SPEC.md only asks for a report. Fairness breaks ties, and never keeps a hole open.
 - **How hard should the search try?** It's quick rather than exhaustive. Once a shift couldn't be covered, it isn't tried again as shallowly for that hole, even if other trades have since made room. So 1 in 60 made-up wards of 12 is left with a hole that four trades would fill. Trying more finds more, but takes much longer on a large ward.
-- **Should `time_zone` be required?** It defaults to UTC. If it's left out where the clocks go forward, a rest across that night can be an hour short, and pass the audit.
 - **Should a skill that no shift needs be refused?** It's accepted. So someone who has "Nurse" where the shifts need "nurse" is never rostered, and isn't named under the holes.
 - **Should a `last_shift_ended` that's after the month's first day be refused?** It's accepted, and the person has no shift until their rest after it is over. So a mistyped year can keep someone off the whole roster.
 
 ## Rules that must always hold
 1. Nobody works during approved leave, not even the end of a night shift.
-2. Nobody works without the required rest between shifts.
+2. Nobody works without the required rest between shifts, counted in real time in the zone that the plan names.
 3. A shift that the supervisor has pinned never changes hands.
 4. Nobody works a shift without its skill, or beyond their contracted hours.
 5. The published roster has no more holes than the old scheduler's.
 6. Every hole in the published roster is listed.
+7. No roster is published from a plan that doesn't name its time zone.
 
 ## Other rules
 - A shift belongs to the day on which it starts. If its end isn't after its start, it ends the next day.

@@ -28,7 +28,7 @@ example/ward.json is a whole one. A field marked ? can be left out.
 | Field | Holds |
 |-|-|
 | `month` | such as `"2027-03"` |
-| `time_zone`? | such as `"Europe/London"`, so that a change of the clocks is counted. The default is UTC. |
+| `time_zone` | the ward's, such as `"Europe/London"` or `"UTC"`, so that a change of the clocks is counted |
 | `rest_hours` | the least time from the end of a person's shift to the start of their next |
 | `shifts` | each with `name`, `start`, `end` and `needs`. A need has `skill`, `count` and `days`?, such as `["sat", "sun"]`. |
 | `staff` | each with `name`, `skills`, `contracted_hours` for the month, `leave`? as `first` and `last` dates, and `last_shift_ended`? from the month before, such as `"2027-03-01T07:30"` |
@@ -39,6 +39,7 @@ src/rules.stet states the rules of a roster, src/plan_file_spec.stet what a plan
 
 - **Reading a plan loses nothing.** A plan that's accepted has every person's skills, hours and periods of leave, every pin, and just the slots that its shifts ask for, at their times. No two of its people have the same name. The proof starts from the parsed JSON and the time zone's rules.
 - **The audit is exact.** It passes a roster just when nobody works during leave, without their rest, without the skill or beyond their hours, and every pinned shift is held by its person.
+- **Rest is real time.** In a roster that passes the audit, the plan's hours of rest go by between the end of a person's shift and the start of their next that month, by the clocks of the zone that the plan names. This leaves out times that the clocks skip, and the year 9999.
 - **The search keeps those rules,** so the published roster always passes the audit. Making the search's trades, in order, gives that roster.
 - **Mending gives a roster whenever the old scheduler's two pass the audit.** It ends, and it can't panic unless it runs out of stack or one person's shifts come to 100 billion years. Time and memory aren't bounded.
 - **The published roster has no more holes than the old scheduler's,** and none that someone could take without a trade.
@@ -51,7 +52,7 @@ src/rules.stet states the rules of a roster, src/plan_file_spec.stet what a plan
 - Nothing is proved about Python, so both of the old scheduler's rosters are audited. It's proved that nothing is saved unless they pass.
 
 ## What's only tested
-- That a valid plan is accepted and published, and that a malformed one is refused with its reason. Nothing outside mending is proved not to panic.
+- That a valid plan is accepted and published, and that a malformed one, such as one with no `time_zone`, is refused with its reason. Nothing outside mending is proved not to panic.
 - How the text of `last_shift_ended` is read, and which different spellings count as the same name.
 - How slots, reasons, ranges and trades are worded, including whom a shift is taken from; the tables' headings and layout; the hours in the report; and the times and quoting in the CSV.
 - That the roster's file is replaced whole or not at all, if the disk fails or the power is cut.

@@ -6,7 +6,7 @@ import system { FakeDisk, FakeEnv, FakeLog, FakeStdout }
 // On the 6th, the draft gives the day to Ana and the late to Ben, who alone can work the night.
 const saturdays = """
   \{
-    "month": "2027-02", "rest_hours": 11,
+    "month": "2027-02", "time_zone": "UTC", "rest_hours": 11,
     "shifts": [
       \{"name": "day", "start": "07:00", "end": "15:00",
        "needs": [\{"skill": "aide", "count": 1, "days": ["sat"]}]},
@@ -130,7 +130,8 @@ test "the hour that the clocks skip isn't counted as rest" {
 test "a plan that's missing or wrong exits with 2" {
   Env.arguments = ["x", "roster.csv"]
   expect main() == 2 and Log.lines == [`mend-roster: "x": no such file or folder`]
-  expect run_on(`{"month": "2027-02"}`) == 2 and Log.lines[1].contains("rest_hours")
+  expect run_on(`{"month": "2027-02", "time_zone": "UTC"}`) == 2
+  expect Log.lines[1].contains("rest_hours")
   expect saved() == "last time's"
 }
 

@@ -17,7 +17,7 @@ type Weekday = mon | tue | wed | thu | fri | sat | sun
 
 data PlanFile is Json {
   month: Month,
-  time_zone: Text = "UTC",
+  time_zone: Text,
   rest_hours: Hours,
   shifts: List<Shift>,
   staff: List<Employee>,

@@ -181,6 +181,7 @@ test "a shift that ends when it starts lasts a whole day" {
 
 test "a mistake in the file is named" {
   expect refusal("Europe/London", "Mars") == "there's no time zone named Mars"
+  expect refusal(`"Europe/London"`, "null").contains("time_zone")
   expect refusal("Ana", "ben ") == "two of the staff are named Ben"
   expect refusal("clinic", "Night") == "two of the shifts are named Night"
   expect refusal("Ana", " ").contains("can't be blank")
@@ -255,8 +256,8 @@ fn accepts_names(first: Str, second: Str) -> Bool {
     "\{\"name\": {json.quote(name)}, \"skills\": [], \"contracted_hours\": 0}"
   })
 
-  source = `{"month": "2027-03", "rest_hours": 0, "shifts": [], "staff": [` + staff.join(",") + "]}"
-  _ = read(source) catch _ { return false }
+  opening = `{"month": "2027-03", "time_zone": "UTC", "rest_hours": 0, "shifts": [], "staff": [`
+  _ = read(opening + staff.join(",") + "]}") catch _ { return false }
   true
 }
 

@@ -2,7 +2,8 @@
 # Runs the built program, $PROGRAM, in an empty folder.
 set -eu
 
-echo '{"month": "2027-02", "rest_hours": 11, "shifts": [], "staff": []}' > plan.json
+echo '{"month": "2027-02", "time_zone": "UTC", "rest_hours": 11, "shifts": [], "staff": []}' \
+  > plan.json
 "$PROGRAM" plan.json roster.csv > report
 test "$(wc -l < roster.csv)" -eq 1
 

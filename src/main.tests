@@ -127,6 +127,47 @@ test "the hour that the clocks skip isn't counted as rest" {
     """
 }
 
+// Returns the plan for the weekends, with one more person after Ana.
+fn weekends_with(person: Str) -> Text { weekends.replace("160}]", "160}, {person}]") }
+
+test "a misspelled skill is refused, even if the person's others are fine" {
+  (skills, wrong) = each((`["Nurse"]`, "Nurse"), (`["nurse", "chrage"]`, "chrage"))
+  elif = `{"name": "Elif", "contracted_hours": 160, "skills": ` + skills + "}"
+  expect refusal(weekends_with(elif))
+    == "Elif has the skill \"{wrong}\", but no need of any shift is spelled that way"
+}
+
+test "a need for nobody keeps a skill, and a person may have none" {
+  plan = weekends_with(`{"name": "Jon", "skills": [], "contracted_hours": 40}`)
+    .replace("Europe/London", "UTC")
+    .replace(`["sat"]}`, `["sat"]}, {"skill": "charge", "count": 0}`)
+    .replace(`["nurse"],`, `["nurse", "charge"], "last_shift_ended": "2026-11-30T22:00",`)
+  expect run_on(plan) == 0
+  expect Stdout.out.utf8_lossy() == """
+    Roster for 2027-03: 0 holes, where the old scheduler leaves 0.
+    Both rosters passed the audit of leave, rest, pins, skills and contracted hours.
+
+    COVERAGE (slots filled)
+    Shift  Needed  Draft  Old  Published
+    late        4      4    4          4
+    day         4      4    4          4
+    Total       8      8    8          8
+
+    WEEKEND FAIRNESS
+    Weekend shifts each, among those who can work one: old 8, published 8.
+    Staff  Old weekend shifts  Published  Old hours  Published  Contracted
+    Ana                     8          8         64         64         160
+    Jon                     0          0          0          0          40
+
+    TRADES (made on the draft, in this order)
+    None.
+
+    HOLES (with what stops each person who has the skill)
+    None.
+
+    """
+}
+
 test "a plan that's missing or wrong exits with 2" {
   Env.arguments = ["x", "roster.csv"]
   expect main() == 2 and Log.lines == [`mend-roster: "x": no such file or folder`]

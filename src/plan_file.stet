@@ -90,6 +90,13 @@ pub fn read(source: [u8]) -> Plan {
     }
   }
 
+  // Nobody is kept off the roster by a skill that matches no need.
+  claim if succeeds {
+    json.decode_strict<PlanFile>(source) returns file and every person in result.staff {
+      every skill in person.skills { is_named_by_a_need(skill, file.shifts) }
+    }
+  }
+
   file = json.decode_strict<PlanFile>(source) catch e { fail InvalidPlan { message: "{e}" } }
   clocks = tzdata.load(file.time_zone)
     else fail InvalidPlan { message: "there's no time zone named {file.time_zone}" }

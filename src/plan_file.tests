@@ -279,6 +279,20 @@ test "names that can be told apart are accepted" {
   expect accepts_names("Ana Lee", each("AnaLee", "Ana Lée", "Lee Ana", "علی\u{200c}رضا"))
 }
 
+test "a skill has to be spelled exactly as a need spells it" {
+  spellings = ["café", "Café", "café ", "ca\u{200b}fé", "cafe\u{301}", "caf"]
+  needed = spellings[each(0..6)]
+  held = spellings[each(0..6)]
+  source = sample.replace("aide", needed).replace(`["nurse"]`, "[\"{held}\", \"nurse\"]")
+  if held == needed {
+    expect read(source).staff[0].skills == [held, "nurse"]
+  } else {
+    expect read(source) fails InvalidPlan {
+      message: "Ana has the skill \"{held}\", but no need of any shift is spelled that way",
+    }
+  }
+}
+
 test "a pin has to name a person and a free slot" {
   expect refusal(`"staff": "Ben"`, `"staff": "Cy"`)
     == "Cy is pinned to 2027-03-01 night (nurse), but isn't on the staff"

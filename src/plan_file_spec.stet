@@ -121,6 +121,13 @@ spec fn applies_on(need: Need, date: time.Date) -> Bool {
   }
 }
 
+// A need names its skill whatever its count and days.
+spec fn is_named_by_a_need(skill: Str, shifts: [Shift]) -> Bool {
+  any shift in shifts {
+    any need in shift.needs { need.skill == skill }
+  }
+}
+
 // Each pin has a slot of its own, and no other slot is pinned.
 spec fn has_pins(plan: Plan, pins: [Pin]) -> Bool {
   every pin: Pin {

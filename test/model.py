@@ -46,6 +46,13 @@ def seconds(hours):
     return round(hours * 3600)
 
 
+def unneeded_skills(plan):
+    """Lists each name and skill for which the plan has to be refused."""
+    named = {need["skill"] for shift in plan["shifts"] for need in shift["needs"]}
+    held = [(person["name"], skill) for person in plan["staff"] for skill in person["skills"]]
+    return [(name, skill) for name, skill in held if skill not in named]
+
+
 class Ward:
     def __init__(self, plan):
         self.plan, self.staff, self.rest = plan, plan["staff"], seconds(plan["rest_hours"])

@@ -10,9 +10,10 @@ import subprocess
 import sys
 from collections import Counter
 from datetime import date
+from pathlib import Path
 
 sys.dont_write_bytecode = True
-from model import DAY, WEEKDAYS, Ward
+from model import DAY, WEEKDAYS, Ward, unneeded_skills
 
 # Each has a day of note, which is mostly when the clocks change. They're in the past, so that
 # Python's copy of the zone database agrees with Stet's.
@@ -82,12 +83,32 @@ def odd_plan(seed):
     return plan
 
 
+def run(plan):
+    Path("plan.json").write_text(json.dumps(plan))
+    Path("roster.csv").write_text("last time's")
+    command = [os.environ["PROGRAM"], "plan.json", "roster.csv"]
+    return subprocess.run(command, capture_output=True, encoding="utf-8")
+
+
+def check_skills(plan):
+    """Returns any refusal, and then keeps each skill that caused it by a need for nobody."""
+    slips = unneeded_skills(plan)
+    if not slips:
+        return ""
+
+    refused = run(plan)
+    assert (refused.returncode, refused.stdout) == (2, "")
+    assert Path("roster.csv").read_text() == "last time's"
+    assert any(f'{name} has the skill "{skill}"' in refused.stderr for name, skill in slips)
+    plan["shifts"][-1]["needs"] += [{"skill": skill, "count": 0} for _, skill in slips]
+    return refused.stderr
+
+
 def check(plan):
     """Returns the report."""
-    with open("plan.json", "w") as file:
-        json.dump(plan, file)
-    command = [os.environ["PROGRAM"], "plan.json", "roster.csv"]
-    report = subprocess.check_output(command, encoding="utf-8")
+    finished = run(plan)
+    assert finished.returncode == 0, finished.stderr
+    report = finished.stdout
     summary, coverage, fairness, trades, holes = map(str.splitlines, report.split("\n\n"))
 
     ward = Ward(plan)
@@ -123,14 +144,16 @@ PHRASES = [
     "The same as above",
     "Nobody on the staff",
     "Nobody has a weekend shift",
+    "no need of any shift",
 ]
 
 seen = Counter()
 for seed in range(240):
     try:
-        report = check(odd_plan(seed))
+        plan = odd_plan(seed)
+        output = check_skills(plan) + check(plan)
     except Exception as error:
         error.add_note(f"with seed {seed}")
         raise
-    seen.update(phrase for phrase in PHRASES if phrase in report)
+    seen.update(phrase for phrase in PHRASES if phrase in output)
 assert set(seen) == set(PHRASES), seen

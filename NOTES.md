@@ -9,7 +9,6 @@ SPEC.md is a brief, so these were decided without the owner.
 - **Is Friday night a weekend shift?** No. A weekend shift is one that starts on a Saturday or a Sunday.
 - **Must the weekends be fair?** SPEC.md only asks for a report. Fairness breaks ties, and never keeps a hole open.
 - **How hard should the search try?** It's quick rather than exhaustive. Once a shift couldn't be covered, it isn't tried again as shallowly for that hole, even if other trades have since made room. So 1 in 60 made-up wards of 12 is left with a hole that four trades would fill. Trying more finds more, but takes much longer on a large ward.
-- **Should a skill that no shift needs be refused?** It's accepted. So someone who has "Nurse" where the shifts need "nurse" is never rostered, and isn't named under the holes.
 - **Should a `last_shift_ended` that's after the month's first day be refused?** It's accepted, and the person has no shift until their rest after it is over. So a mistyped year can keep someone off the whole roster.
 
 ## Rules that must always hold
@@ -20,6 +19,7 @@ SPEC.md is a brief, so these were decided without the owner.
 5. The published roster has no more holes than the old scheduler's.
 6. Every hole in the published roster is listed.
 7. No roster is published from a plan that doesn't name its time zone.
+8. No roster is published from a plan in which someone has a skill that no need names.
 
 ## Other rules
 - A shift belongs to the day on which it starts. If its end isn't after its start, it ends the next day.
@@ -30,7 +30,7 @@ SPEC.md is a brief, so these were decided without the owner.
 - Every hole is tried with chains of up to eight links on a branch, and with longer ones for as long as each try reaches more shifts than the last.
 - Chains with fewer links are tried first, and earlier holes before later ones. Among equal takers, a weekend shift goes to whoever has fewest, and then any shift to whoever has most hours to spare.
 - The chains start from the draft. If that leaves more holes than the old repair does, they start from the old roster instead, and the report says so.
-- A plan is refused if it has an unknown field, or two people or two shifts whose names differ only in case, in the kind or amount of space around their words, or in invisible characters. A name has to have something visible. Pins and skills have to be spelled exactly.
+- A plan is refused if it has an unknown field, or two people or two shifts whose names differ only in case, in the kind or amount of space around their words, or in invisible characters. A name has to have something visible. Pins have to be spelled exactly.
 - Hours are from 0 to 10,000, with up to two decimal places. A need is for at most 65,535 people. Shifts start and end on whole minutes.
 - `last_shift_ended` needs a date and a time with its minutes after a colon, and no fraction of a second.
 - The roster's file is replaced whole or not at all, and can't be the plan's file. If the disk fails at the very end of the save, the command exits with 1 though the new roster may be in place.

@@ -34,10 +34,13 @@ example/ward.json is a whole one. A field marked ? can be left out.
 | `staff` | each with `name`, `skills`, `contracted_hours` for the month, `leave`? as `first` and `last` dates, and `last_shift_ended`? from the month before, such as `"2027-03-01T07:30"` |
 | `pins`? | each with `date`, `shift`, `skill` and `staff` |
 
+Each of a person's skills has to be named by a need, spelled exactly the same, or the plan is refused. A need names its skill whatever its count and days, so to keep a skill that this month doesn't use, give any shift a need such as `{"skill": "charge", "count": 0}`. A person may have no skills, and a need may be for a skill that nobody has.
+
 ## What's proved
 src/rules.stet states the rules of a roster, src/plan_file_spec.stet what a plan's file means, and src/report_spec.stet what the report's figures mean. The proofs trust Stet's libraries. Those about the report say what its text contains, and not that it has nothing else.
 
 - **Reading a plan loses nothing.** A plan that's accepted has every person's skills, hours and periods of leave, every pin, and just the slots that its shifts ask for, at their times. No two of its people have the same name. The proof starts from the parsed JSON and the time zone's rules.
+- **A skill that no need names is refused.** In a plan that's accepted, each of everyone's skills is spelled exactly as in some shift's need.
 - **The audit is exact.** It passes a roster just when nobody works during leave, without their rest, without the skill or beyond their hours, and every pinned shift is held by its person.
 - **Rest is real time.** In a roster that passes the audit, the plan's hours of rest go by between the end of a person's shift and the start of their next that month, by the clocks of the zone that the plan names. This leaves out times that the clocks skip, and the year 9999.
 - **The search keeps those rules,** so the published roster always passes the audit. Making the search's trades, in order, gives that roster.

@@ -103,6 +103,8 @@ pub fn read(source: [u8]) -> Plan {
 
   refuse_repeats("shifts", file.shifts.map(shift => copy shift.name))
   refuse_repeats("staff", file.staff.map(employee => copy employee.name))
+  for employee in file.staff { refuse_unneeded_skills(employee, file.shifts) }
+
   lay_out(file, clocks)
 }
 
@@ -136,6 +138,17 @@ fn refuse_repeats(list: Str, names: [Name]) {
   for name in names {
     if not seen.add(name_key(name)) {
       fail InvalidPlan { message: "two of the {list} are named {name}" }
+    }
+  }
+}
+
+fn refuse_unneeded_skills(employee: Employee, shifts: [Shift]) {
+  claim succeeds == every skill in employee.skills { is_named_by_a_need(skill, shifts) }
+
+  for skill in employee.skills {
+    if not shifts.any(shift => shift.needs.any(need => need.skill == skill)) {
+      held = "{employee.name} has the skill \"{skill}\""
+      fail InvalidPlan { message: "{held}, but no need of any shift is spelled that way" }
     }
   }
 }

@@ -168,6 +168,53 @@ test "a need for nobody keeps a skill, and a person may have none" {
     """
 }
 
+test "a last shift that ends after the month's first day is refused" {
+  (time_zone, ended) =
+    each(("Europe/London", "2028-03-01T07:30"), ("Australia/Sydney", "2027-03-02T00:00"))
+  ben = `{"name": "Ben", "skills": ["nurse"], "contracted_hours": 160, "last_shift_ended": `
+  expect refusal(weekends_with(ben + "\"{ended}\"}").replace("Europe/London", time_zone))
+    == "Ben's last_shift_ended is on {ended[..10]}, but can't be later than 2027-03-01"
+}
+
+test "a last shift may end in the last minute of the month's first day, by the ward's clocks" {
+  tuesdays = """
+    \{
+      "month": "2027-03", "time_zone": "America/New_York", "rest_hours": 11,
+      "shifts": [
+        \{"name": "day", "start": "09:00", "end": "17:00",
+         "needs": [\{"skill": "nurse", "count": 1, "days": ["tue"]}]}
+      ],
+      "staff": [
+        \{"name": "Ana", "skills": ["nurse"], "contracted_hours": 160,
+         "last_shift_ended": "2027-03-01T23:59"}
+      ]
+    }
+    """
+  expect run_on(tuesdays) == 0
+  expect Stdout.out.utf8_lossy() == """
+    Roster for 2027-03: 1 hole, where the old scheduler leaves 1.
+    Both rosters passed the audit of leave, rest, pins, skills and contracted hours.
+
+    COVERAGE (slots filled)
+    Shift  Needed  Draft  Old  Published
+    day         5      4    4          4
+    Total       5      4    4          4
+
+    WEEKEND FAIRNESS
+    Nobody has a weekend shift that they could work.
+    Staff  Old weekend shifts  Published  Old hours  Published  Contracted
+    Ana                     0          0         32         32         160
+
+    TRADES (made on the draft, in this order)
+    None.
+
+    HOLES (with what stops each person who has the skill)
+    1. Tue 2 Mar day (nurse)
+       Ana: too little rest after last month
+
+    """
+}
+
 test "a plan that's missing or wrong exits with 2" {
   Env.arguments = ["x", "roster.csv"]
   expect main() == 2 and Log.lines == [`mend-roster: "x": no such file or folder`]

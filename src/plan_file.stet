@@ -97,6 +97,12 @@ pub fn read(source: [u8]) -> Plan {
     }
   }
 
+  // Nobody is kept off it by resting from a shift that can't have been last month's.
+  claim if succeeds {
+    json.decode_strict<PlanFile>(source) returns file
+      and every employee in file.staff { ended_in_time(employee, result.month) }
+  }
+
   file = json.decode_strict<PlanFile>(source) catch e { fail InvalidPlan { message: "{e}" } }
   clocks = tzdata.load(file.time_zone)
     else fail InvalidPlan { message: "there's no time zone named {file.time_zone}" }

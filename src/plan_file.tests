@@ -83,6 +83,31 @@ test "the end of a last shift is read exactly, or refused if it's partway throug
   expect time_of_day == whole or last_shift_end("2027-02-28T{time_of_day}") is none
 }
 
+test "a last shift may end on any day up to the month's first, and on none after" (day: time.Date) {
+  expect (last_shift_end("{day}T07:30") is not none) == ("{day}" <= "2027-03-01")
+}
+
+// In Havana, 1 November 2020 had 25 hours.
+test "the first day ends at the ward's midnight, however far that is from UTC's" {
+  time_zone = each("UTC", "Pacific/Kiritimati", "Pacific/Pago_Pago", "America/Havana")
+  month = each("2020-11", "2027-01", "2028-02")
+  source = sample.replace("Europe/London", time_zone).replace("2027-03", month)
+  for (ended, is_accepted) in [
+    ("01T00:00", true),
+    ("01T23:59:59", true),
+    ("01T24:00", false),
+    ("02T00:00", false),
+    ("28T07:30", false),
+  ] {
+    _ = read(source.replace("01T06:00", ended)) catch e {
+      expect not is_accepted and e.message.starts_with("Ben's last_shift_ended")
+      continue
+    }
+
+    expect is_accepted
+  }
+}
+
 // Reads Ana's leave, given as first and last days, in place of the sample's.
 fn leave_in(time_zone: Str, periods: [(Str, Str)]) -> List<Span> {
   written = periods.map(((first, last)) => "\{\"first\": \"{first}\", \"last\": \"{last}\"}")

@@ -128,6 +128,14 @@ spec fn is_named_by_a_need(skill: Str, shifts: [Shift]) -> Bool {
   }
 }
 
+// By the ward's clocks, last month's last shift ends on this month's first day at the latest.
+spec fn ended_in_time(employee: Employee, month: time.YearMonth) -> Bool {
+  if employee.last_shift_ended is some(end) {
+    date = end.wall.date
+    date.year_month() < month or (date.year_month() == month and date.day == 1)
+  }
+}
+
 // Each pin has a slot of its own, and no other slot is pinned.
 spec fn has_pins(plan: Plan, pins: [Pin]) -> Bool {
   every pin: Pin {

@@ -9,7 +9,6 @@ SPEC.md is a brief, so these were decided without the owner.
 - **Is Friday night a weekend shift?** No. A weekend shift is one that starts on a Saturday or a Sunday.
 - **Must the weekends be fair?** SPEC.md only asks for a report. Fairness breaks ties, and never keeps a hole open.
 - **How hard should the search try?** It's quick rather than exhaustive. Once a shift couldn't be covered, it isn't tried again as shallowly for that hole, even if other trades have since made room. So 1 in 60 made-up wards of 12 is left with a hole that four trades would fill. Trying more finds more, but takes much longer on a large ward.
-- **Should a `last_shift_ended` that's after the month's first day be refused?** It's accepted, and the person has no shift until their rest after it is over. So a mistyped year can keep someone off the whole roster.
 
 ## Rules that must always hold
 1. Nobody works during approved leave, not even the end of a night shift.
@@ -20,6 +19,7 @@ SPEC.md is a brief, so these were decided without the owner.
 6. Every hole in the published roster is listed.
 7. No roster is published from a plan that doesn't name its time zone.
 8. No roster is published from a plan in which someone has a skill that no need names.
+9. No roster is published from a plan with a `last_shift_ended` that's later than the month's first day, by the ward's clocks.
 
 ## Other rules
 - A shift belongs to the day on which it starts. If its end isn't after its start, it ends the next day.
@@ -32,5 +32,5 @@ SPEC.md is a brief, so these were decided without the owner.
 - The chains start from the draft. If that leaves more holes than the old repair does, they start from the old roster instead, and the report says so.
 - A plan is refused if it has an unknown field, or two people or two shifts whose names differ only in case, in the kind or amount of space around their words, or in invisible characters. A name has to have something visible. Pins have to be spelled exactly.
 - Hours are from 0 to 10,000, with up to two decimal places. A need is for at most 65,535 people. Shifts start and end on whole minutes.
-- `last_shift_ended` needs a date and a time with its minutes after a colon, and no fraction of a second.
+- `last_shift_ended` needs a date and a time with its minutes after a colon, and no fraction of a second. `24:00` is the next day's `00:00`, so it's refused on the month's first day.
 - The roster's file is replaced whole or not at all, and can't be the plan's file. If the disk fails at the very end of the save, the command exits with 1 though the new roster may be in place.

@@ -36,11 +36,14 @@ example/ward.json is a whole one. A field marked ? can be left out.
 
 Each of a person's skills has to be named by a need, spelled exactly the same, or the plan is refused. A need names its skill whatever its count and days, so to keep a skill that this month doesn't use, give any shift a need such as `{"skill": "charge", "count": 0}`. A person may have no skills, and a need may be for a skill that nobody has.
 
+`last_shift_ended` is by the ward's clocks, and is refused if it's later than the month's first day. For March 2027, `2027-03-01T23:59` is accepted and `2027-03-02T00:00` isn't. Any earlier time is accepted, since someone may be back from a long absence. **So a date that's mistyped too early can't be noticed,** and that person may be rostered without their rest after last month.
+
 ## What's proved
 src/rules.stet states the rules of a roster, src/plan_file_spec.stet what a plan's file means, and src/report_spec.stet what the report's figures mean. The proofs trust Stet's libraries. Those about the report say what its text contains, and not that it has nothing else.
 
 - **Reading a plan loses nothing.** A plan that's accepted has every person's skills, hours and periods of leave, every pin, and just the slots that its shifts ask for, at their times. No two of its people have the same name. The proof starts from the parsed JSON and the time zone's rules.
 - **A skill that no need names is refused.** In a plan that's accepted, each of everyone's skills is spelled exactly as in some shift's need.
+- **A `last_shift_ended` after the month's first day is refused.** Reading the date from its text is only tested.
 - **The audit is exact.** It passes a roster just when nobody works during leave, without their rest, without the skill or beyond their hours, and every pinned shift is held by its person.
 - **Rest is real time.** In a roster that passes the audit, the plan's hours of rest go by between the end of a person's shift and the start of their next that month, by the clocks of the zone that the plan names. This leaves out times that the clocks skip, and the year 9999.
 - **The search keeps those rules,** so the published roster always passes the audit. Making the search's trades, in order, gives that roster.

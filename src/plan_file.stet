@@ -109,7 +109,10 @@ pub fn read(source: [u8]) -> Plan {
 
   refuse_repeats("shifts", file.shifts.map(shift => copy shift.name))
   refuse_repeats("staff", file.staff.map(employee => copy employee.name))
-  for employee in file.staff { refuse_unneeded_skills(employee, file.shifts) }
+  for employee in file.staff {
+    refuse_unneeded_skills(employee, file.shifts)
+    refuse_late_last_shift(employee, file.month)
+  }
 
   lay_out(file, clocks)
 }
@@ -156,6 +159,15 @@ fn refuse_unneeded_skills(employee: Employee, shifts: [Shift]) {
       held = "{employee.name} has the skill \"{skill}\""
       fail InvalidPlan { message: "{held}, but no need of any shift is spelled that way" }
     }
+  }
+}
+
+fn refuse_late_last_shift(employee: Employee, month: time.YearMonth) {
+  claim succeeds == ended_in_time(employee, month)
+
+  if employee.last_shift_ended is some(end) and end.wall.date > month.first_day() {
+    written = "{employee.name}'s last_shift_ended is on {end.wall.date}"
+    fail InvalidPlan { message: "{written}, but can't be later than {month.first_day()}" }
   }
 }
 

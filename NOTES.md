@@ -1,14 +1,7 @@
 # Notes
 
 ## Open questions
-SPEC.md is a brief, so these were decided without the owner.
-
-- **Are contracted hours a ceiling or a target?** A ceiling for the month. A hole stays open sooner than anyone works overtime, and the report shows who is under their hours.
-- **What if a pin breaks another rule,** such as a pin during leave? Both can't hold, so the plan is refused, with the reason, and nothing is published.
-- **What if the old scheduler breaks a rule?** Its count of holes is then no fair bar, so nothing is published, and the breaches are listed.
-- **Is Friday night a weekend shift?** No. A weekend shift is one that starts on a Saturday or a Sunday.
-- **Must the weekends be fair?** SPEC.md only asks for a report. Fairness breaks ties, and never keeps a hole open.
-- **How hard should the search try?** It's quick rather than exhaustive. Once a shift couldn't be covered, it isn't tried again as shallowly for that hole, even if other trades have since made room. So 1 in 60 made-up wards of 12 is left with a hole that four trades would fill. Trying more finds more, but takes much longer on a large ward.
+None.
 
 ## Rules that must always hold
 1. Nobody works during approved leave, not even the end of a night shift.
@@ -22,12 +15,18 @@ SPEC.md is a brief, so these were decided without the owner.
 9. No roster is published from a plan with a `last_shift_ended` that's later than the month's first day, by the ward's clocks.
 
 ## Other rules
+- Contracted hours are a ceiling for the month. A hole stays open sooner than anyone works overtime, and the report shows who is under their hours.
+- If a pin breaks a rule, such as a pin during leave, the plan is refused with the reason, and nothing is published.
+- If the old scheduler breaks a rule, nothing is published, and the breaches are listed.
+- A weekend shift is one that starts on a Saturday or a Sunday, so Friday night isn't one.
+- Fairness only breaks ties, and never keeps a hole open.
 - A shift belongs to the day on which it starts. If its end isn't after its start, it ends the next day.
 - Leave runs from midnight on its first day to midnight after its last. It doesn't lower contracted hours, so give the hours that can be rostered.
 - Hours and rest are real time. If the clocks skip or repeat a time, a start takes the earlier reading and an end the later.
 - One person fills one place on a shift, however many skills they have.
 - A chain may fork, and moves each shift at most once. It never opens one hole to fill another.
 - Every hole is tried with chains of up to eight links on a branch, and with longer ones for as long as each try reaches more shifts than the last.
+- The search is quick rather than exhaustive, so it can miss a chain. Once a shift couldn't be covered, it isn't tried again as shallowly for that hole, even if other trades have since made room.
 - Chains with fewer links are tried first, and earlier holes before later ones. Among equal takers, a weekend shift goes to whoever has fewest, and then any shift to whoever has most hours to spare.
 - The chains start from the draft. If that leaves more holes than the old repair does, they start from the old roster instead, and the report says so.
 - A plan is refused if it has an unknown field, or two people or two shifts whose names differ only in case, in the kind or amount of space around their words, or in invisible characters. A name has to have something visible. Pins have to be spelled exactly.

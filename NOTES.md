@@ -5,31 +5,39 @@ None.
 
 ## Rules that must always hold
 1. Nobody works during approved leave, not even the end of a night shift.
-2. Nobody works without the required rest between shifts, counted in real time in the zone that the plan names.
+2. Nobody works without the required rest between shifts, counted in real time in the zone that the plan names. That includes the rest after last month's listed shifts.
 3. A shift that the supervisor has pinned never changes hands.
 4. Nobody works a shift without its skill, or beyond their contracted hours.
-5. The published roster has no more holes than the old scheduler's.
-6. Every hole in the published roster is listed.
+5. The published roster has no more holes than the old scheduler's, under the same limits.
+6. Every hole in the published roster is listed, with its true reasons.
 7. No roster is published from a plan that doesn't name its time zone.
 8. No roster is published from a plan in which someone has a skill that no need names.
 9. No roster is published from a plan with a `last_shift_ended` that's later than the month's first day, by the ward's clocks.
+10. Nobody is rostered beyond a limit that applies to them, on days in a row, nights in a row or hours in seven days, counting last month's listed shifts.
+11. A plan with no `limits`, `night` or `last_month` gets the roster and the report that it got before those fields were added.
 
 ## Other rules
 - Contracted hours are a ceiling for the month. A hole stays open sooner than anyone works overtime, and the report shows who is under their hours.
-- If a pin breaks a rule, such as a pin during leave, the plan is refused with the reason, and nothing is published.
+- A hole stays open sooner than a limit is broken. The old scheduler's draft and repair pass over anyone whom a limit stops.
+- If a pin breaks a rule, such as a pin during leave or pins that go beyond a limit, the plan is refused with the reason, and nothing is published.
 - If the old scheduler breaks a rule, nothing is published, and the breaches are listed.
 - A weekend shift is one that starts on a Saturday or a Sunday, so Friday night isn't one.
+- "Those who can work one" leaves out anyone who couldn't work any weekend shift even with no other shift this month, whether for a limit or for another rule.
 - Fairness only breaks ties, and never keeps a hole open.
 - A shift belongs to the day on which it starts. If its end isn't after its start, it ends the next day.
 - Leave runs from midnight on its first day to midnight after its last. It doesn't lower contracted hours, so give the hours that can be rostered.
 - Hours and rest are real time. If the clocks skip or repeat a time, a start takes the earlier reading and an end the later.
 - One person fills one place on a shift, however many skills they have.
 - A chain may fork, and moves each shift at most once. It never opens one hole to fill another.
+- To get someone within a limit, a chain hands on one of their shifts if one is enough, the longest first, and otherwise several, the nearest to the new shift first. If one of those can't be covered, it tries others.
 - Every hole is tried with chains of up to eight links on a branch, and with longer ones for as long as each try reaches more shifts than the last.
 - The search is quick rather than exhaustive, so it can miss a chain. Once a shift couldn't be covered, it isn't tried again as shallowly for that hole, even if other trades have since made room.
 - Chains with fewer links are tried first, and earlier holes before later ones. Among equal takers, a weekend shift goes to whoever has fewest, and then any shift to whoever has most hours to spare.
 - The chains start from the draft. If that leaves more holes than the old repair does, they start from the old roster instead, and the report says so.
-- A plan is refused if it has an unknown field, or two people or two shifts whose names differ only in case, in the kind or amount of space around their words, or in invisible characters. A name has to have something visible. Pins have to be spelled exactly.
+- A plan is refused if it has an unknown field, or two people or two shifts whose names differ only in case, in the kind or amount of space around their words, or in invisible characters. A name has to have something visible. Pins and `last_month` have to spell names exactly.
 - Hours are from 0 to 10,000, with up to two decimal places. A need is for at most 65,535 people. Shifts start and end on whole minutes.
 - `last_shift_ended` needs a date and a time with its minutes after a colon, and no fraction of a second. `24:00` is the next day's `00:00`, so it's refused on the month's first day.
+- A `last_month` entry is repeated if another has the same date and shift. Different shifts on one date all count, even if they overlap.
+- A limit that's `null` is the same as one that's left out, so it doesn't lift the ward's. `"limits": {}` sets no limit.
+- A hole's hours in 7 days are rounded to the nearest hundredth, but are always shown as more than the limit.
 - The roster's file is replaced whole or not at all, and can't be the plan's file. If the disk fails at the very end of the save, the command exits with 1 though the new roster may be in place.

@@ -1,5 +1,6 @@
 // Tests a roster against the rules, whoever made it.
-import ./plan { Holder, Plan, Total, as_total }
+import ./diary { Diary }
+import ./plan { Holder, Length, Measure, Plan, Total, as_total }
 import ./rules
 
 // A reason why a person can't hold a slot.
@@ -9,6 +10,7 @@ pub type Obstacle =
   | resting_from_last_month
   | too_close_to(slot: Size)
   | over_hours(by: Int)
+  | over_limit(measure: Measure, figure: Int, limit: Length)
 
 pub type Breach =
   | misshapen  // The roster has the wrong number of slots, or names someone who isn't on the staff.
@@ -59,6 +61,12 @@ pub fn obstacles(plan: Plan, roster: [Holder], at: Size, who: Size) -> List<Obst
   added = if roster[at] == who { 0 } else { slot.span.length() }
   excess = worked(plan, roster, who) + added - person.contracted
   if excess > 0 { found.push(:over_hours(excess)) }
+  for measure in Measure.all {
+    limit = person.limits.on(measure) else continue
+    reached = figure(plan, roster, at, who, measure)
+    if reached > limit { found.push(:over_limit(measure, reached, limit)) }
+  }
+
   found
 }
 
@@ -79,6 +87,9 @@ pub spec fn stops(obstacle: Obstacle, plan: Plan, roster: [Holder], at: Int, who
     :too_close_to(other) => is_clash(plan, roster, at, who, other)
     :over_hours(excess) => excess > 0
       and rules.worked(plan, roster, who, roster.size) + added == person.contracted + excess
+    :over_limit(measure, reached, limit) => person.limits.on(measure) == limit
+      and reached > limit
+      and reached == rules.figure(rules.other_duties(plan, roster, at, who), measure, slot.duty())
   }
 }
 
@@ -121,4 +132,18 @@ pub fn worked(plan: Plan, roster: [Holder], who: Size) -> Total {
   }
 
   total
+}
+
+// Measures the whole run, or the worst seven days, that a slot is part of if this person holds it.
+pub fn figure(plan: Plan, roster: [Holder], at: Size, who: Size, measure: Measure) -> Int {
+  proved require roster.size == plan.slots.size and at < roster.size and who < plan.staff.size
+  claim result
+    == rules.figure(rules.other_duties(plan, roster, at, who), measure, plan.slots[at].duty())
+
+  var diary = Diary(plan.staff[who].last_month)
+  for other, holder in roster {
+    if holder == who and other != at { diary.add(plan.slots[other].duty()) }
+  }
+
+  diary.figure(measure, plan.slots[at].duty())
 }

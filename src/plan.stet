@@ -25,6 +25,32 @@ fn Span.is_within(self, margin: Length, other: Span) -> Bool {
 // A roster is a list with a Holder for each slot: a position in the staff list, or none for a hole.
 pub type Holder = Size?
 
+// A day of this month. Those of last month count back from its last, which is 0.
+pub type Day = Int where -30 <= it <= 31
+
+// A shift as the limits see it. It counts wholly on the day that it starts.
+pub data Duty { day: Day, span: Span, is_night: Bool }
+
+// A diary has a page for each Day, and six more on either side, so that any week of theirs fits.
+pub const diary_pages = 6 + 62 + 6
+pub type Page = Int where 6 <= it < diary_pages - 6
+
+pub fn Duty.page(self) -> Page { 6 + 30 + @day }
+
+// What can be limited: days in a row, nights in a row, and the time worked in seven days.
+pub type Measure = days | nights | hours
+
+// As everywhere in a plan, the hours are in seconds.
+pub data Limits { days: Length? = none, nights: Length? = none, hours: Length? = none }
+
+pub fn Limits.on(self, measure: Measure) -> Length? {
+  match measure {
+    :days => @days
+    :nights => @nights
+    :hours => @hours
+  }
+}
+
 // One person's place on one shift. A shift that needs three nurses has three slots.
 pub data Slot {
   date: time.Date,
@@ -34,8 +60,11 @@ pub data Slot {
   span: Span,
   skill: Text,
   is_weekend: Bool,
+  is_night: Bool,
   pinned_to: Holder,
 }
+
+pub fn Slot.duty(self) -> Duty { Duty { day: @date.day, span: @span, is_night: @is_night } }
 
 pub data Person {
   name: Text,
@@ -43,6 +72,8 @@ pub data Person {
   contracted: Length,
   leave: List<Span>,
   last_shift_ended: Seconds?,  // in the month before
+  last_month: List<Duty>,
+  limits: Limits,
 }
 
 pub fn Person.is_on_leave(self, shift: Span) -> Bool {

@@ -6,7 +6,7 @@ import time
 import tzdata
 import unicode
 import zone
-import ./plan { Holder, Person, Plan, Slot, Span }
+import ./plan { Holder, Limits, Person, Plan, Slot, Span }
 import ./rules
 
 type Name = Text where is_name(it), "can't be blank, or hold a control character"
@@ -246,6 +246,7 @@ fn shift_slots(date: time.Date, shift: Shift, clocks: zone.Zone) -> List<Slot> {
       span,
       skill: need.skill,
       is_weekend: weekday is :sat | :sun,
+      is_night: false,
       pinned_to: none,
     })
   }
@@ -265,6 +266,8 @@ fn person(employee: Employee, clocks: zone.Zone) -> Person {
       end: latest(midnight(day_after(leave.last)), clocks),
     }),
     last_shift_ended: employee.last_shift_ended.map(ended => latest(ended.wall, clocks)),
+    last_month: [],
+    limits: Limits {},
   }
 }
 

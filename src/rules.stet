@@ -1,6 +1,6 @@
 // The rules of a roster, in the words that the claims use. None of this runs: audit.stet is the
 // code that tests a roster, and it's proved to agree with these.
-import ./plan { Holder, Person, Plan, Slot, Span }
+import ./plan { Duty, Holder, Length, Limits, Measure, Person, Plan, Slot, Span, diary_pages }
 
 // There's an entry for each slot, and each holder is on the staff.
 pub spec fn fits(plan: Plan, roster: [Holder]) -> Bool {
@@ -33,6 +33,7 @@ pub spec fn may_hold(plan: Plan, roster: [Holder], at: Int, who: Int) -> Bool {
     and is_clear_of_leave(person, slot.span)
     and is_rested_from_last_month(person, slot.span, plan.rest)
     and worked(plan, roster, who, roster.size) + added <= person.contracted
+    and keeps_limits(person.limits, other_duties(plan, roster, at, who), slot.duty())
     and every other in 0..roster.size {
       if other != at and holds(roster[other], who) {
         gap(slot.span, plan.slots[other].span) >= plan.rest
@@ -78,6 +79,84 @@ pub spec fn worked(plan: Plan, roster: [Holder], who: Int, count: Int) -> Int {
   span = plan.slots[count - 1].span
   worked(plan, roster, who, count - 1)
     + if holds(roster[count - 1], who) { span.end - span.start } else { 0 }
+}
+
+// Whether someone may work a duty as well as those others. This is only asked of this month's
+// shifts, so no limit is broken by a run, or by seven days, that includes none of them.
+pub spec fn keeps_limits(limits: Limits, others: [Duty], duty: Duty) -> Bool {
+  not exceeds(figure(others, :days, duty), limits.days)
+    and not exceeds(figure(others, :nights, duty), limits.nights)
+    and not exceeds(figure(others, :hours, duty), limits.hours)
+}
+
+pub spec fn exceeds(figure: Int, limit: Length?) -> Bool { limit is some(most) and figure > most }
+
+// A person's shifts from last month, and then those among the first `count` slots.
+pub spec fn duties(plan: Plan, roster: [Holder], who: Int, count: Int) -> [Duty] {
+  person = plan.staff.get(who) else return []
+  if count <= 0 or count > roster.size or count > plan.slots.size { return person.last_month }
+  before = duties(plan, roster, who, count - 1)
+  if holds(roster[count - 1], who) { before + [plan.slots[count - 1].duty()] } else { before }
+}
+
+// All of a person's shifts, in both months, apart from this slot.
+pub spec fn other_duties(plan: Plan, roster: [Holder], at: Int, who: Int) -> [Duty] {
+  if not 0 <= at < roster.size { return [] }
+  duties(plan, roster.with_item_at(at, none), who, roster.size)
+}
+
+// The whole run, or the worst seven days, that a duty is part of along with those others.
+pub spec fn figure(others: [Duty], measure: Measure, duty: Duty) -> Int {
+  figure_in(daily(others, false), daily(others, true), measure, duty)
+}
+
+pub spec fn figure_in(times: [Int], night_times: [Int], measure: Measure, duty: Duty) -> Int {
+  match measure {
+    :days => run_through(times, duty.page())
+    :nights => if duty.is_night { run_through(night_times, duty.page()) } else { 0 }
+    :hours => busiest_week(times, duty.page()) + duty.span.end - duty.span.start
+  }
+}
+
+// The time worked on each page of a diary.
+pub spec fn daily(duties: [Duty], nights_only: Bool) -> [Int] {
+  range_list(0, diary_pages).map(page => time_on(duties, page, nights_only))
+}
+
+pub spec fn time_on(duties: [Duty], page: Int, nights_only: Bool) -> Int {
+  duties.sum(duty => share(duty, page, nights_only))
+}
+
+pub spec fn share(duty: Duty, page: Int, nights_only: Bool) -> Int {
+  is_counted = duty.page() == page and (duty.is_night or not nights_only)
+  if is_counted { duty.span.end - duty.span.start } else { 0 }
+}
+
+// How many days in a row are worked, if this page's is.
+pub spec fn run_through(times: [Int], page: Int) -> Int {
+  run_end(times, page) - run_start(times, page) + 1
+}
+
+pub spec fn run_start(times: [Int], page: Int) -> Int {
+  if 0 < page <= times.size and times[page - 1] > 0 { run_start(times, page - 1) } else { page }
+}
+
+pub spec fn run_end(times: [Int], page: Int) -> Int {
+  decreases times.size - page
+
+  if 0 <= page + 1 < times.size and times[page + 1] > 0 { run_end(times, page + 1) } else { page }
+}
+
+// The most time in any seven days that include this page's.
+pub spec fn busiest_week(times: [Int], page: Int) -> Int {
+  var most = week_from(times, page)
+  for back in 1..7 { most = max(most, week_from(times, page - back)) }
+
+  most
+}
+
+pub spec fn week_from(times: [Int], first: Int) -> Int {
+  if 0 <= first <= times.size - 7 { times[first..first + 7].sum() } else { 0 }
 }
 
 pub spec fn weekend_shifts(plan: Plan, roster: [Holder], who: Int) -> Int {

@@ -1,7 +1,7 @@
 // Small plans for tests. Times are in hours from the start of Monday 1 February 2027.
 import random
 import time
-import ./plan { Holder, Person, Plan, Slot, Span }
+import ./plan { Duty, Holder, Limits, Person, Plan, Slot, Span }
 
 pub const hour = 3600
 
@@ -17,8 +17,23 @@ pub fn slot(start: Int, skill: Str = "a", hours: Int = 8, pinned_to: Holder = no
     span: span(start, start + hours),
     skill,
     is_weekend: date.weekday() >= 6,
+    is_night: start % 24 >= 22,
     pinned_to,
   }
+}
+
+// A slot on each of these days of February, at the same hour. It's a night from 22:00 on.
+pub fn slots_on(days: [Int], start: Int = 9, skill: Str = "a") -> List<Slot> {
+  days.map(day => slot(24 * (day - 1) + start, skill))
+}
+
+// Eight hours on each of these days of January.
+pub fn january(days: [Int], start: Int = 9) -> List<Duty> {
+  days.map(day => Duty {
+    day: day - 31,
+    span: span(24 * (day - 32) + start, 24 * (day - 32) + start + 8),
+    is_night: start >= 22,
+  })
 }
 
 // The person has a skill for each letter of `skills`.
@@ -27,6 +42,8 @@ pub fn person(
   hours: Int = 100,
   leave: Span? = none,
   last_shift_ended: Int? = none,
+  limits: Limits = Limits {},
+  last_month: [Duty] = [],
 ) -> Person {
   Person {
     name: "",
@@ -34,6 +51,8 @@ pub fn person(
     contracted: hours * hour,
     leave: if leave is some(away) { [away] } else { [] },
     last_shift_ended: last_shift_ended.map(ended => ended * hour),
+    last_month: copy last_month,
+    limits,
   }
 }
 

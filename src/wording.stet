@@ -22,7 +22,16 @@ pub fn obstacle(plan: Plan, obstacle: Obstacle) -> Text {
     :too_close_to(other) => "too close to {slot(plan.slots[other])}"
     // Rounding up keeps a few seconds from showing as 0.
     :over_hours(excess) => "would be {hours(excess.round_up(36))} h over contract"
+    :over_limit(:days, days, limit) => run_too_long(days, "day", limit)
+    :over_limit(:nights, nights, limit) => run_too_long(nights, "night", limit)
+    // A few seconds too many mustn't look like the limit itself.
+    :over_limit(:hours, seconds, limit) =>
+      "would work {hours(max(seconds, limit + 36))} h in 7 days (limit {hours(limit)})"
   }
+}
+
+fn run_too_long(count: Int, noun: Str, limit: Int) -> Text {
+  "would work {count.with_noun(noun)} in a row (limit {limit})"
 }
 
 pub fn breach(plan: Plan, breach: Breach) -> Text {

@@ -1,0 +1,77 @@
+// How long one person works on each day, which is all that their limits look at.
+import ./plan { Duty, Measure, Page, Total, as_total, diary_pages }
+import ./rules
+
+pub type Diary {
+  pub readonly times: [Total; diary_pages] = [0; diary_pages],
+  pub readonly night_times: [Total; diary_pages] = [0; diary_pages],
+}
+
+pub spec fn Diary.shows(self, duties: [Duty]) -> Bool {
+  @times[..] == rules.daily(duties, false) and @night_times[..] == rules.daily(duties, true)
+}
+
+// This diary is `earlier` with a duty counted that many more times.
+spec fn Diary.has_more(self, earlier: Diary, duty: Duty, count: Int) -> Bool {
+  every page in 0..diary_pages {
+    @times[page] == earlier.times[page] + count * rules.share(duty, page, false)
+      and @night_times[page] == earlier.night_times[page] + count * rules.share(duty, page, true)
+  }
+}
+
+pub fn Diary.new(duties: [Duty]) -> Diary {
+  claim result.shows(duties)
+
+  var diary = Diary {}
+  for duty in duties { diary.add(duty) }
+
+  diary
+}
+
+pub fn Diary.add(edit self, duty: Duty) {
+  claim @has_more(old self, duty, 1)
+
+  @add_time(duty, duty.span.length())
+}
+
+fn Diary.add_time(edit self, duty: Duty, seconds: Int) {
+  @times[duty.page()] = as_total(@times[duty.page()] + seconds)
+  if duty.is_night {
+    @night_times[duty.page()] = as_total(@night_times[duty.page()] + seconds)
+  }
+}
+
+// Measures the whole run, or the worst seven days, that one more duty would be part of.
+pub fn Diary.figure(self, measure: Measure, duty: Duty) -> Int {
+  claim result == rules.figure_in(@times[..], @night_times[..], measure, duty)
+
+  match measure {
+    :days => run_through(@times, duty.page())
+    :nights => if duty.is_night { run_through(@night_times, duty.page()) } else { 0 }
+    :hours => busiest_week(@times, duty.page()) + duty.span.length()
+  }
+}
+
+fn run_through(times: [Total; diary_pages], page: Page) -> Int {
+  claim result == rules.run_through(times[..], page)
+
+  var first: Int = page, last: Int = page
+  while first > 0 and times[first - 1] > 0 { first -= 1 }
+  while last < diary_pages - 1 and times[last + 1] > 0 { last += 1 }
+  last - first + 1
+}
+
+fn busiest_week(times: [Total; diary_pages], page: Page) -> Total {
+  claim result == rules.busiest_week(times[..], page)
+
+  var week: Total = 0
+  for each_page in page - 6..page + 1 { week = as_total(week + times[each_page]) }
+
+  var most = week
+  for last in page + 1..page + 7 {
+    week = as_total(as_total(week - times[last - 7]) + times[last])
+    most = max(most, week)
+  }
+
+  most
+}

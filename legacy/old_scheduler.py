@@ -2,6 +2,7 @@
 
 A slot is one person's place on one shift. A roster is a list with an entry for each slot: the
 position of its holder in the staff list, or None for a hole. Times and lengths are in seconds.
+Days are days of the month, and those of last month count back from its last, which is 0.
 """
 
 from dataclasses import dataclass
@@ -14,10 +15,48 @@ class Slot:
     skill: str
     is_weekend: bool = False
     pinned_to: int | None = None
+    day: int = 1
+    is_night: bool = False
 
     @property
     def length(self):
         return self.end - self.start
+
+
+@dataclass(frozen=True)
+class Limits:
+    days_in_a_row: int | None = None
+    nights_in_a_row: int | None = None
+    time_in_7_days: int | None = None
+
+    def allow(self, slot, others):
+        """Whether someone may work a slot as well as those others."""
+        if self.days_in_a_row is not None:
+            if _run_through(slot, others) > self.days_in_a_row:
+                return False
+        if self.nights_in_a_row is not None and slot.is_night:
+            nights = [other for other in others if other.is_night]
+            if _run_through(slot, nights) > self.nights_in_a_row:
+                return False
+        return self.time_in_7_days is None or _busiest_week(slot, others) <= self.time_in_7_days
+
+
+def _run_through(slot, others):
+    worked = {other.day for other in others}
+    first = last = slot.day
+    while first - 1 in worked:
+        first -= 1
+    while last + 1 in worked:
+        last += 1
+    return last - first + 1
+
+
+def _busiest_week(slot, others):
+    times = [0] * 13
+    for other in others:
+        if abs(other.day - slot.day) <= 6:
+            times[other.day - slot.day + 6] += other.length
+    return slot.length + max(sum(times[first : first + 7]) for first in range(7))
 
 
 @dataclass(frozen=True)
@@ -26,6 +65,8 @@ class Person:
     contracted: int
     leave: tuple[tuple[int, int], ...] = ()  # Each is a start and an end.
     last_shift_ended: int | None = None  # This is from the month before.
+    last_month: tuple[Slot, ...] = ()  # These only count toward the limits.
+    limits: Limits | None = None
 
 
 class Scheduler:
@@ -106,10 +147,16 @@ class Scheduler:
             return False
 
         others = (self.slots[held] for held in self.held[who] if held != without)
-        return all(
+        if not all(
             other.end + self.rest <= slot.start or slot.end + self.rest <= other.start
             for other in others
-        )
+        ):
+            return False
+        if person.limits is None:
+            return True
+
+        kept = [self.slots[held] for held in self.held[who] if held != without]
+        return person.limits.allow(slot, [*person.last_month, *kept])
 
     def _assign(self, at, who):
         self.roster[at] = who

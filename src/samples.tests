@@ -93,3 +93,25 @@ pub fn random_plan(seed: u32, slot_count: Size = 9, staff_count: Size = 4) -> Pl
 
   plan_of(slots, staff)
 }
+
+// Makes a crowded plan for the first nine days, in which the limits and last month get in the way.
+pub fn limited_plan(seed: u32, slot_count: Size = 12, staff_count: Size = 3) -> Plan {
+  var rng = random.new(seed), slots = List<Slot>(), staff = List<Person>()
+  for _ in 0..slot_count {
+    start = 24 * rng.below(9) + [0, 14, 22, 22][rng.below(4)]
+    slots.push(slot(start, ["a", "a", "b"][rng.below(3)], hours: [4, 8, 8, 10][rng.below(4)]))
+  }
+
+  slots.sort_by(each_slot => each_slot.span.start)
+  for _ in 0..staff_count {
+    var limits = Limits {}
+    if rng.below(3) > 0 { limits.days = 1 + rng.below(3) }
+    if rng.below(3) > 0 { limits.nights = rng.below(3) }
+    if rng.below(3) > 0 { limits.hours = [8, 18, 24, 30][rng.below(4)] * hour }
+    last_month = january([28, 30, 31].last_items(rng.below(4)), start: [9, 22][rng.below(2)])
+    skills = ["a", "ab", "ab"][rng.below(3)]
+    staff.push(person(skills, [26, 100][rng.below(2)], limits: limits, last_month: last_month))
+  }
+
+  plan_of(slots, staff)
+}

@@ -1,8 +1,9 @@
 // The roster that the search works on, with a tally for each person and a way to undo changes.
+import ./diary { Diary }
 import ./plan { Holder, Plan, Total, as_total }
 import ./rules
 
-pub data Workload { slots: List<Size> = [], spare: Total, weekends: Int = 0 }
+pub data Workload { slots: List<Size> = [], spare: Total, weekends: Int = 0, diary: Diary }
 
 // One change, which either empties a slot or fills an empty one.
 pub data Step { slot: Size, previous: Holder }
@@ -27,6 +28,7 @@ spec fn are_tallied(plan: Plan, roster: [Holder], workloads: [Workload]) -> Bool
     and every who, workload in workloads {
       workload.spare == plan.staff[who].contracted - rules.worked(plan, roster, who, roster.size)
         and workload.weekends == rules.weekend_shifts(plan, roster, who)
+        and workload.diary.shows(rules.duties(plan, roster, who, roster.size))
         and rules.has_no_repeats(workload.slots)
         and (every held in workload.slots { held < roster.size and rules.holds(roster[held], who) })
         and every at in 0..roster.size {
@@ -53,7 +55,8 @@ pub fn Board.new(plan: Plan, start: [Holder]) -> Board {
   claim result.plan == plan and result.roster == start and result.trail.is_empty()
 
   var roster: List<Holder> = List.filled(plan.slots.size, none)
-  var workloads = plan.staff.map(person => Workload { spare: person.contracted })
+  var workloads =
+    plan.staff.map(person => Workload { spare: person.contracted, diary: Diary(person.last_month) })
   for at, holder in start { set_holder(plan, edit roster, edit workloads, at, holder) }
 
   Board { plan, roster, workloads, history: proof_only([start]) }
@@ -117,6 +120,7 @@ fn set_holder(
     workload.slots.retain(held => held != at)
     workload.spare = as_total(workload.spare + length)
     workload.weekends -= weekends
+    workload.diary.remove(plan.slots[at].duty())
   }
 
   if holder is some(who) {
@@ -124,6 +128,7 @@ fn set_holder(
     workload.slots.push(at)
     workload.spare = as_total(workload.spare - length)
     workload.weekends += weekends
+    workload.diary.add(plan.slots[at].duty())
   }
 
   roster[at] = holder

@@ -1,14 +1,14 @@
 // Searches for chains of trades that fill a roster's holes.
 //
-// Someone takes the hole, and hands on whichever of their shifts then break their rest or their
-// hours. Each of those is covered in the same way, until people are found who have room. So a
-// chain can fork, as when a night clashes with both the day before and the day after.
+// Someone takes the hole, and hands on whichever of their shifts then break their rest, their
+// limits or their hours. Each of those is covered in the same way, until people are found who have
+// room. So a chain can fork, as when a night clashes with both the day before and the day after.
 //
 // The search may miss a chain, but those that it finds are proved to keep the rules.
 part chains_spec
 
 import ./board { Board }
-import ./plan { Holder, Plan, Slot, Total, as_total }
+import ./plan { Duty, Holder, Plan, Slot, Total, as_total }
 import ./rules
 
 // Every hole is tried to this depth, since the same slots can make a longer chain. Past it, a hole
@@ -222,53 +222,45 @@ fn Search.take_by_trading(edit self, who: Size, at: Size, depth: Int) -> Bool {
   claim if result { has_covered(@board, old @board, [at]) } else { is_undone(@board, old @board) }
   decreases (depth, 2)
 
-  // Without these tests, a branch could be searched over and over for a sibling that's hopeless.
-  if @board.workloads[who].slots.any(
-    held => @board.plan.are_too_close(at, held) and not @can_move(held, depth)
-  ) or @board.workloads[who].spare + @movable_time(who, depth) < @length(at) {
-    return false
+  // There may be several ways to get within a limit. Each that fails rules out one of their slots.
+  start = @board.trail.size
+  for _ in 0..@board.workloads[who].slots.size + 1 {
+    invariant is_undone(@board, old @board)
+
+    // Without these tests, a branch could be searched over and over for a sibling that's hopeless.
+    if @board.workloads[who].slots.any(
+      held => @board.plan.are_too_close(at, held) and not @can_move(held, depth)
+    ) or @board.workloads[who].spare + @movable_time(who, depth) < @length(at) {
+      return false
+    }
+
+    handed_on = @displace(who, at, depth) else {
+      @board.undo_to(start)
+      return false
+    }
+
+    if @cover_all(handed_on, who, depth) and @shed_hours(who, depth) { return true }
+
+    @board.undo_to(start)
+    if handed_on.all(held => @board.plan.are_too_close(at, held) or @can_move(held, depth)) {
+      return false
+    }
   }
 
-  start = @board.trail.size
-  clashes = @displace(who, at)
-  if @cover_all(clashes, who, depth) and @shed_hours(who, depth) { return true }
-
-  @board.undo_to(start)
   false
 }
 
 // Gives a person an empty slot, whatever their hours. Empties and returns those of their slots that
-// are too close to it.
-fn Search.displace(edit self, who: Size, at: Size) -> List<Size> {
+// are too close to it, and enough others for their limits. If it can't, the caller has to undo it.
+fn Search.displace(edit self, who: Size, at: Size, depth: Int) -> List<Size>? {
   proved require at < @board.roster.size and @board.roster[at] is none
   proved require is_eligible(@board.plan, @board.plan.slots[at], who)
   proved require every held in @board.workloads[who].slots {
     if @board.plan.are_too_close(at, held) { @board.plan.slots[held].pinned_to is none }
   }
 
-  claim @board.follows(old @board) and rules.has_no_repeats(result)
-  claim every clash in result {
-    clash < @board.roster.size and (old @board.roster)[clash] == who
-  }
-
-  claim every slot, holder in @board.roster {
-    holder
-      == if slot == at {
-        some(who)
-      } else if result.has(slot) {
-        none
-      } else {
-        (old @board.roster)[slot]
-      }
-  }
-
-  claim every index in old @board.trail.size..@board.trail.size {
-    @board.trail[index].slot == at or result.has(@board.trail[index].slot)
-  }
-
-  claim every other, workload in @board.workloads {
-    other == who or workload.spare >= (old @board.workloads)[other].spare
-  }
+  claim @board.follows(old @board)
+  claim if result is some(emptied) { has_displaced(@board, old @board, who, at, emptied) }
 
   clashes = @board.workloads[who].slots.filter(held => @board.plan.are_too_close(at, held))
   for done, clash in clashes {
@@ -288,8 +280,50 @@ fn Search.displace(edit self, who: Size, at: Size) -> List<Size> {
     @board.change(clash, none)
   }
 
+  var handed_on = clashes
+  while not @is_within_limits(who, at) {
+    held = try @most_in_the_way(who, at, depth)
+    @board.change(held, none)
+    handed_on.push(held)
+  }
+
   @board.change(at, who)
-  clashes
+  handed_on
+}
+
+// Chooses a slot for a person to hand on, so that their limits allow them to take another. Returns
+// none if handing on all that can move wouldn't be enough.
+fn Search.most_in_the_way(self, who: Size, at: Size, depth: Int) -> Size? {
+  proved require who < @board.workloads.size and at < @board.roster.size
+  claim if result is some(held) {
+    @board.workloads[who].slots.has(held) and @can_move(held, depth)
+  }
+
+  workload = @board.workloads[who]
+  limits = @board.plan.staff[who].limits
+  wanted = @duty(at)
+  var movable = workload.slots.filter(held => @can_move(held, depth))
+  var kept = copy workload.diary
+  for held in movable { kept.remove(@duty(held)) }
+
+  if not kept.allows(wanted, limits) { return none }
+  movable.sort_by(held => ((@duty(held).day - wanted.day).abs(), held))
+
+  // One trade disturbs fewer people than several, and a long shift makes room in their hours too.
+  enough = movable.filter(held => workload.diary.without(@duty(held)).allows(wanted, limits))
+  if enough.min_by(held => -@length(held)) is some(held) { return held }
+
+  // They keep all that they can, from the farthest inward, so none is handed on for nothing.
+  var nearest: Size? = none
+  for _, held in reverse movable {
+    kept.add(@duty(held))
+    if not kept.allows(wanted, limits) {
+      kept.remove(@duty(held))
+      nearest = held
+    }
+  }
+
+  nearest
 }
 
 // Covers each of the empty slots. If it can't, the caller has to undo those that it did cover.
@@ -349,6 +383,13 @@ fn Search.has_room(self, who: Size, at: Size) -> Bool {
 
   @board.workloads[who].spare >= @length(at)
     and not @board.workloads[who].slots.any(held => @board.plan.are_too_close(at, held))
+    and @is_within_limits(who, at)
+}
+
+fn Search.is_within_limits(self, who: Size, at: Size) -> Bool {
+  proved require who < @board.workloads.size and at < @board.roster.size
+
+  @board.workloads[who].diary.allows(@duty(at), @board.plan.staff[who].limits)
 }
 
 // A pinned slot never moves, and no slot moves twice in one chain.
@@ -375,6 +416,12 @@ fn Search.length(self, at: Size) -> Int {
   proved require at < @board.roster.size
 
   @board.plan.slots[at].span.length()
+}
+
+fn Search.duty(self, at: Size) -> Duty {
+  proved require at < @board.roster.size
+
+  @board.plan.slots[at].duty()
 }
 
 // Turns the board's changes into trades.

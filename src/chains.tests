@@ -1,6 +1,6 @@
 import ./audit
-import ./plan { Person }
-import ./samples { person, plan_of, random_plan, slot, span }
+import ./plan { Limits, Person }
+import ./samples { hour, january, limited_plan, person, plan_of, random_plan, slot, slots_on, span }
 
 // Describes each chain by its trades, as "slot:from>to".
 fn described(plan: Plan, roster: [Holder]) -> List<Text> {
@@ -70,9 +70,73 @@ test "no chain moves a pin or calls on someone who's away" {
   expect described(away, [0, none]) == []
 }
 
+// P0 has these limits and holds these slots, and alone can fill the hole, which comes last.
+fn chains_for(limits: Limits, held: [Slot], hole: Slot, others: [Person]) -> List<Text> {
+  var slots = copy held, staff: List<Person> = [person("abc", limits: limits)]
+  var roster: List<Holder> = List.filled(held.size, 0)
+  slots.push(Slot { ..hole, skill: "b" })
+  roster.push(none)
+  staff.extend(others)
+  described(plan_of(slots, staff), roster)
+}
+
+fn day(date: Int) -> Slot { slots_on([date])[0] }
+
+test "one shift is handed on to break a run, if one is enough" {
+  held = slots_on([1, 2, 3, 4, 5, 7])
+  expect chains_for(Limits { days: 5 }, held, day(6), [person()]) == ["6:>0 4:0>1"]
+  expect chains_for(Limits { days: 7 }, held, day(6), [person()]) == ["6:>0"]
+  expect chains_for(Limits { days: 0 }, [], day(6), [person()]) == []
+}
+
+test "a run is broken on both sides of a hole" {
+  held = slots_on([1, 2, 3, 5, 6, 7])
+  expect chains_for(Limits { days: 3 }, held, day(4), [person()]) == ["6:>0 2:0>1 3:0>1"]
+}
+
+test "both of a day's shifts are handed on to free it, or else neither" {
+  var held: List<Slot> = [slot(0), slot(24), slot(24 + 19, hours: 3)]
+  limits = Limits { days: 2 }
+  expect chains_for(limits, held[1..] + [day(4)], day(3), [person()]) == ["3:>0 2:0>1"]
+  expect chains_for(Limits { days: 1 }, held[1..], day(3), [person()]) == ["2:>0 0:0>1 1:0>1"]
+  held[1].pinned_to = 0
+  expect chains_for(limits, held, day(3), [person()]) == ["3:>0 0:0>1"]
+}
+
+test "a night is handed on for a run of nights, and not a day shift" {
+  held = [slot(0), slot(22), slot(24 + 22)]
+  expect chains_for(Limits { nights: 2 }, held, slot(48 + 22), [person()]) == ["3:>0 2:0>1"]
+}
+
+test "several shifts are handed on for the hours in seven days, but none from outside them" {
+  held = [slot(9), slot(24 * 6, hours: 4), slot(24 * 8, hours: 4), slot(24 * 20)]
+  expect chains_for(Limits { hours: 12 * hour }, held, slot(24 * 10, hours: 10), [person()])
+    == ["4:>0 2:0>1 1:0>1"]
+}
+
+test "if nobody can cover the first choice of shifts, others are handed on" {
+  held = slots_on([1, 7]) + slots_on([2, 3, 5, 6], skill: "c")
+  expect chains_for(Limits { days: 5 }, held, day(4), [person()]) == ["6:>0 0:0>1 1:0>1"]
+  expect chains_for(Limits { days: 4 }, held, day(4), [person()]) == []
+}
+
+test "one trade can make room in both a limit and someone's hours" {
+  slots = [slot(9), slot(24 + 9, hours: 4), slot(48 + 9, "b")]
+  staff = [person("ab", hours: 12, limits: Limits { days: 2 }), person(hours: 8)]
+  expect described(plan_of(slots, staff), [0, 0, none]) == ["2:>0 0:0>1"]
+}
+
+test "whoever covers a shift is kept within their own limits, with last month's shifts" {
+  tired = person(limits: Limits { days: 2 }, last_month: january([30, 31]))
+  expect chains_for(Limits { days: 1 }, [day(1)], day(2), [tired]) == []
+  expect chains_for(Limits { days: 1 }, [day(1)], day(2), [tired, person(hours: 8)])
+    == ["1:>0 0:0>2"]
+}
+
 test "each chain fills one hole, and leaves a roster that keeps the rules" {
+  has_limits = each(false, true)
   for seed in 0..2000 {
-    plan = random_plan(u32(seed), slot_count: 14, staff_count: 6)
+    plan = if has_limits { limited_plan(u32(seed), 14, 4) } else { random_plan(u32(seed), 14, 6) }
     var roster = plan.slots.map(each_slot => each_slot.pinned_to)
     for chain in find(plan, roster) {
       for position, trade in chain {
@@ -116,10 +180,10 @@ fn can_fill(plan: Plan, wanted: [Bool], edit roster: List<Holder>, at: Size) -> 
   false
 }
 
-test "the search seldom leaves a hole that trying every rearrangement would fill" {
+// Counts the holes that the search leaves, and those that trying every rearrangement would fill.
+fn holes_and_misses(plans: [Plan]) -> (Int, Int) {
   var holes = 0, missed = 0
-  for seed in 0..500 {
-    plan = random_plan(u32(seed))
+  for plan in plans {
     pins = plan.slots.map(each_slot => each_slot.pinned_to)
     var wanted = pins.map(pin => pin is not none)
     for chain in find(plan, pins) { wanted[chain[0].slot] = true }
@@ -134,6 +198,16 @@ test "the search seldom leaves a hole that trying every rearrangement would fill
     }
   }
 
-  // The search isn't exhaustive. This is how well it does today, and it mustn't get worse.
+  (holes, missed)
+}
+
+// The search isn't exhaustive. This is how well it does today, and it mustn't get worse.
+test "the search seldom leaves a hole that trying every rearrangement would fill" {
+  (holes, missed) = holes_and_misses(List.filled_by(500, seed => random_plan(u32(seed))))
   expect holes > 1000 and missed <= 5
+}
+
+test "it seldom leaves one under limits either" {
+  (holes, missed) = holes_and_misses(List.filled_by(500, seed => limited_plan(u32(seed))))
+  expect holes > 1000 and missed <= 21
 }

@@ -87,6 +87,29 @@ spec fn has_covered(board: Board, earlier: Board, slots: [Size]) -> Bool {
     }
 }
 
+// The changes since `earlier` empty some of a person's slots, and give them another.
+spec fn has_displaced(board: Board, earlier: Board, who: Size, at: Size, emptied: [Size]) -> Bool {
+  board.follows(earlier)
+    and rules.has_no_repeats(emptied)
+    and (every slot in emptied { slot < earlier.roster.size and earlier.roster[slot] == who })
+    and (every slot, holder in board.roster {
+      holder
+        == if slot == at {
+          some(who)
+        } else if emptied.has(slot) {
+          none
+        } else {
+          earlier.roster[slot]
+        }
+    })
+    and (every index in earlier.trail.size..board.trail.size {
+      board.trail[index].slot == at or emptied.has(board.trail[index].slot)
+    })
+    and every other, workload in board.workloads {
+      other == who or workload.spare >= earlier.workloads[other].spare
+    }
+}
+
 spec fn is_undone(board: Board, earlier: Board) -> Bool {
   board.plan == earlier.plan
     and board.roster == earlier.roster

@@ -1,5 +1,5 @@
 // How long one person works on each day, which is all that their limits look at.
-import ./plan { Duty, Measure, Page, Total, as_total, diary_pages }
+import ./plan { Duty, Limits, Measure, Page, Total, as_total, diary_pages }
 import ./rules
 
 pub type Diary {
@@ -34,11 +34,32 @@ pub fn Diary.add(edit self, duty: Duty) {
   @add_time(duty, duty.span.length())
 }
 
+pub fn Diary.remove(edit self, duty: Duty) {
+  claim @has_more(old self, duty, -1)
+
+  @add_time(duty, -duty.span.length())
+}
+
+pub fn Diary.without(self, duty: Duty) -> Diary {
+  var rest = copy self
+  rest.remove(duty)
+  rest
+}
+
 fn Diary.add_time(edit self, duty: Duty, seconds: Int) {
   @times[duty.page()] = as_total(@times[duty.page()] + seconds)
   if duty.is_night {
     @night_times[duty.page()] = as_total(@night_times[duty.page()] + seconds)
   }
+}
+
+// Whether one more duty would be within the limits.
+pub fn Diary.allows(self, duty: Duty, limits: Limits) -> Bool {
+  claim result == rules.is_within(limits, @times[..], @night_times[..], duty)
+
+  not (limits.days is some(days) and @figure(:days, duty) > days)
+    and not (limits.nights is some(nights) and @figure(:nights, duty) > nights)
+    and not (limits.hours is some(hours) and @figure(:hours, duty) > hours)
 }
 
 // Measures the whole run, or the worst seven days, that one more duty would be part of.

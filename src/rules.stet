@@ -84,9 +84,13 @@ pub spec fn worked(plan: Plan, roster: [Holder], who: Int, count: Int) -> Int {
 // Whether someone may work a duty as well as those others. This is only asked of this month's
 // shifts, so no limit is broken by a run, or by seven days, that includes none of them.
 pub spec fn keeps_limits(limits: Limits, others: [Duty], duty: Duty) -> Bool {
-  not exceeds(figure(others, :days, duty), limits.days)
-    and not exceeds(figure(others, :nights, duty), limits.nights)
-    and not exceeds(figure(others, :hours, duty), limits.hours)
+  is_within(limits, daily(others, false), daily(others, true), duty)
+}
+
+pub spec fn is_within(limits: Limits, times: [Int], night_times: [Int], duty: Duty) -> Bool {
+  not exceeds(figure_in(times, night_times, :days, duty), limits.days)
+    and not exceeds(figure_in(times, night_times, :nights, duty), limits.nights)
+    and not exceeds(figure_in(times, night_times, :hours, duty), limits.hours)
 }
 
 pub spec fn exceeds(figure: Int, limit: Length?) -> Bool { limit is some(most) and figure > most }

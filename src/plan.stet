@@ -1,5 +1,6 @@
 // What the supervisor asks for: the month's slots, and the staff who can fill them.
 import time
+import ./diary { Diary }
 
 // A length of time, or an instant counted from 1970. The range covers every year that a date can
 // have. These are real seconds, so a night on which the clocks change has its true length.
@@ -90,10 +91,16 @@ pub fn Person.could_work(self, slot: Slot, rest: Length) -> Bool {
     and slot.span.length() <= @contracted
     and not @is_on_leave(slot.span)
     and not @is_resting_from_last_month(slot.span, rest)
+    and Diary(@last_month).allows(slot.duty(), @limits)
 }
 
-// The slots are in order of their starts.
-pub data Plan { month: time.YearMonth, rest: Length, slots: List<Slot>, staff: List<Person> }
+pub data Plan {
+  month: time.YearMonth,
+  rest: Length,
+  slots: List<Slot>,  // in order of their starts
+  staff: List<Person>,
+  sets_limits: Bool,  // for the ward, even if it has no staff, or for anyone
+}
 
 // Whether someone who held both slots would get less than the required rest.
 pub fn Plan.are_too_close(self, first: Size, second: Size) -> Bool {

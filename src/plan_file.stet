@@ -125,6 +125,7 @@ fn lay_out(file: PlanFile, clocks: zone.Zone) -> Plan {
     rest: seconds_in(file.rest_hours),
     slots: month_of_slots(file.month, file.shifts, clocks),
     staff: file.staff.map(employee => person(employee, clocks)),
+    sets_limits: false,
   }
 
   for pin in file.pins {

@@ -4,7 +4,7 @@ part report_spec
 import unicode
 import ./audit { Obstacle }
 import ./mending { Mended }
-import ./plan { Holder, Person, Plan, Slot }
+import ./plan { Holder, Measure, Person, Plan, Slot }
 import ./rules
 import ./wording
 
@@ -17,8 +17,11 @@ pub fn text(mended: Mended) -> Text {
   // The sections, which have their own claims, are all there.
   claim result.starts_with(summary(mended)) and result.ends_with(holes(mended))
   claim result.contains(coverage(mended)) and result.contains(fairness(mended))
+  claim if mended.plan.sets_limits { result.contains(runs(mended)) }
 
-  [summary(mended), coverage(mended), fairness(mended), trades(mended), holes(mended)].join("\n")
+  var sections: List<Text> = [summary(mended), coverage(mended), fairness(mended)]
+  if mended.plan.sets_limits { sections.push(runs(mended)) }
+  (sections + [trades(mended), holes(mended)]).join("\n")
 }
 
 fn summary(mended: Mended) -> Text {
@@ -35,9 +38,15 @@ fn summary(mended: Mended) -> Text {
 
   old_holes = mended.old_rosters.repaired.count(holder => holder is none).with_commas()
   new_holes = mended.holes.size.with_noun("hole", "holes")
+  ending = if mended.plan.sets_limits {
+    ", contracted hours and limits"
+  } else {
+    " and contracted hours"
+  }
+
   """
     Roster for {mended.plan.month}: {new_holes}, where the old scheduler leaves {old_holes}.
-    Both rosters passed the audit of leave, rest, pins, skills and contracted hours.
+    Both rosters passed the audit of leave, rest, pins, skills{ending}.
 
     """
 }
@@ -182,6 +191,41 @@ fn weekend_shifts(plan: Plan, roster: [Holder], who: Size) -> Int {
   }
 
   count
+}
+
+fn runs(mended: Mended) -> Text {
+  claim any numbers_table(rows) returned laid_out {
+    rows.size == 1 + mended.plan.staff.size
+      and (every who in 0..mended.plan.staff.size { is_runs_row(rows[1 + who], mended, who) })
+      and result.ends_with(laid_out)
+  }
+
+  var rows: List<List<Text>> = [["Staff", "Days in a row", "Nights in a row", "Hours in 7 days"]]
+  for who, person in mended.plan.staff {
+    rows.push([
+      person.name,
+      "{peak(mended.plan, mended.published, who, :days)}",
+      "{peak(mended.plan, mended.published, who, :nights)}",
+      wording.hours(peak(mended.plan, mended.published, who, :hours)),
+    ])
+  }
+
+  "RUNS OF WORK (the most for each person, in the published roster)\n{numbers_table(rows)}"
+}
+
+// Returns the greatest figure that any of a person's shifts this month is part of.
+fn peak(plan: Plan, roster: [Holder], who: Size, measure: Measure) -> Int {
+  proved require roster.size == plan.slots.size and who < plan.staff.size
+  claim result == greatest_figure(plan, roster, who, measure, roster.size)
+
+  var most = 0
+  for at, holder in roster {
+    if holder == who {
+      most = max(most, audit.figure(plan, roster, at, who, measure))
+    }
+  }
+
+  most
 }
 
 fn trades(mended: Mended) -> Text {

@@ -1,6 +1,7 @@
 import ./legacy { OldRosters }
 import ./mending
-import ./samples { person, plan_of, slot, span }
+import ./plan { Limits }
+import ./samples { hour, january, person, plan_of, slot, slots_on, span }
 
 // The hole on Saturday takes a chain of two swaps, and P3 is away all weekend.
 fn weekend() -> Mended {
@@ -82,4 +83,60 @@ test "each hole is listed, with what stops each person" {
     "3. Wed 3 Feb s0 (z)",
     "   Nobody on the staff has this skill.",
   ]
+}
+
+fn unchanged(plan: Plan, roster: [Holder]) -> Mended {
+  mending.mend(plan, OldRosters { draft: copy roster, repaired: copy roster })
+}
+
+test "everyone's runs are given, among those that include a shift of this month" {
+  nights = january([28, 29, 30, 31], start: 22)
+  staff = [
+    person(last_month: nights),
+    person(last_month: nights),
+    person(last_month: nights),
+    person(limits: Limits { days: 1 }, last_month: nights),
+  ]
+  slots = [slot(20), slot(22, hours: 4)] + slots_on([20, 21], start: 22)
+  expect runs(unchanged(plan_of(slots, staff), [0, 1, 2, 2])).lines() == [
+    "RUNS OF WORK (the most for each person, in the published roster)",
+    "Staff  Days in a row  Nights in a row  Hours in 7 days",
+    "P0                 5                0               40",
+    "P1                 5                5               36",
+    "P2                 2                2               16",
+    "P3                 0                0                0",
+  ]
+}
+
+test "the report only speaks of limits if the plan sets one" {
+  days: Int? = each(none, 1000)
+  staff = [person(limits: Limits { days }, last_month: january([31]))]
+  report = text(unchanged(plan_of([slot(9)], staff), [0]))
+  expect report.contains("skills, contracted hours and limits.\n") == (days is not none)
+  expect report.contains("skills and contracted hours.\n") == (days is none)
+  expect report.contains("RUNS OF WORK") == (days is not none)
+}
+
+test "the spread of weekends leaves out anyone whom a limit bars from them all" {
+  barred = each(
+    person(limits: Limits { nights: 0 }),
+    person(limits: Limits { hours: 15 * hour }, last_month: january([31])),
+  )
+  expect weekend_spread(unchanged(plan_of(slots_on([6], start: 22), [person(), barred]), [0]))
+    .ends_with("old 1, published 1.")
+  expect weekend_spread(unchanged(plan_of(slots_on([7]), [person(), barred]), [0]))
+    .ends_with("old 0 to 1, published 0 to 1.")
+}
+
+test "a hole's limits come after its other reasons, and leave is still given alone" {
+  limits = Limits { days: 1, nights: 0, hours: 12 * hour }
+  staff = [person(hours: 8, limits: limits), person(leave: span(24, 48), limits: limits)]
+  lines = holes(unchanged(plan_of([slot(9, pinned_to: 0), slot(46)], staff), [0, none])).lines()
+  expect lines[2].split_text("; ").list() == [
+    "   P0: would be 8 h over contract",
+    "would work 2 days in a row (limit 1)",
+    "would work 1 night in a row (limit 0)",
+    "would work 16 h in 7 days (limit 12)",
+  ]
+  expect lines[3..] == ["   P1: on leave"]
 }

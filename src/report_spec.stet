@@ -40,6 +40,31 @@ spec fn is_fairness_row(row: [Text], mended: Mended, who: Int) -> Bool {
     and weekends == signed_decimal(rules.weekend_shifts(mended.plan, mended.published, who))
 }
 
+spec fn is_runs_row(row: [Text], mended: Mended, who: Int) -> Bool {
+  person = mended.plan.staff.get(who) else return false
+  [name, days, nights, _] = row else return false
+  count = mended.published.size
+  name == person.name
+    and days == signed_decimal(greatest_figure(mended.plan, mended.published, who, :days, count))
+    and nights
+      == signed_decimal(greatest_figure(mended.plan, mended.published, who, :nights, count))
+}
+
+// Among the first `count` slots, the most that any of this person's is part of, or else 0.
+spec fn greatest_figure(
+  plan: Plan,
+  roster: [Holder],
+  who: Int,
+  measure: Measure,
+  count: Int,
+) -> Int {
+  if count <= 0 or count > roster.size or count > plan.slots.size { return 0 }
+  before = greatest_figure(plan, roster, who, measure, count - 1)
+  if not rules.holds(roster[count - 1], who) { return before }
+  others = rules.other_duties(plan, roster, count - 1, who)
+  max(before, rules.figure(others, measure, plan.slots[count - 1].duty()))
+}
+
 spec fn could_work_a_weekend(plan: Plan, person: Person) -> Bool {
   any slot in plan.slots {
     slot.is_weekend and rules.could_work(person, slot, plan.rest)

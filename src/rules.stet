@@ -58,6 +58,7 @@ pub spec fn could_work(person: Person, slot: Slot, rest: Int) -> Bool {
     and is_clear_of_leave(person, slot.span)
     and is_rested_from_last_month(person, slot.span, rest)
     and slot.span.end - slot.span.start <= person.contracted
+    and keeps_limits(person.limits, person.last_month, slot.duty())
 }
 
 pub spec fn holds(holder: Holder, who: Int) -> Bool { holder is some(person) and person == who }

@@ -72,7 +72,7 @@ pub data Person {
   skills: List<Text>,
   contracted: Length,
   leave: List<Span>,
-  last_shift_ended: Seconds?,  // in the month before
+  last_shift_ended: Seconds?,  // in the month before, whether or not last_month lists it
   last_month: List<Duty>,
   limits: Limits,
 }

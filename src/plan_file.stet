@@ -6,7 +6,7 @@ import time
 import tzdata
 import unicode
 import zone
-import ./plan { Holder, Limits, Person, Plan, Slot, Span }
+import ./plan { Duty, Holder, Limits, Person, Plan, Seconds, Slot, Span }
 import ./rules
 
 type Name = Text where is_name(it), "can't be blank, or hold a control character"
@@ -24,7 +24,13 @@ data PlanFile is Json {
   pins: List<Pin> = [],
 }
 
-data Shift { name: Name, start: time.TimeOfDay, end: time.TimeOfDay, needs: List<Need> }
+data Shift {
+  name: Name,
+  start: time.TimeOfDay,
+  end: time.TimeOfDay,
+  night: Bool = false,
+  needs: List<Need>,
+}
   where start.second == 0 and start.ms == 0 and end.second == 0 and end.ms == 0,
     "must start and end on a whole minute"
 
@@ -36,7 +42,10 @@ data Employee {
   contracted_hours: Hours,
   leave: List<Leave> = [],
   last_shift_ended: ShiftEnd?,
+  last_month: List<PastShift> = [],
 }
+
+data PastShift { date: time.Date, shift: Text }
 
 // A LocalTime alone would take a missing time for midnight, which would cut someone's rest short.
 data ShiftEnd { wall: zone.LocalTime }
@@ -103,6 +112,12 @@ pub fn read(source: [u8]) -> Plan {
       and every employee in file.staff { ended_in_time(employee, result.month) }
   }
 
+  // No shift of last month's is counted twice.
+  claim if succeeds {
+    json.decode_strict<PlanFile>(source) returns file
+      and every employee in file.staff { are_distinct(employee.last_month) }
+  }
+
   file = json.decode_strict<PlanFile>(source) catch e { fail InvalidPlan { message: "{e}" } }
   clocks = tzdata.load(file.time_zone)
     else fail InvalidPlan { message: "there's no time zone named {file.time_zone}" }
@@ -112,6 +127,7 @@ pub fn read(source: [u8]) -> Plan {
   for employee in file.staff {
     refuse_unneeded_skills(employee, file.shifts)
     refuse_late_last_shift(employee, file.month)
+    refuse_repeated_past_shifts(employee)
   }
 
   lay_out(file, clocks)
@@ -124,7 +140,7 @@ fn lay_out(file: PlanFile, clocks: zone.Zone) -> Plan {
     month: file.month,
     rest: seconds_in(file.rest_hours),
     slots: month_of_slots(file.month, file.shifts, clocks),
-    staff: file.staff.map(employee => person(employee, clocks)),
+    staff: file.staff.map(employee => person(employee, file, clocks)),
     sets_limits: false,
   }
 
@@ -170,6 +186,18 @@ fn refuse_late_last_shift(employee: Employee, month: time.YearMonth) {
     written = "{employee.name}'s last_shift_ended is on {end.wall.date}"
     fail InvalidPlan { message: "{written}, but can't be later than {month.first_day()}" }
   }
+}
+
+fn refuse_repeated_past_shifts(employee: Employee) {
+  claim succeeds == are_distinct(employee.last_month)
+
+  for at, past in employee.last_month {
+    if employee.last_month[..at].has(past) { fail past.refused(employee, " more than once") }
+  }
+}
+
+fn PastShift.refused(self, employee: Employee, reason: Str) -> InvalidPlan {
+  InvalidPlan { message: "{employee.name}'s last_month has \"{@shift}\" on {@date}{reason}" }
 }
 
 fn seconds_in(hours: Hours) -> Int { hours.units * 36 }
@@ -220,12 +248,7 @@ fn shift_slots(date: time.Date, shift: Shift, clocks: zone.Zone) -> List<Slot> {
   }
 
   weekday = Weekday.all[date.weekday() - 1]
-  end_date = if shift.start < shift.end { date } else { day_after(date) }
-  span = Span {
-    start: earliest(zone.LocalTime { date, time: shift.start }, clocks),
-    end: latest(zone.LocalTime { date: end_date, time: shift.end }, clocks),
-  }
-
+  span = shift_span(date, shift, clocks)
   var slots = List<Slot>()
   for done, need in shift.needs {
     invariant every slot in slots { slot.pinned_to is none and is_on_shift(slot, shift, clocks) }
@@ -247,7 +270,7 @@ fn shift_slots(date: time.Date, shift: Shift, clocks: zone.Zone) -> List<Slot> {
       span,
       skill: need.skill,
       is_weekend: weekday is :sat | :sun,
-      is_night: false,
+      is_night: shift.night,
       pinned_to: none,
     })
   }
@@ -255,9 +278,20 @@ fn shift_slots(date: time.Date, shift: Shift, clocks: zone.Zone) -> List<Slot> {
   slots
 }
 
-fn person(employee: Employee, clocks: zone.Zone) -> Person {
-  claim if succeeds { is_person(result, employee, clocks) }
+fn shift_span(date: time.Date, shift: Shift, clocks: zone.Zone) -> Span {
+  claim if succeeds { is_span(result, date, shift, clocks) }
 
+  end_date = if shift.start < shift.end { date } else { day_after(date) }
+  Span {
+    start: earliest(zone.LocalTime { date, time: shift.start }, clocks),
+    end: latest(zone.LocalTime { date: end_date, time: shift.end }, clocks),
+  }
+}
+
+fn person(employee: Employee, file: PlanFile, clocks: zone.Zone) -> Person {
+  claim if succeeds { is_person(result, employee, file, clocks) }
+
+  last_month = employee.last_month.map(past => past_duty(past, employee, file, clocks))
   Person {
     name: employee.name,
     skills: employee.skills.map(skill => "{skill}"),
@@ -266,10 +300,38 @@ fn person(employee: Employee, clocks: zone.Zone) -> Person {
       start: earliest(midnight(leave.first), clocks),
       end: latest(midnight(day_after(leave.last)), clocks),
     }),
-    last_shift_ended: employee.last_shift_ended.map(ended => latest(ended.wall, clocks)),
-    last_month: [],
+    last_shift_ended: last_end(employee, last_month, clocks),
+    last_month,
     limits: Limits {},
   }
+}
+
+fn past_duty(past: PastShift, employee: Employee, file: PlanFile, clocks: zone.Zone) -> Duty {
+  claim if succeeds { is_past_duty(result, past, file, clocks) }
+
+  month = past.date.year_month()
+  if month.months_until(file.month) != 1 {
+    fail past.refused(employee, ", which isn't in the month before {file.month}")
+  }
+
+  shift = file.shifts.first_where(shift => shift.name == past.shift)
+    else fail past.refused(employee, ", but no shift is spelled that way")
+  Duty {
+    day: past.date.day - month.last_day().day,
+    span: shift_span(past.date, shift, clocks),
+    is_night: shift.night,
+  }
+}
+
+fn last_end(employee: Employee, last_month: [Duty], clocks: zone.Zone) -> Seconds? {
+  claim is_last_end(result, employee, last_month, clocks)
+
+  var last: Seconds? = employee.last_shift_ended.map(ended => latest(ended.wall, clocks))
+  for duty in last_month {
+    if not (last is some(ended) and ended >= duty.span.end) { last = duty.span.end }
+  }
+
+  last
 }
 
 fn place_pin(edit plan: Plan, pin: Pin) {

@@ -334,3 +334,60 @@ test "a damaged file is read or refused, and never panics" (position: u16, new_b
   if new_byte is some(byte) { source[at] = byte } else { source.truncate(at) }
   _ = read(source) catch _ {}
 }
+
+// Returns the sample with these dates and shifts as Ben's last month.
+fn with_last_month(listed: [(Str, Str)], source: Str = sample) -> Text {
+  entries = listed.map(((date, shift)) => "\{\"date\": \"{date}\", \"shift\": \"{shift}\"}")
+  source.replace("37.25,", "37.25, \"last_month\": [{entries.join(", ")}],")
+}
+
+test "a night is a shift that's marked as one, whatever its name and times" {
+  source = sample.replace(`"clinic",`, `"clinic", "night": true,`)
+  plan = read(with_last_month([("2027-02-28", "night"), ("2027-02-28", "clinic")], source))
+  expect plan.slots.all(slot => slot.is_night == (slot.shift == "clinic"))
+  expect plan.staff[1].last_month.map(duty => duty.is_night) == [false, true]
+}
+
+test "last month's days count back from its last, however long it is" {
+  (month, first, last, days) = each(
+    ("2027-03", "2027-02-01", "2027-02-28", 28),
+    ("2028-03", "2028-02-01", "2028-02-29", 29),
+    ("2027-01", "2026-12-01", "2026-12-31", 31),
+  )
+  source = with_last_month([(last, "clinic"), (first, "clinic")], sample.replace("2027-03", month))
+  expect read(source).staff[1].last_month.map(duty => Int(duty.day)) == [0, 1 - days]
+}
+
+test "last month's shifts are real time, on any day of the week" {
+  source = with_last_month(
+    [("2027-10-30", "night"), ("2027-10-30", "clinic")],
+    sample.replace("2027-03", "2027-11"),
+  )
+  expect read(source).staff[1].last_month.map(duty => duty.span.length()) == [9 * hour, 12_600]
+}
+
+test "rest is owed from the latest end, whichever field gives it" {
+  listed = [("2027-02-28", "night"), ("2027-02-28", "clinic"), ("2027-02-03", "night")]
+  (written, ended) = each(
+    (`"2027-03-01T06:01"`, "2027-03-01T06:01:00Z"),
+    (`"2027-03-01T05:59"`, "2027-03-01T06:00:00Z"),
+    ("null", "2027-03-01T06:00:00Z"),
+  )
+  source = with_last_month(listed).replace(`"2027-03-01T06:00"`, written)
+  expect read(source).staff[1].last_shift_ended == instant(ended)
+}
+
+test "a slip in last month is refused, with the person and the field" {
+  (date, shift, reason) = each(
+    ("2027-02-27", "night", " more than once"),
+    ("2027-02-28", "Night", ", but no shift is spelled that way"),
+    ("2027-02-28", "", ", but no shift is spelled that way"),
+    ("2027-03-01", "night", ", which isn't in the month before 2027-03"),
+    ("2027-01-31", "night", ", which isn't in the month before 2027-03"),
+    ("2026-02-28", "night", ", which isn't in the month before 2027-03"),
+  )
+  source = with_last_month([("2027-02-27", "night"), ("2027-02-27", "clinic"), (date, shift)])
+  expect read(source) fails InvalidPlan {
+    message: "Ben's last_month has \"{shift}\" on {date}{reason}",
+  }
+}

@@ -12,10 +12,10 @@ spec fn is_plan(plan: Plan, file: PlanFile, clocks: zone.Zone) -> Bool {
 // The staff are the file's, in order, each with all of their skills, hours and leave.
 spec fn has_staff(staff: [Person], file: PlanFile, clocks: zone.Zone) -> Bool {
   staff.size == file.staff.size
-    and every who in 0..staff.size { is_person(staff[who], file.staff[who], clocks) }
+    and every who in 0..staff.size { is_person(staff[who], file.staff[who], file, clocks) }
 }
 
-spec fn is_person(person: Person, employee: Employee, clocks: zone.Zone) -> Bool {
+spec fn is_person(person: Person, employee: Employee, file: PlanFile, clocks: zone.Zone) -> Bool {
   person.name == employee.name
     and person.skills.size == employee.skills.size
     and (every at in 0..person.skills.size { person.skills[at] == employee.skills[at] })
@@ -24,10 +24,37 @@ spec fn is_person(person: Person, employee: Employee, clocks: zone.Zone) -> Bool
     and (every at in 0..person.leave.size {
       is_leave(person.leave[at], employee.leave[at], clocks)
     })
-    and match employee.last_shift_ended {
-      some(end) => person.last_shift_ended is some(ended) and is_end(ended, end.wall, clocks)
-      none => person.last_shift_ended is none
+    and person.last_month.size == employee.last_month.size
+    and (every at in 0..person.last_month.size {
+      is_past_duty(person.last_month[at], employee.last_month[at], file, clocks)
+    })
+    and is_last_end(person.last_shift_ended, employee, person.last_month, clocks)
+}
+
+// It's one of the plan's shifts, at its present times, on a day of the month before.
+spec fn is_past_duty(duty: Duty, past: PastShift, file: PlanFile, clocks: zone.Zone) -> Bool {
+  past.date.year * 12 + past.date.month + 1 == file.month.year * 12 + file.month.month
+    and duty.day == past.date.day_number() - file.month.first_day().day_number() + 1
+    and any shift in file.shifts {
+      shift.name == past.shift
+        and duty.is_night == shift.night
+        and is_span(duty.span, past.date, shift, clocks)
     }
+}
+
+// Rest is owed from the latest of the ends that are given, in either way.
+spec fn is_last_end(last: Seconds?, employee: Employee, listed: [Duty], clocks: zone.Zone) -> Bool {
+  ended = last else return employee.last_shift_ended is none and listed.is_empty()
+  (every duty in listed { duty.span.end <= ended })
+    and (if employee.last_shift_ended is some(end) { end_of(end.wall, clocks) <= ended })
+    and ((employee.last_shift_ended is some(end) and is_end(ended, end.wall, clocks))
+      or any duty in listed { duty.span.end == ended })
+}
+
+spec fn are_distinct(listed: [PastShift]) -> Bool {
+  every second in 0..listed.size {
+    every first in 0..second { listed[first] != listed[second] }
+  }
 }
 
 spec fn is_length(seconds: Int, hours: Hours) -> Bool { seconds * 100 == hours.units * 60 * 60 }
@@ -49,9 +76,13 @@ spec fn is_start(second: Int, wall: zone.LocalTime, clocks: zone.Zone) -> Bool {
 }
 
 spec fn is_end(second: Int, wall: zone.LocalTime, clocks: zone.Zone) -> Bool {
+  second == end_of(wall, clocks)
+}
+
+spec fn end_of(wall: zone.LocalTime, clocks: zone.Zone) -> Int {
   match clocks.to_moment(wall) {
-    :unique(only) => second == only.seconds()
-    :ambiguous(a, b) | :skipped(a, b) => second == max(a.seconds(), b.seconds())
+    :unique(only) => only.seconds()
+    :ambiguous(a, b) | :skipped(a, b) => max(a.seconds(), b.seconds())
   }
 }
 
@@ -73,17 +104,22 @@ spec fn is_on_a_shift(slot: Slot, shifts: [Shift], clocks: zone.Zone) -> Bool {
   any shift in shifts { is_on_shift(slot, shift, clocks) }
 }
 
-// A shift belongs to the day on which it starts. If its end isn't after its start, it ends the
-// next.
 spec fn is_on_shift(slot: Slot, shift: Shift, clocks: zone.Zone) -> Bool {
-  last_day = if shift.end <= shift.start { slot.date.plus_days(1) } else { some(slot.date) }
   slot.shift == shift.name
     and slot.starts_at == shift.start
     and slot.ends_at == shift.end
     and slot.is_weekend == (slot.date.weekday() >= 6)
-    and is_start(slot.span.start, zone.LocalTime { date: slot.date, time: shift.start }, clocks)
+    and slot.is_night == shift.night
+    and is_span(slot.span, slot.date, shift, clocks)
+}
+
+// A shift belongs to the day on which it starts. If its end isn't after its start, it ends the
+// next.
+spec fn is_span(span: Span, first_day: time.Date, shift: Shift, clocks: zone.Zone) -> Bool {
+  last_day = if shift.end <= shift.start { first_day.plus_days(1) } else { some(first_day) }
+  is_start(span.start, zone.LocalTime { date: first_day, time: shift.start }, clocks)
     and last_day is some(date)
-    and is_end(slot.span.end, zone.LocalTime { date, time: shift.end }, clocks)
+    and is_end(span.end, zone.LocalTime { date, time: shift.end }, clocks)
 }
 
 // One skill on one day's shift, which may need several people.

@@ -12,6 +12,7 @@ import ./rules
 type Name = Text where is_name(it), "can't be blank, or hold a control character"
 type Hundredths = Decimal(2)
 type Hours = Hundredths where 0 <= it <= 10_000
+type RunLength = Int where 0 <= it <= 1000
 type Month = time.YearMonth where it.year >= 1, "can't be in the year 0, which Python lacks"
 type Weekday = mon | tue | wed | thu | fri | sat | sun
 
@@ -19,6 +20,7 @@ data PlanFile is Json {
   month: Month,
   time_zone: Text,
   rest_hours: Hours,
+  limits: WrittenLimits = WrittenLimits {},
   shifts: List<Shift>,
   staff: List<Employee>,
   pins: List<Pin> = [],
@@ -43,6 +45,13 @@ data Employee {
   leave: List<Leave> = [],
   last_shift_ended: ShiftEnd?,
   last_month: List<PastShift> = [],
+  limits: WrittenLimits = WrittenLimits {},
+}
+
+data WrittenLimits {
+  days_in_a_row: RunLength? = none,
+  nights_in_a_row: RunLength? = none,
+  hours_in_7_days: Hours? = none,
 }
 
 data PastShift { date: time.Date, shift: Text }
@@ -118,6 +127,11 @@ pub fn read(source: [u8]) -> Plan {
       and every employee in file.staff { are_distinct(employee.last_month) }
   }
 
+  // A limit on nights is never quietly left with nothing to count.
+  claim if succeeds {
+    json.decode_strict<PlanFile>(source) returns file and has_nights_if_limited(file)
+  }
+
   file = json.decode_strict<PlanFile>(source) catch e { fail InvalidPlan { message: "{e}" } }
   clocks = tzdata.load(file.time_zone)
     else fail InvalidPlan { message: "there's no time zone named {file.time_zone}" }
@@ -130,6 +144,7 @@ pub fn read(source: [u8]) -> Plan {
     refuse_repeated_past_shifts(employee)
   }
 
+  refuse_unmarked_nights(file)
   lay_out(file, clocks)
 }
 
@@ -141,7 +156,8 @@ fn lay_out(file: PlanFile, clocks: zone.Zone) -> Plan {
     rest: seconds_in(file.rest_hours),
     slots: month_of_slots(file.month, file.shifts, clocks),
     staff: file.staff.map(employee => person(employee, file, clocks)),
-    sets_limits: false,
+    sets_limits: file.limits != WrittenLimits {}
+      or file.staff.any(employee => employee.limits != WrittenLimits {}),
   }
 
   for pin in file.pins {
@@ -198,6 +214,19 @@ fn refuse_repeated_past_shifts(employee: Employee) {
 
 fn PastShift.refused(self, employee: Employee, reason: Str) -> InvalidPlan {
   InvalidPlan { message: "{employee.name}'s last_month has \"{@shift}\" on {@date}{reason}" }
+}
+
+fn refuse_unmarked_nights(file: PlanFile) {
+  claim succeeds == has_nights_if_limited(file)
+
+  if file.shifts.any(shift => shift.night) { return }
+  slip = `limits have nights_in_a_row, but no shift is marked "night": true`
+  if file.limits.nights_in_a_row is not none { fail InvalidPlan { message: "the ward's {slip}" } }
+  for employee in file.staff {
+    if employee.limits.nights_in_a_row is not none {
+      fail InvalidPlan { message: "{employee.name}'s {slip}" }
+    }
+  }
 }
 
 fn seconds_in(hours: Hours) -> Int { hours.units * 36 }
@@ -302,7 +331,17 @@ fn person(employee: Employee, file: PlanFile, clocks: zone.Zone) -> Person {
     }),
     last_shift_ended: last_end(employee, last_month, clocks),
     last_month,
-    limits: Limits {},
+    limits: limits(employee.limits, file.limits),
+  }
+}
+
+fn limits(own: WrittenLimits, ward: WrittenLimits) -> Limits {
+  claim are_limits(result, own, ward)
+
+  Limits {
+    days: own.days_in_a_row else ward.days_in_a_row,
+    nights: own.nights_in_a_row else ward.nights_in_a_row,
+    hours: (own.hours_in_7_days else ward.hours_in_7_days).map(hours => seconds_in(hours)),
   }
 }
 

@@ -391,3 +391,54 @@ test "a slip in last month is refused, with the person and the field" {
     message: "Ben's last_month has \"{shift}\" on {date}{reason}",
   }
 }
+
+// Returns the sample with limits for the ward and for Ben.
+fn with_limits(ward: Str, own: Str, marks_night: Bool = true) -> Text {
+  sample
+    .replace("11.5,", "11.5, \"limits\": \{{ward}},")
+    .replace("37.25,", "37.25, \"limits\": \{{own}},")
+    .replace(`"name": "night",`, "\"name\": \"night\", \"night\": {marks_night},")
+}
+
+test "a person's limits replace the ward's field by field, whether higher or lower" {
+  ward = `"days_in_a_row": 6, "nights_in_a_row": 4, "hours_in_7_days": 37.5`
+  usual = Limits { days: 6, nights: 4, hours: 135_000 }
+  (own, expected) = each(
+    (`"days_in_a_row": 1000`, Limits { ..usual, days: 1000 }),
+    (`"nights_in_a_row": 0`, Limits { ..usual, nights: 0 }),
+    (`"hours_in_7_days": 60`, Limits { ..usual, hours: 60 * hour }),
+    (`"days_in_a_row": null`, usual),
+  )
+  expect read(with_limits(ward, own)).staff.map(person => person.limits) == [usual, expected]
+}
+
+test "a plan sets a limit if the ward or anyone has one" {
+  one = each(`"days_in_a_row": 0`, `"nights_in_a_row": 0`, `"hours_in_7_days": 0`)
+  expect read(with_limits(one, "")).sets_limits and read(with_limits("", one)).sets_limits
+  expect not read(with_limits("", "")).sets_limits
+}
+
+test "a limit that's out of range or misspelled is refused" {
+  (field, value) = each(
+    ("days_in_a_row", "-1"),
+    ("days_in_a_row", "1001"),
+    ("nights_in_a_row", "2.5"),
+    ("hours_in_7_days", "10000.01"),
+    ("hours_in_7_days", "1.001"),
+    ("hours_in_7_day", "48"),
+  )
+  written = "\"{field}\": {value}"
+  for source in [with_limits(written, ""), with_limits("", written)] {
+    expect refusal(sample, source).contains(field)
+  }
+
+  // The library only quotes a name that's close to a field's. For any other, it gives the place.
+  expect refusal(sample, with_limits(`"hours_in_a_week": 48`, "")).starts_with(`"limits": line 2`)
+}
+
+test "a limit on nights is refused if no shift is marked as one" {
+  slip = `limits have nights_in_a_row, but no shift is marked "night": true`
+  nights = `"nights_in_a_row": 0`
+  expect refusal(sample, with_limits(nights, "", marks_night: false)) == "the ward's {slip}"
+  expect refusal(sample, with_limits("", nights, marks_night: false)) == "Ben's {slip}"
+}

@@ -7,9 +7,17 @@ spec fn is_plan(plan: Plan, file: PlanFile, clocks: zone.Zone) -> Bool {
     and has_staff(plan.staff, file, clocks)
     and has_slots(plan.slots, file, clocks)
     and has_pins(plan, file.pins)
+    and plan.sets_limits
+      == (sets_any(file.limits) or any employee in file.staff { sets_any(employee.limits) })
 }
 
-// The staff are the file's, in order, each with all of their skills, hours and leave.
+spec fn sets_any(written: WrittenLimits) -> Bool {
+  written.days_in_a_row is not none
+    or written.nights_in_a_row is not none
+    or written.hours_in_7_days is not none
+}
+
+// The staff are the file's, in order, each with all of their skills, hours, leave and limits.
 spec fn has_staff(staff: [Person], file: PlanFile, clocks: zone.Zone) -> Bool {
   staff.size == file.staff.size
     and every who in 0..staff.size { is_person(staff[who], file.staff[who], file, clocks) }
@@ -29,6 +37,26 @@ spec fn is_person(person: Person, employee: Employee, file: PlanFile, clocks: zo
       is_past_duty(person.last_month[at], employee.last_month[at], file, clocks)
     })
     and is_last_end(person.last_shift_ended, employee, person.last_month, clocks)
+    and are_limits(person.limits, employee.limits, file.limits)
+}
+
+// A person's own limits replace the ward's field by field, whether higher or lower.
+spec fn are_limits(applied: Limits, own: WrittenLimits, ward: WrittenLimits) -> Bool {
+  days = if own.days_in_a_row is none { ward.days_in_a_row } else { own.days_in_a_row }
+  nights = if own.nights_in_a_row is none { ward.nights_in_a_row } else { own.nights_in_a_row }
+  hours = if own.hours_in_7_days is none { ward.hours_in_7_days } else { own.hours_in_7_days }
+  applied.days == days and applied.nights == nights and match hours {
+    some(written) => applied.hours is some(seconds) and is_length(seconds, written)
+    none => applied.hours is none
+  }
+}
+
+spec fn has_nights_if_limited(file: PlanFile) -> Bool {
+  is_limited = file.limits.nights_in_a_row is not none
+    or any employee in file.staff { employee.limits.nights_in_a_row is not none }
+  if is_limited {
+    any shift in file.shifts { shift.night }
+  }
 }
 
 // It's one of the plan's shifts, at its present times, on a day of the month before.

@@ -358,3 +358,329 @@ test "the report shows the chain that the old repair missed, and what blocks the
 
     """)
 }
+
+test "a hole stays open sooner than a run of days, or a week's hours, passes its limit" {
+  plan = """
+    \{
+      "month": "2027-02", "time_zone": "Europe/London", "rest_hours": 11,
+      "limits": \{"days_in_a_row": 6, "hours_in_7_days": 48},
+      "shifts": [
+        \{"name": "day", "start": "09:00", "end": "17:00",
+         "needs": [\{"skill": "nurse", "count": 1}]}
+      ],
+      "staff": [
+        \{"name": "Ana", "skills": ["nurse"], "contracted_hours": 240}
+      ]
+    }
+    """
+  expect run_on(plan) == 0
+  expect Stdout.out.utf8_lossy() == """
+    Roster for 2027-02: 4 holes, where the old scheduler leaves 4.
+    Both rosters passed the audit of leave, rest, pins, skills, contracted hours and limits.
+
+    COVERAGE (slots filled)
+    Shift  Needed  Draft  Old  Published
+    day        28     24   24         24
+    Total      28     24   24         24
+
+    WEEKEND FAIRNESS
+    Weekend shifts each, among those who can work one: old 4, published 4.
+    Staff  Old weekend shifts  Published  Old hours  Published  Contracted
+    Ana                     4          4        192        192         240
+
+    RUNS OF WORK (the most for each person, in the published roster)
+    Staff  Days in a row  Nights in a row  Hours in 7 days
+    Ana                6                0               48
+
+    TRADES (made on the draft, in this order)
+    None.
+
+    HOLES (with what stops each person who has the skill)
+    1. Sun 7 Feb day (nurse)
+       Ana: would work 13 days in a row (limit 6); would work 56 h in 7 days (limit 48)
+    2. Sun 14 Feb day (nurse)
+       Ana: would work 13 days in a row (limit 6); would work 56 h in 7 days (limit 48)
+    3. Sun 21 Feb day (nurse)
+       Ana: would work 13 days in a row (limit 6); would work 56 h in 7 days (limit 48)
+    4. Sun 28 Feb day (nurse)
+       Ana: would work 7 days in a row (limit 6); would work 56 h in 7 days (limit 48)
+
+    """
+}
+
+test "a person's own limit on nights replaces the ward's" {
+  plan = """
+    \{
+      "month": "2027-02", "time_zone": "Europe/London", "rest_hours": 11,
+      "limits": \{"days_in_a_row": 3, "nights_in_a_row": 2},
+      "shifts": [
+        \{"name": "dark", "start": "22:00", "end": "06:00", "night": true,
+         "needs": [\{"skill": "nurse", "count": 1, "days": ["thu", "fri", "sat", "sun"]}]}
+      ],
+      "staff": [
+        \{"name": "Ana", "skills": ["nurse"], "contracted_hours": 160,
+         "limits": \{"nights_in_a_row": 3}},
+        \{"name": "Ben", "skills": ["nurse"], "contracted_hours": 160,
+         "limits": \{"nights_in_a_row": 0}}
+      ]
+    }
+    """
+  expect run_on(plan) == 0
+  expect Stdout.out.utf8_lossy() == """
+    Roster for 2027-02: 4 holes, where the old scheduler leaves 4.
+    Both rosters passed the audit of leave, rest, pins, skills, contracted hours and limits.
+
+    COVERAGE (slots filled)
+    Shift  Needed  Draft  Old  Published
+    dark       16     12   12         12
+    Total      16     12   12         12
+
+    WEEKEND FAIRNESS
+    Weekend shifts each, among those who can work one: old 4, published 4.
+    Staff  Old weekend shifts  Published  Old hours  Published  Contracted
+    Ana                     4          4         96         96         160
+    Ben                     0          0          0          0         160
+
+    RUNS OF WORK (the most for each person, in the published roster)
+    Staff  Days in a row  Nights in a row  Hours in 7 days
+    Ana                3                3               24
+    Ben                0                0                0
+
+    TRADES (made on the draft, in this order)
+    None.
+
+    HOLES (with what stops each person who has the skill)
+    1. Sun 7 Feb dark (nurse)
+       Ana: would work 4 days in a row (limit 3); would work 4 nights in a row (limit 3)
+       Ben: would work 1 night in a row (limit 0)
+    2. Sun 14 Feb dark (nurse)
+       Ana: would work 4 days in a row (limit 3); would work 4 nights in a row (limit 3)
+       Ben: would work 1 night in a row (limit 0)
+    3. Sun 21 Feb dark (nurse)
+       Ana: would work 4 days in a row (limit 3); would work 4 nights in a row (limit 3)
+       Ben: would work 1 night in a row (limit 0)
+    4. Sun 28 Feb dark (nurse)
+       Ana: would work 4 days in a row (limit 3); would work 4 nights in a row (limit 3)
+       Ben: would work 1 night in a row (limit 0)
+
+    """
+}
+
+test "the hour that the clocks repeat counts toward the hours in seven days" {
+  plan = """
+    \{
+      "month": "2027-10", "time_zone": "Europe/London", "rest_hours": 11,
+      "limits": \{"hours_in_7_days": 37.5},
+      "shifts": [
+        \{"name": "night", "start": "20:00", "end": "08:30",
+         "needs": [\{"skill": "nurse", "count": 1, "days": ["thu", "fri", "sat"]}]}
+      ],
+      "staff": [
+        \{"name": "Ana", "skills": ["nurse"], "contracted_hours": 170}
+      ]
+    }
+    """
+  expect run_on(plan) == 0
+  expect Stdout.out.utf8_lossy() == """
+    Roster for 2027-10: 1 hole, where the old scheduler leaves 1.
+    Both rosters passed the audit of leave, rest, pins, skills, contracted hours and limits.
+
+    COVERAGE (slots filled)
+    Shift  Needed  Draft  Old  Published
+    night      14     13   13         13
+    Total      14     13   13         13
+
+    WEEKEND FAIRNESS
+    Weekend shifts each, among those who can work one: old 4, published 4.
+    Staff  Old weekend shifts  Published  Old hours  Published  Contracted
+    Ana                     4          4      162.5      162.5         170
+
+    RUNS OF WORK (the most for each person, in the published roster)
+    Staff  Days in a row  Nights in a row  Hours in 7 days
+    Ana                3                0             37.5
+
+    TRADES (made on the draft, in this order)
+    None.
+
+    HOLES (with what stops each person who has the skill)
+    1. Sat 30 Oct night (nurse)
+       Ana: would be 6 h over contract; would work 38.5 h in 7 days (limit 37.5)
+
+    """
+}
+
+test "last month's shifts count toward limits and rest, but not contracted hours" {
+  plan = """
+    \{
+      "month": "2027-03", "time_zone": "Europe/London", "rest_hours": 11,
+      "limits": \{"days_in_a_row": 3, "nights_in_a_row": 3},
+      "shifts": [
+        \{"name": "day", "start": "09:00", "end": "17:00",
+         "needs": [\{"skill": "nurse", "count": 1, "days": ["mon", "tue"]}]},
+        \{"name": "night", "start": "21:30", "end": "07:30", "night": true,
+         "needs": [\{"skill": "nurse", "count": 1, "days": ["fri"]}]}
+      ],
+      "staff": [
+        \{"name": "Ana", "skills": ["nurse"], "contracted_hours": 112,
+         "last_shift_ended": "2027-02-20T17:00",
+         "last_month": [
+           \{"date": "2027-02-28", "shift": "night"}, \{"date": "2027-02-25", "shift": "night"},
+           \{"date": "2027-02-26", "shift": "night"}, \{"date": "2027-02-27", "shift": "night"}
+         ]}
+      ]
+    }
+    """
+  expect run_on(plan) == 0
+  expect Stdout.out.utf8_lossy() == """
+    Roster for 2027-03: 1 hole, where the old scheduler leaves 1.
+    Both rosters passed the audit of leave, rest, pins, skills, contracted hours and limits.
+
+    COVERAGE (slots filled)
+    Shift  Needed  Draft  Old  Published
+    day        10      9    9          9
+    night       4      4    4          4
+    Total      14     13   13         13
+
+    WEEKEND FAIRNESS
+    Nobody has a weekend shift that they could work.
+    Staff  Old weekend shifts  Published  Old hours  Published  Contracted
+    Ana                     0          0        112        112         112
+
+    RUNS OF WORK (the most for each person, in the published roster)
+    Staff  Days in a row  Nights in a row  Hours in 7 days
+    Ana                2                1               48
+
+    TRADES (made on the draft, in this order)
+    None.
+
+    HOLES (with what stops each person who has the skill)
+    1. Mon 1 Mar day (nurse)
+       Ana: too little rest after last month; would be 8 h over contract; would work 6 days in a row (limit 3)
+
+    """
+}
+
+test "a shift is handed on to get someone within a limit" {
+  plan = """
+    \{
+      "month": "2027-02", "time_zone": "Europe/London", "rest_hours": 11,
+      "shifts": [
+        \{"name": "ward", "start": "09:00", "end": "17:00",
+         "needs": [\{"skill": "aide", "count": 1, "days": ["mon"]}]},
+        \{"name": "clinic", "start": "09:00", "end": "17:00",
+         "needs": [\{"skill": "nurse", "count": 1, "days": ["tue"]}]}
+      ],
+      "staff": [
+        \{"name": "Ana", "skills": ["nurse", "aide"], "contracted_hours": 160,
+         "limits": \{"days_in_a_row": 1}},
+        \{"name": "Ben", "skills": ["aide"], "contracted_hours": 160}
+      ]
+    }
+    """
+  expect run_on(plan) == 0
+  expect Stdout.out.utf8_lossy() == """
+    Roster for 2027-02: 0 holes, where the old scheduler leaves 0.
+    Both rosters passed the audit of leave, rest, pins, skills, contracted hours and limits.
+
+    COVERAGE (slots filled)
+    Shift   Needed  Draft  Old  Published
+    ward         4      4    4          4
+    clinic       4      3    4          4
+    Total        8      7    8          8
+
+    WEEKEND FAIRNESS
+    Nobody has a weekend shift that they could work.
+    Staff  Old weekend shifts  Published  Old hours  Published  Contracted
+    Ana                     0          0         32         32         160
+    Ben                     0          0         32         32         160
+
+    RUNS OF WORK (the most for each person, in the published roster)
+    Staff  Days in a row  Nights in a row  Hours in 7 days
+    Ana                1                0                8
+    Ben                1                0                8
+
+    TRADES (made on the draft, in this order)
+    1. Ana takes Tue 2 Feb clinic (nurse)
+       Ben takes Mon 1 Feb ward (aide) from Ana
+
+    HOLES (with what stops each person who has the skill)
+    None.
+
+    """
+}
+
+test "pins that break a limit along with last month's shifts are refused" {
+  plan = """
+    \{
+      "month": "2027-03", "time_zone": "Europe/London", "rest_hours": 11,
+      "limits": \{"days_in_a_row": 3},
+      "shifts": [
+        \{"name": "day", "start": "09:00", "end": "17:00",
+         "needs": [\{"skill": "nurse", "count": 1}]}
+      ],
+      "staff": [
+        \{"name": "Ana", "skills": ["nurse"], "contracted_hours": 160},
+        \{"name": "Ben", "skills": ["nurse"], "contracted_hours": 160,
+         "last_month": [
+           \{"date": "2027-02-27", "shift": "day"}, \{"date": "2027-02-28", "shift": "day"}
+         ]}
+      ],
+      "pins": [
+        \{"date": "2027-03-01", "shift": "day", "skill": "nurse", "staff": "Ben"},
+        \{"date": "2027-03-02", "shift": "day", "skill": "nurse", "staff": "Ben"}
+      ]
+    }
+    """
+  expect refusal(plan).lines() == [
+    "the pins break the rules",
+    "  Ben can't work Mon 1 Mar day (nurse, pinned): would work 4 days in a row (limit 3)",
+    "  Ben can't work Tue 2 Mar day (nurse, pinned): would work 4 days in a row (limit 3)",
+  ]
+}
+
+test "a limit on nights is refused when no shift is marked as a night" {
+  plan = """
+    \{
+      "month": "2027-03", "time_zone": "Europe/London", "rest_hours": 11,
+      "shifts": [
+        \{"name": "night", "start": "21:30", "end": "07:30",
+         "needs": [\{"skill": "nurse", "count": 1}]}
+      ],
+      "staff": [
+        \{"name": "Ana", "skills": ["nurse"], "contracted_hours": 160,
+         "limits": \{"nights_in_a_row": 4}}
+      ]
+    }
+    """
+  expect refusal(plan) == `Ana's limits have nights_in_a_row, but no shift is marked "night": true`
+}
+
+test "a shift of this month can't be listed as last month's" {
+  plan = """
+    \{
+      "month": "2027-03", "time_zone": "Europe/London", "rest_hours": 11,
+      "limits": \{"days_in_a_row": 6},
+      "shifts": [
+        \{"name": "day", "start": "09:00", "end": "17:00",
+         "needs": [\{"skill": "nurse", "count": 1}]}
+      ],
+      "staff": [
+        \{"name": "Ana", "skills": ["nurse"], "contracted_hours": 160,
+         "last_month": [\{"date": "2027-03-01", "shift": "day"}]}
+      ]
+    }
+    """
+  expect refusal(plan)
+    == `Ana's last_month has "day" on 2027-03-01, which isn't in the month before 2027-03`
+}
+
+test "nothing is published if the old scheduler breaks a limit" {
+  var roster: List<Size?> = List.filled(8, none)
+  roster[0] = 0
+  roster[1] = 0
+  OldScheduler.schedule.answer_next(:ok(OldRosters { draft: roster, repaired: roster }))
+  expect run_on(weekends.replace("160", `160, "limits": {"days_in_a_row": 1}`)) == 1
+  expect Log.lines[1]
+    == "  Ana can't work Sat 6 Mar late (nurse): would work 2 days in a row (limit 1)"
+  expect saved() == "last time's"
+}

@@ -31,7 +31,7 @@ None.
 - A chain may fork, and moves each shift at most once. It never opens one hole to fill another.
 - To get someone within a limit, a chain hands on one of their shifts if one is enough, the longest first, and otherwise several, the nearest to the new shift first. If one of those can't be covered, it tries others.
 - Every hole is tried with chains of up to eight links on a branch, and with longer ones for as long as each try reaches more shifts than the last.
-- The search is quick rather than exhaustive, so it can miss a chain. Once a shift couldn't be covered, it isn't tried again as shallowly for that hole, even if other trades have since made room.
+- The search is quick rather than exhaustive, so it can miss a chain. Once a shift couldn't be covered, it isn't tried again as shallowly for that hole, even if other trades have since made room. If the plan sets a limit, a shift that trades couldn't cover stands for the other places on that shift with that skill.
 - Chains with fewer links are tried first, and earlier holes before later ones. Among equal takers, a weekend shift goes to whoever has fewest, and then any shift to whoever has most hours to spare.
 - The chains start from the draft. If that leaves more holes than the old repair does, they start from the old roster instead, and the report says so.
 - A plan is refused if it has an unknown field, or two people or two shifts whose names differ only in case, in the kind or amount of space around their words, or in invisible characters. A name has to have something visible. Pins and `last_month` have to spell names exactly.

@@ -186,15 +186,32 @@ fn Search.cover(edit self, at: Size, giver: Holder, depth: Int) -> Bool {
   if tried_before >= depth { return false }
   @tried[at] = depth
 
-  takers = @candidates[at].filter(who => giver != who).sorted_by(who => @burden(who, at))
-  if takers.first_where(who => @has_room(who, at)) is some(who) {
+  takers = @candidates[at].filter(who => giver != who)
+  if takers.filter(who => @has_room(who, at)).min_by(who => @burden(who, at)) is some(who) {
     @board.change(at, who)
-  } else if depth == 1 or not @offer_to(takers, at, depth - 1) {
+  } else if depth == 1 {
+    return false
+  } else if not @offer_to(takers.sorted_by(who => @burden(who, at)), at, depth - 1) {
+    // Limits give the search far more ways to fail, so it can't afford to try each of a shift's
+    // places. A plan without them still does, since its roster mustn't change.
+    if @board.plan.sets_limits { mark_alike(@board.plan.slots, edit @tried, at, depth) }
     return false
   }
 
   @tried[at] = tried_before
   true
+}
+
+// Marks the other places for the same shift and skill as tried. They're side by side.
+fn mark_alike(slots: [Slot], edit tried: [Int], at: Size, depth: Int) {
+  proved require at < slots.size and tried.size == slots.size
+
+  var first = at
+  while first > 0 and slots[first - 1] == slots[at] { first -= 1 }
+  for other in first..slots.size {
+    if slots[other] != slots[at] { break }
+    tried[other] = max(tried[other], depth)
+  }
 }
 
 // Gives an empty slot to the first of the takers who can trade for it.
@@ -230,9 +247,12 @@ fn Search.take_by_trading(edit self, who: Size, at: Size, depth: Int) -> Bool {
     // Without these tests, a branch could be searched over and over for a sibling that's hopeless.
     if @board.workloads[who].slots.any(
       held => @board.plan.are_too_close(at, held) and not @can_move(held, depth)
-    ) or @board.workloads[who].spare + @movable_time(who, depth) < @length(at) {
+    ) {
       return false
     }
+
+    shortfall = @length(at) - @board.workloads[who].spare
+    if shortfall > 0 and @movable_time(who, depth) < shortfall { return false }
 
     handed_on = @displace(who, at, depth) else {
       @board.undo_to(start)
@@ -302,12 +322,14 @@ fn Search.most_in_the_way(self, who: Size, at: Size, depth: Int) -> Size? {
   workload = @board.workloads[who]
   limits = @board.plan.staff[who].limits
   wanted = @duty(at)
-  var movable = workload.slots.filter(held => @can_move(held, depth))
+  reach = limits.reach()
+  var movable =
+    workload.slots.filter(held => @days_apart(at, held) <= reach and @can_move(held, depth))
   var kept = copy workload.diary
   for held in movable { kept.remove(@duty(held)) }
 
   if not kept.allows(wanted, limits) { return none }
-  movable.sort_by(held => ((@duty(held).day - wanted.day).abs(), held))
+  movable.sort_by(held => (@days_apart(at, held), held))
 
   // One trade disturbs fewer people than several, and a long shift makes room in their hours too.
   enough = movable.filter(held => workload.diary.without(@duty(held)).allows(wanted, limits))
@@ -416,6 +438,12 @@ fn Search.length(self, at: Size) -> Int {
   proved require at < @board.roster.size
 
   @board.plan.slots[at].span.length()
+}
+
+fn Search.days_apart(self, first: Size, second: Size) -> Int {
+  proved require first < @board.roster.size and second < @board.roster.size
+
+  (@duty(first).day - @duty(second).day).abs()
 }
 
 fn Search.duty(self, at: Size) -> Duty {

@@ -52,6 +52,11 @@ pub fn Limits.on(self, measure: Measure) -> Length? {
   }
 }
 
+// Whether these limits allow a shift doesn't depend on any that's more days away than this.
+pub fn Limits.reach(self) -> Int {
+  max(max(@days else 0, @nights else 0), if @hours is none { 0 } else { 6 })
+}
+
 // One person's place on one shift. A shift that needs three nurses has three slots.
 pub data Slot {
   date: time.Date,

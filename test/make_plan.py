@@ -45,3 +45,17 @@ def make_plan(seed, teams, slack):
         "staff": staff,
         "pins": pins,
     }
+
+
+def with_limits(plan, days, nights, hours):
+    """Adds the ward's limits, a few people's own, and the end of February for some of the staff."""
+    plan["limits"] = {"days_in_a_row": days, "nights_in_a_row": nights, "hours_in_7_days": hours}
+    plan["shifts"][2]["night"] = True
+    for number, person in enumerate(plan["staff"]):
+        if number % 7 == 3:
+            person["limits"] = {"days_in_a_row": days + 1, "nights_in_a_row": number % 2}
+        if number % 12 >= 2:  # These have no pins.
+            shift = plan["shifts"][number % 3]["name"]
+            worked = range(29 - number % 5, 29)
+            person["last_month"] = [{"date": f"2027-02-{day}", "shift": shift} for day in worked]
+    return plan

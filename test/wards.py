@@ -10,13 +10,15 @@ import os
 import re
 import subprocess
 import sys
+import time
 from collections import Counter
-from datetime import datetime, timedelta
+from datetime import date, datetime, timedelta
 
 sys.dont_write_bytecode = True
-from make_plan import make_plan
+from make_plan import make_plan, with_limits
 
 DAY, HOUR = timedelta(days=1), timedelta(hours=1)
+SHIFTS = ["early", "late", "night"]
 
 
 def utc(london):
@@ -29,12 +31,33 @@ def span(row):
     return utc(start), utc(end if end > start else end + DAY)
 
 
+def check_limits(plan, person, rows, last_month):
+    limits = plan.get("limits", {}) | person.get("limits", {})
+
+    def within(some, first, days):
+        return [row for row in some if str(first) <= row["date"] < str(first + days * DAY)]
+
+    for first in (date(2027, 2, 1) + n * DAY for n in range(59)):
+        for field, shifts in [("days_in_a_row", SHIFTS), ("nights_in_a_row", ["night"])]:
+            if field in limits:
+                run = within(last_month + rows, first, limits[field] + 1)
+                dates = {row["date"] for row in run if row["shift"] in shifts}
+                assert len(dates) <= limits[field] or max(dates) < "2027-03"
+        if "hours_in_7_days" in limits and within(rows, first, 7):
+            week = map(span, within(last_month + rows, first, 7))
+            assert sum((end - start) / HOUR for start, end in week) <= limits["hours_in_7_days"]
+
+
 def check_person(plan, person, rows):
     assert all(row["skill"] in person["skills"] for row in rows)
     spans = sorted(map(span, rows))
     assert sum((end - start) / HOUR for start, end in spans) <= person["contracted_hours"]
 
     last_end = utc(datetime.fromisoformat(person.get("last_shift_ended", "2000-01-01")))
+    shifts = {shift["name"]: shift for shift in plan["shifts"]}
+    last_month = [shifts[past["shift"]] | past for past in person.get("last_month", [])]
+    last_end = max([last_end] + [span(past)[1] for past in last_month])
+    check_limits(plan, person, rows, last_month)
     for start, end in spans:
         assert start - last_end >= plan["rest_hours"] * HOUR
         last_end = end
@@ -81,3 +104,18 @@ assert published < old
 published, old = check(make_plan(1, 10, 0.9))
 print(f"a large ward: {published} holes, against {old}")
 assert published < old
+
+wards = [make_plan(seed, 1 + seed % 2, 1.1) for seed in range(6)]
+published, old = map(sum, zip(*(check(with_limits(ward, 5, 3, 40)) for ward in wards)))
+print(f"6 small wards with limits: {published} holes, against {old}")
+assert published < old
+
+# These have 40 staff for the work of 48, and hours to spare, so it's the limits that leave holes.
+for limits in [(6, 4, 48), (5, 3, 37.5), (2, 1, 48)]:
+    ward = with_limits(make_plan(1, 4, 1.5), *limits)
+    ward["staff"] = [person for number, person in enumerate(ward["staff"]) if number % 6 != 5]
+    started = time.monotonic()
+    published, old = check(ward)
+    seconds = time.monotonic() - started
+    print(f"40 staff with limits of {limits}: {published} holes, against {old}, in {seconds:.0f} s")
+    assert published < old and seconds < 60

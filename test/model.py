@@ -17,6 +17,7 @@ import old_scheduler
 
 DAY = timedelta(days=1)
 WEEKDAYS = ["mon", "tue", "wed", "thu", "fri", "sat", "sun"]
+LIMITS = ["days_in_a_row", "nights_in_a_row", "hours_in_7_days"]
 
 
 @dataclass
@@ -36,6 +37,10 @@ class Slot:
     def is_weekend(self):
         return self.day.weekday() >= 5
 
+    @property
+    def is_night(self):
+        return self.shift.get("night", False)
+
     def __str__(self):
         pinned = "" if self.pin is None else ", pinned"
         day = f"{self.day:%a} {self.day.day} {self.day:%b}"
@@ -44,6 +49,30 @@ class Slot:
 
 def seconds(hours):
     return round(hours * 3600)
+
+
+def runs_of(slots):
+    """Splits the dates on which these slots start into runs."""
+    runs = []
+    for day in sorted({slot.day for slot in slots}):
+        if not runs or runs[-1][-1] + DAY != day:
+            runs.append([])
+        runs[-1].append(day)
+    return runs
+
+
+def most_including(some, worked):
+    """Gives the most days, nights and seconds in a run or a week that has one of `some` in it."""
+
+    def longest(is_counted):
+        days = {slot.day for slot in some if is_counted(slot)}
+        runs = runs_of(filter(is_counted, worked))
+        return max((len(run) for run in runs if days & set(run)), default=0)
+
+    firsts = {slot.day - back * DAY for slot in some for back in range(7)}
+    weeks = ([slot for slot in worked if 0 <= (slot.day - first).days < 7] for first in firsts)
+    busiest = max((sum(slot.end - slot.start for slot in week) for week in weeks), default=0)
+    return longest(lambda slot: True), longest(lambda slot: slot.is_night), busiest
 
 
 def unneeded_skills(plan):
@@ -60,7 +89,13 @@ class Ward:
         self.contracted = [seconds(person["contracted_hours"]) for person in self.staff]
         self.leave = [[self.away(leave) for leave in person["leave"]] for person in self.staff]
         ends = [person.get("last_shift_ended") for person in self.staff]
-        self.last_ended = [end and max(self.readings(end)) for end in ends]
+        self.last_month = [list(map(self.past, each.get("last_month", []))) for each in self.staff]
+        self.last_ended = [
+            max([slot.end for slot in worked] + (self.readings(end) if end else []), default=None)
+            for end, worked in zip(ends, self.last_month)
+        ]
+        self.limits = [plan.get("limits", {}) | person.get("limits", {}) for person in self.staff]
+        self.sets_limits = bool(plan.get("limits")) or any(self.limits)
 
         first = date.fromisoformat(plan["month"] + "-01")
         days = [first + n * DAY for n in range(31) if (first + n * DAY).month == first.month]
@@ -79,27 +114,45 @@ class Ward:
         back = date.fromisoformat(leave["last"]) + DAY
         return min(self.readings(leave["first"])), max(self.readings(str(back)))
 
+    def slot(self, day, shift, skill):
+        last_day = day if shift["end"] > shift["start"] else day + DAY
+        start = min(self.readings(f"{day}T{shift['start']}"))
+        return Slot(day, shift, skill, start, max(self.readings(f"{last_day}T{shift['end']}")))
+
+    def past(self, entry):
+        [shift] = [shift for shift in self.plan["shifts"] if shift["name"] == entry["shift"]]
+        return self.slot(date.fromisoformat(entry["date"]), shift, "")
+
     def slots_on(self, day):
         for shift in self.plan["shifts"]:
-            last_day = day if shift["end"] > shift["start"] else day + DAY
-            start = min(self.readings(f"{day}T{shift['start']}"))
-            end = max(self.readings(f"{last_day}T{shift['end']}"))
             for need in shift["needs"]:
                 if WEEKDAYS[day.weekday()] in need.get("days", WEEKDAYS):
                     for _ in range(need["count"]):
-                        yield Slot(day, shift, need["skill"], start, end)
+                        yield self.slot(day, shift, need["skill"])
 
     def name(self, who):
         return "" if who is None else self.names[who]
 
     def old_rosters(self):
-        slots = [
-            old_scheduler.Slot(slot.start, slot.end, slot.skill, slot.is_weekend, slot.pin)
-            for slot in self.slots
-        ]
-        skills = [person["skills"] for person in self.staff]
-        staff = map(old_scheduler.Person, skills, self.contracted, self.leave, self.last_ended)
-        scheduler = old_scheduler.Scheduler(slots, list(staff), self.rest)
+        def old_slot(slot):
+            day = (slot.day - date.fromisoformat(self.plan["month"] + "-01")).days + 1
+            return old_scheduler.Slot(
+                slot.start, slot.end, slot.skill, slot.is_weekend, slot.pin, day, slot.is_night
+            )
+
+        def old_person(who):
+            days, nights, hours = map(self.limits[who].get, LIMITS)
+            return old_scheduler.Person(
+                self.staff[who]["skills"],
+                self.contracted[who],
+                self.leave[who],
+                self.last_ended[who],
+                tuple(map(old_slot, self.last_month[who])),
+                old_scheduler.Limits(days, nights, hours and seconds(hours)),
+            )
+
+        staff = list(map(old_person, range(len(self.staff))))
+        scheduler = old_scheduler.Scheduler(list(map(old_slot, self.slots)), staff, self.rest)
         return scheduler.draft(), scheduler.repair()
 
     def replay(self, start, trades):
@@ -133,6 +186,17 @@ class Ward:
         excess = sum(each.end - each.start for each in others + [slot]) - self.contracted[who]
         if excess > 0:
             found.append(f"would be {math.ceil(excess / 36) / 100:g} h over contract")
+
+        if self.limits[who]:
+            days, nights, time = most_including([slot], self.last_month[who] + others + [slot])
+            max_days, max_nights, max_hours = map(self.limits[who].get, LIMITS)
+            for count, noun, limit in [(days, "day", max_days), (nights, "night", max_nights)]:
+                if limit is not None and count > limit:
+                    run = f"{count} {noun}{'' if count == 1 else 's'}"
+                    found.append(f"would work {run} in a row (limit {limit})")
+            if max_hours is not None and time > seconds(max_hours):
+                shown = max(round(time / 3600, 2), max_hours + 0.01)
+                found.append(f"would work {shown:g} h in 7 days (limit {max_hours:g})")
         return found
 
     def check_rules(self, roster):
@@ -151,7 +215,11 @@ class Ward:
     def summary(self, old, published):
         month, count = self.plan["month"], published.count(None)
         holes = "1 hole" if count == 1 else f"{count} holes"
-        return f"Roster for {month}: {holes}, where the old scheduler leaves {old.count(None)}."
+        last = ", contracted hours and limits" if self.sets_limits else " and contracted hours"
+        return [
+            f"Roster for {month}: {holes}, where the old scheduler leaves {old.count(None)}.",
+            f"Both rosters passed the audit of leave, rest, pins, skills{last}.",
+        ]
 
     def coverage(self, *rosters):
         def row(label, places):
@@ -195,6 +263,14 @@ class Ward:
             worked = [sum(slot.end - slot.start for slot in slots) for slots in held]
             hours = [f"{round(length / 3600, 2):g}" for length in [*worked, self.contracted[who]]]
             rows.append([name, *weekends, *hours])
+        return rows
+
+    def runs(self, roster):
+        rows = [["Staff", "Days in a row", "Nights in a row", "Hours in 7 days"]]
+        for who, name in enumerate(self.names):
+            held = self.held(roster, who)
+            days, nights, time = most_including(held, self.last_month[who] + held)
+            rows.append([name, str(days), str(nights), f"{round(time / 3600, 2):g}"])
         return rows
 
     def holes(self, roster):

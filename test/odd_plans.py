@@ -2,6 +2,7 @@
 """Runs the built program on awkward plans, and compares all that it writes with model.py's."""
 
 import csv
+import hashlib
 import json
 import os
 import random
@@ -32,7 +33,32 @@ SKILLS = ["aide", "nurse", "charge"]
 NAMES = ["Ana", "Zoë", "Lee, Jo", 'Al "Doc" Roy', "O'Neil", "Total", "HOLE"]
 
 
-def odd_plan(seed):
+def add_limits(rng, plan):
+    def limits():
+        choices = {"days_in_a_row": [0, 1, 2, 3, 6, 1000], "hours_in_7_days": [0, 8.33, 37.5, 60]}
+        if any(shift["night"] for shift in plan["shifts"]):
+            choices["nights_in_a_row"] = [0, 1, 2, 4]
+        return {field: rng.choice(some) for field, some in choices.items() if rng.random() < 0.5}
+
+    for shift in plan["shifts"]:
+        shift["night"] = rng.random() < 0.5
+    if rng.random() < 0.7:
+        plan["limits"] = limits()
+
+    first_day = date.fromisoformat(plan["month"] + "-01")
+    for person in plan["staff"]:
+        if rng.random() < 0.4:
+            person["limits"] = limits()
+        person["last_month"] = [
+            {"date": str(first_day - back * DAY), "shift": shift["name"]}
+            for back in range(1, rng.choice([1, 3, 9, 29]))
+            for shift in plan["shifts"]
+            if rng.random() < 0.6
+        ]
+        rng.shuffle(person["last_month"])
+
+
+def odd_plan(seed, has_limits):
     rng = random.Random(seed)
     zone, noted = MONTHS[seed % len(MONTHS)]
     first_day = noted.replace(day=1)
@@ -72,6 +98,11 @@ def odd_plan(seed):
         "pins": [],
     }
 
+    if has_limits:
+        # In the month after, the day of note is among last month's.
+        plan["month"] = f"{first_day + rng.choice([0, 0, 31]) * DAY:%Y-%m}"
+        add_limits(rng, plan)
+
     # The pins are ones that can be kept, since the plan would be refused otherwise.
     ward = Ward(plan)
     pinned = [None] * len(ward.slots)
@@ -109,7 +140,7 @@ def check(plan):
     finished = run(plan)
     assert finished.returncode == 0, finished.stderr
     report = finished.stdout
-    summary, coverage, fairness, trades, holes = map(str.splitlines, report.split("\n\n"))
+    summary, coverage, fairness, *runs, trades, holes = map(str.splitlines, report.split("\n\n"))
 
     ward = Ward(plan)
     draft, old = ward.old_rosters()
@@ -119,10 +150,11 @@ def check(plan):
 
     with open("roster.csv", encoding="utf-8-sig", newline="") as file:
         assert list(csv.reader(file)) == ward.sheet(published)
-    assert summary[0] == ward.summary(old, published)
+    assert summary == ward.summary(old, published)
     assert cells(coverage[1:]) == ward.coverage(draft, old, published)
     assert fairness[1] == ward.weekend_spread(old, published)
     assert cells(fairness[2:]) == ward.fairness(old, published)
+    assert [cells(table[1:]) for table in runs] == [ward.runs(published)] * ward.sets_limits
     assert [line.strip() for line in holes[1:]] == ward.holes(published)
     return report
 
@@ -147,13 +179,24 @@ PHRASES = [
     "no need of any shift",
 ]
 
-seen = Counter()
-for seed in range(240):
-    try:
-        plan = odd_plan(seed)
-        output = check_skills(plan) + check(plan)
-    except Exception as error:
-        error.add_note(f"with seed {seed}")
-        raise
-    seen.update(phrase for phrase in PHRASES if phrase in output)
-assert set(seen) == set(PHRASES), seen
+
+def check_all(seeds, has_limits, phrases):
+    """Returns a digest of all that the program wrote."""
+    seen, digest = Counter(), hashlib.sha256()
+    for seed in seeds:
+        try:
+            plan = odd_plan(seed, has_limits)
+            output = check_skills(plan) + check(plan)
+        except Exception as error:
+            error.add_note(f"with seed {seed}")
+            raise
+        seen.update(phrase for phrase in phrases if phrase in output)
+        digest.update(output.encode() + Path("roster.csv").read_bytes())
+    assert set(seen) == set(phrases), seen
+    return digest.hexdigest()[:16]
+
+
+if __name__ == "__main__":
+    # The digest is from the program as it was before it had limits.
+    digest = check_all(range(240), False, PHRASES)
+    assert digest == "4956fb2e4b0a5a06", digest

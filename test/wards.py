@@ -5,20 +5,21 @@ The checks are written from SPEC.md, and share no code with either scheduler or 
 """
 
 import csv
+import hashlib
 import json
 import os
 import re
 import subprocess
 import sys
-import time
 from collections import Counter
 from datetime import date, datetime, timedelta
 
 sys.dont_write_bytecode = True
-from make_plan import make_plan, with_limits
+from make_plan import make_plan
 
 DAY, HOUR = timedelta(days=1), timedelta(hours=1)
 SHIFTS = ["early", "late", "night"]
+written = hashlib.sha256()
 
 
 def utc(london):
@@ -74,6 +75,8 @@ def check(plan):
     with open("roster.csv", encoding="utf-8-sig", newline="") as file:
         rows = list(csv.DictReader(file))
 
+    written.update(f"{report}{rows}".encode())
+
     assert Counter((row["date"], row["shift"], row["skill"]) for row in rows) == {
         (f"2027-03-{day:02}", shift["name"], need["skill"]): need["count"]
         for day in range(1, 32)
@@ -95,27 +98,17 @@ def check(plan):
     return published, old
 
 
-wards = [make_plan(seed, 1 + seed % 2, slack) for seed in range(8) for slack in (0.9, 1.0, 1.1)]
-published, old = map(sum, zip(*map(check, wards)))
-print(f"24 small wards: {published} holes, against {old}")
-assert published < old
+if __name__ == "__main__":
+    slacks = (0.9, 1.0, 1.1)
+    wards = [make_plan(seed, 1 + seed % 2, slack) for seed in range(8) for slack in slacks]
+    published, old = map(sum, zip(*map(check, wards)))
+    print(f"24 small wards: {published} holes, against {old}")
+    assert published < old
 
-# This has 120 staff and 2,170 slots. Being short of hours makes the search as slow as it gets.
-published, old = check(make_plan(1, 10, 0.9))
-print(f"a large ward: {published} holes, against {old}")
-assert published < old
+    # This has 120 staff and 2,170 slots. Being short of hours makes the search as slow as it gets.
+    published, old = check(make_plan(1, 10, 0.9))
+    print(f"a large ward: {published} holes, against {old}")
+    assert published < old
 
-wards = [make_plan(seed, 1 + seed % 2, 1.1) for seed in range(6)]
-published, old = map(sum, zip(*(check(with_limits(ward, 5, 3, 40)) for ward in wards)))
-print(f"6 small wards with limits: {published} holes, against {old}")
-assert published < old
-
-# These have 40 staff for the work of 48, and hours to spare, so it's the limits that leave holes.
-for limits in [(6, 4, 48), (5, 3, 37.5), (2, 1, 48)]:
-    ward = with_limits(make_plan(1, 4, 1.5), *limits)
-    ward["staff"] = [person for number, person in enumerate(ward["staff"]) if number % 6 != 5]
-    started = time.monotonic()
-    published, old = check(ward)
-    seconds = time.monotonic() - started
-    print(f"40 staff with limits of {limits}: {published} holes, against {old}, in {seconds:.0f} s")
-    assert published < old and seconds < 60
+    # With no limits, the rosters and reports are just what they were before the program had any.
+    assert written.hexdigest()[:16] == "0c732d19edb81e87", written.hexdigest()[:16]

@@ -1,5 +1,5 @@
 // Tests a roster against the rules, whoever made it.
-import ./diary { Diary }
+import ./diary { Diary, keeps_showing }
 import ./plan { Holder, Length, Measure, Plan, Total, as_total }
 import ./rules
 
@@ -142,7 +142,15 @@ pub fn figure(plan: Plan, roster: [Holder], at: Size, who: Size, measure: Measur
 
   var diary = Diary(plan.staff[who].last_month)
   for other, holder in roster {
-    if holder == who and other != at { diary.add(plan.slots[other].duty()) }
+    invariant diary.shows(rules.duties(plan, roster.with_item_at(at, none), who, other))
+
+    if holder == who and other != at {
+      spec earlier = diary
+      spec before = rules.duties(plan, roster.with_item_at(at, none), who, other)
+      duty = plan.slots[other].duty()
+      diary.add(duty)
+      proof keeps_showing(diary, earlier, before + [duty], before, duty, 1)
+    }
   }
 
   diary.figure(measure, plan.slots[at].duty())

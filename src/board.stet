@@ -1,5 +1,6 @@
 // The roster that the search works on, with a tally for each person and a way to undo changes.
-import ./diary { Diary }
+import ./diary { Diary, keeps_showing }
+import ./limit_lemmas
 import ./plan { Holder, Plan, Total, as_total }
 import ./rules
 
@@ -57,6 +58,12 @@ pub fn Board.new(plan: Plan, start: [Holder]) -> Board {
   var roster: List<Holder> = List.filled(plan.slots.size, none)
   var workloads =
     plan.staff.map(person => Workload { spare: person.contracted, diary: Diary(person.last_month) })
+  prove every who, person in plan.staff {
+    rules.duties(plan, roster, who, roster.size) == person.last_month
+  } by {
+    limit_lemmas.no_slots_leave_last_month(plan, roster, who, roster.size)
+  }
+
   for at, holder in start { set_holder(plan, edit roster, edit workloads, at, holder) }
 
   Board { plan, roster, workloads, history: proof_only([start]) }
@@ -69,6 +76,13 @@ pub fn Board.change(edit self, at: Size, holder: Holder) {
   claim @trail.size == old @trail.size + 1 and @trail[old @trail.size].slot == at
   claim every who, workload in @workloads {
     holder == who or workload.spare >= (old @workloads)[who].spare
+  }
+
+  claim if limit_lemmas.all_keep_limits(@plan, old @roster)
+      and (if holder is some(who) { rules.is_within_limits(@plan, old @roster, at, who) }) {
+    limit_lemmas.all_keep_limits(@plan, @roster)
+  } by {
+    limit_lemmas.change_keeps_limits(@plan, old @roster, at, holder)
   }
 
   @trail.push(Step { slot: at, previous: @roster[at] })
@@ -138,6 +152,20 @@ fn set_holder(
   } by {
     hours_move_with_slot(plan, old roster, at, holder, who, roster.size)
     weekends_move_with_slot(plan, old roster, at, holder, who)
+  }
+
+  prove every who, workload in workloads {
+    workload.diary.shows(rules.duties(plan, roster, who, roster.size))
+  } by {
+    limit_lemmas.duty_moves_with_slot(plan, old roster, at, holder, who)
+    keeps_showing(
+      workload.diary,
+      (old workloads)[who].diary,
+      rules.duties(plan, roster, who, roster.size),
+      rules.duties(plan, old roster, who, roster.size),
+      plan.slots[at].duty(),
+      Int(rules.holds(holder, who)) - Int(rules.holds((old roster)[at], who)),
+    )
   }
 }
 

@@ -8,6 +8,7 @@
 part chains_spec
 
 import ./board { Board }
+import ./limit_lemmas
 import ./plan { Duty, Holder, Plan, Slot, Total, as_total }
 import ./rules
 
@@ -30,6 +31,7 @@ type Search {
 }
   // Partway through a chain, someone may be over their hours. No other rule is ever broken.
   claim keeps_all_but_hours(@board.plan, @board.roster)
+  claim limit_lemmas.all_keep_limits(@board.plan, @board.roster)
   claim @tried.size == @board.roster.size and @candidates.size == @board.roster.size
   claim every at, listed in @candidates {
     lists_candidates(@board.plan, @board.plan.slots[at], listed)
@@ -62,6 +64,10 @@ fn Search.new(plan: Plan, roster: [Holder]) -> Search {
 
   prove every at, slot in plan.slots {
     if roster[at] is some(who) { is_eligible(plan, slot, who) }
+  } by {
+    if roster[at] is some(holder) {
+      limit_lemmas.is_within_limits_alone(plan, roster, at, holder)
+    }
   }
 
   Search {
@@ -186,12 +192,18 @@ fn Search.cover(edit self, at: Size, giver: Holder, depth: Int) -> Bool {
   if tried_before >= depth { return false }
   @tried[at] = depth
 
-  takers = @candidates[at].filter(who => giver != who)
-  if takers.filter(who => @has_room(who, at)).min_by(who => @burden(who, at)) is some(who) {
+  takers = @candidates[at].filter(who => giver != who).sorted_by(who => @burden(who, at))
+  prove every who in 0..@board.plan.staff.size {
+    if rules.may_hold(@board.plan, @board.roster, at, who) { @candidates[at].has(who) }
+  } by {
+    limit_lemmas.is_within_limits_alone(@board.plan, @board.roster, at, who)
+  }
+
+  if @first_with_room(takers, at) is some(who) {
     @board.change(at, who)
   } else if depth == 1 {
     return false
-  } else if not @offer_to(takers.sorted_by(who => @burden(who, at)), at, depth - 1) {
+  } else if not @offer_to(takers, at, depth - 1) {
     // Limits give the search far more ways to fail, so it can't afford to try each of a shift's
     // places. A plan without them still does, since its roster mustn't change.
     if @board.plan.sets_limits { mark_alike(@board.plan.slots, edit @tried, at, depth) }
@@ -300,8 +312,13 @@ fn Search.displace(edit self, who: Size, at: Size, depth: Int) -> List<Size>? {
     @board.change(clash, none)
   }
 
+  spec too_close = clashes
   var handed_on = clashes
   while not @is_within_limits(who, at) {
+    invariant has_emptied(@board, old @board, who, handed_on)
+    invariant every clash in too_close { handed_on.has(clash) }
+    decreases @board.roster.count(holder => holder is not none)
+
     held = try @most_in_the_way(who, at, depth)
     @board.change(held, none)
     handed_on.push(held)
@@ -316,7 +333,9 @@ fn Search.displace(edit self, who: Size, at: Size, depth: Int) -> List<Size>? {
 fn Search.most_in_the_way(self, who: Size, at: Size, depth: Int) -> Size? {
   proved require who < @board.workloads.size and at < @board.roster.size
   claim if result is some(held) {
-    @board.workloads[who].slots.has(held) and @can_move(held, depth)
+    held < @board.roster.size
+      and @board.roster[held] == who
+      and @board.plan.slots[held].pinned_to is none
   }
 
   workload = @board.workloads[who]
@@ -330,6 +349,11 @@ fn Search.most_in_the_way(self, who: Size, at: Size, depth: Int) -> Size? {
 
   if not kept.allows(wanted, limits) { return none }
   movable.sort_by(held => (@days_apart(at, held), held))
+  prove every held in movable {
+    held < @board.roster.size
+      and @board.roster[held] == who
+      and @board.plan.slots[held].pinned_to is none
+  }
 
   // One trade disturbs fewer people than several, and a long shift makes room in their hours too.
   enough = movable.filter(held => workload.diary.without(@duty(held)).allows(wanted, limits))
@@ -338,6 +362,8 @@ fn Search.most_in_the_way(self, who: Size, at: Size, depth: Int) -> Size? {
   // They keep all that they can, from the farthest inward, so none is handed on for nothing.
   var nearest: Size? = none
   for _, held in reverse movable {
+    invariant if nearest is some(found) { movable.has(found) }
+
     kept.add(@duty(held))
     if not kept.allows(wanted, limits) {
       kept.remove(@duty(held))
@@ -397,10 +423,30 @@ fn Search.burden(self, who: Size, at: Size) -> (Int, Int) {
   )
 }
 
+fn Search.first_with_room(self, takers: [Size], at: Size) -> Size? {
+  proved require at < @board.roster.size and @board.roster[at] is none
+  proved require every who in takers { @candidates[at].has(who) }
+  claim match result {
+    some(who) => rules.may_hold(@board.plan, @board.roster, at, who)
+      and @board.workloads[who].spare >= @length(at)
+    none => every who in takers { not rules.may_hold(@board.plan, @board.roster, at, who) }
+  }
+
+  for who in takers {
+    if @has_room(who, at) { return who }
+  }
+
+  none
+}
+
 fn Search.has_room(self, who: Size, at: Size) -> Bool {
   proved require who < @board.workloads.size and at < @board.roster.size
   claim if @board.roster[at] is none {
     rules.may_hold(@board.plan, @board.roster, at, who) == (result and @candidates[at].has(who))
+  } by {
+    if rules.is_within_limits(@board.plan, @board.roster, at, who) {
+      limit_lemmas.is_within_limits_alone(@board.plan, @board.roster, at, who)
+    }
   }
 
   @board.workloads[who].spare >= @length(at)
@@ -410,6 +456,11 @@ fn Search.has_room(self, who: Size, at: Size) -> Bool {
 
 fn Search.is_within_limits(self, who: Size, at: Size) -> Bool {
   proved require who < @board.workloads.size and at < @board.roster.size
+  claim if @board.roster[at] is none {
+    result == rules.is_within_limits(@board.plan, @board.roster, at, who)
+  } by {
+    prove @board.roster.with_item_at(at, none) == @board.roster
+  }
 
   @board.workloads[who].diary.allows(@duty(at), @board.plan.staff[who].limits)
 }

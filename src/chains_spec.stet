@@ -87,6 +87,22 @@ spec fn has_covered(board: Board, earlier: Board, slots: [Size]) -> Bool {
     }
 }
 
+// The changes since `earlier` just empty these slots, which were this person's.
+spec fn has_emptied(board: Board, earlier: Board, who: Size, emptied: [Size]) -> Bool {
+  board.follows(earlier)
+    and rules.has_no_repeats(emptied)
+    and (every slot in emptied { slot < earlier.roster.size and earlier.roster[slot] == who })
+    and (every slot, holder in board.roster {
+      holder == if emptied.has(slot) { none } else { earlier.roster[slot] }
+    })
+    and (every index in earlier.trail.size..board.trail.size {
+      emptied.has(board.trail[index].slot)
+    })
+    and every other, workload in board.workloads {
+      workload.spare >= earlier.workloads[other].spare
+    }
+}
+
 // The changes since `earlier` empty some of a person's slots, and give them another.
 spec fn has_displaced(board: Board, earlier: Board, who: Size, at: Size, emptied: [Size]) -> Bool {
   board.follows(earlier)

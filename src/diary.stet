@@ -1,5 +1,6 @@
 // How long one person works on each day, which is all that their limits look at.
 import ./plan { Duty, Limits, Measure, Page, Total, as_total, diary_pages }
+import ./limit_lemmas
 import ./rules
 
 pub type Diary {
@@ -8,22 +9,44 @@ pub type Diary {
 }
 
 pub spec fn Diary.shows(self, duties: [Duty]) -> Bool {
+  opaque
+
   @times[..] == rules.daily(duties, false) and @night_times[..] == rules.daily(duties, true)
 }
 
 // This diary is `earlier` with a duty counted that many more times.
-spec fn Diary.has_more(self, earlier: Diary, duty: Duty, count: Int) -> Bool {
+pub spec fn Diary.has_more(self, earlier: Diary, duty: Duty, count: Int) -> Bool {
   every page in 0..diary_pages {
-    @times[page] == earlier.times[page] + count * rules.share(duty, page, false)
-      and @night_times[page] == earlier.night_times[page] + count * rules.share(duty, page, true)
+    @times[page] == earlier.times[page] + limit_lemmas.share_of(duty, page, false, count)
+      and @night_times[page]
+        == earlier.night_times[page] + limit_lemmas.share_of(duty, page, true, count)
   }
+}
+
+pub proof fn keeps_showing(
+  diary: Diary,
+  earlier: Diary,
+  after: [Duty],
+  before: [Duty],
+  duty: Duty,
+  count: Int,
+) {
+  require earlier.shows(before), diary.has_more(earlier, duty, count)
+  require limit_lemmas.has_more(after, before, duty, count)
+  claim diary.shows(after)
 }
 
 pub fn Diary.new(duties: [Duty]) -> Diary {
   claim result.shows(duties)
 
   var diary = Diary {}
-  for duty in duties { diary.add(duty) }
+  for done, duty in duties {
+    invariant diary.shows(duties[..done])
+
+    spec before = diary
+    diary.add(duty)
+    proof keeps_showing(diary, before, duties[..done + 1], duties[..done], duty, 1)
+  }
 
   diary
 }

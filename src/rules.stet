@@ -33,7 +33,7 @@ pub spec fn may_hold(plan: Plan, roster: [Holder], at: Int, who: Int) -> Bool {
     and is_clear_of_leave(person, slot.span)
     and is_rested_from_last_month(person, slot.span, plan.rest)
     and worked(plan, roster, who, roster.size) + added <= person.contracted
-    and keeps_limits(person.limits, other_duties(plan, roster, at, who), slot.duty())
+    and is_within_limits(plan, roster, at, who)
     and every other in 0..roster.size {
       if other != at and holds(roster[other], who) {
         gap(slot.span, plan.slots[other].span) >= plan.rest
@@ -82,9 +82,17 @@ pub spec fn worked(plan: Plan, roster: [Holder], who: Int, count: Int) -> Int {
     + if holds(roster[count - 1], who) { span.end - span.start } else { 0 }
 }
 
+pub spec fn is_within_limits(plan: Plan, roster: [Holder], at: Int, who: Int) -> Bool {
+  slot = plan.slots.get(at) else return false
+  person = plan.staff.get(who) else return false
+  keeps_limits(person.limits, other_duties(plan, roster, at, who), slot.duty())
+}
+
 // Whether someone may work a duty as well as those others. This is only asked of this month's
 // shifts, so no limit is broken by a run, or by seven days, that includes none of them.
 pub spec fn keeps_limits(limits: Limits, others: [Duty], duty: Duty) -> Bool {
+  opaque
+
   is_within(limits, daily(others, false), daily(others, true), duty)
 }
 
@@ -125,10 +133,17 @@ pub spec fn figure_in(times: [Int], night_times: [Int], measure: Measure, duty: 
 
 // The time worked on each page of a diary.
 pub spec fn daily(duties: [Duty], nights_only: Bool) -> [Int] {
+  opaque
+
+  claim result.size == diary_pages
+  claim every page in 0..diary_pages { result[page] == time_on(duties, page, nights_only) }
+
   range_list(0, diary_pages).map(page => time_on(duties, page, nights_only))
 }
 
 pub spec fn time_on(duties: [Duty], page: Int, nights_only: Bool) -> Int {
+  claim result >= 0
+
   duties.sum(duty => share(duty, page, nights_only))
 }
 
@@ -143,10 +158,24 @@ pub spec fn run_through(times: [Int], page: Int) -> Int {
 }
 
 pub spec fn run_start(times: [Int], page: Int) -> Int {
+  claim result <= page
+  claim if 0 <= page < times.size {
+    result >= 0
+      and (result == 0 or times[result - 1] <= 0)
+      and every before in result..page { times[before] > 0 }
+  }
+
   if 0 < page <= times.size and times[page - 1] > 0 { run_start(times, page - 1) } else { page }
 }
 
 pub spec fn run_end(times: [Int], page: Int) -> Int {
+  claim result >= page
+  claim if 0 <= page < times.size {
+    result < times.size
+      and (result == times.size - 1 or times[result + 1] <= 0)
+      and every after in page + 1..result + 1 { times[after] > 0 }
+  }
+
   decreases times.size - page
 
   if 0 <= page + 1 < times.size and times[page + 1] > 0 { run_end(times, page + 1) } else { page }
@@ -154,6 +183,9 @@ pub spec fn run_end(times: [Int], page: Int) -> Int {
 
 // The most time in any seven days that include this page's.
 pub spec fn busiest_week(times: [Int], page: Int) -> Int {
+  claim every first in page - 6..page + 1 { week_from(times, first) <= result }
+  claim any first in page - 6..page + 1 { week_from(times, first) == result }
+
   var most = week_from(times, page)
   for back in 1..7 { most = max(most, week_from(times, page - back)) }
 

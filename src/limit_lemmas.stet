@@ -1,0 +1,294 @@
+// Why the search only has to test the limits for the slot that it's giving out. None of this runs.
+import ./plan { Duty, Holder, Limits, Page, Plan, diary_pages }
+import ./rules { daily, duties, holds, keeps_limits, other_duties, share, time_on }
+
+pub spec fn all_keep_limits(plan: Plan, roster: [Holder]) -> Bool {
+  opaque
+
+  rules.fits(plan, roster) and every at in 0..roster.size {
+    if roster[at] is some(who) { rules.is_within_limits(plan, roster, at, who) }
+  }
+}
+
+// These duties take up the same time as `before`, with one counted that many more times.
+pub spec fn has_more(after: [Duty], before: [Duty], duty: Duty, count: Int) -> Bool {
+  every page in 0..diary_pages {
+    time_on(after, page, false) == time_on(before, page, false) + share_of(duty, page, false, count)
+      and time_on(after, page, true)
+        == time_on(before, page, true) + share_of(duty, page, true, count)
+  }
+}
+
+pub spec fn share_of(duty: Duty, page: Int, nights_only: Bool, count: Int) -> Int {
+  if count > 0 {
+    share(duty, page, nights_only)
+  } else if count < 0 {
+    -share(duty, page, nights_only)
+  } else {
+    0
+  }
+}
+
+spec fn is_no_more(fewer: [Duty], more: [Duty]) -> Bool {
+  every page in 0..diary_pages {
+    time_on(fewer, page, false) <= time_on(more, page, false)
+      and time_on(fewer, page, true) <= time_on(more, page, true)
+  }
+}
+
+// Whoever held a slot, or is given it, loses or gains just that duty.
+pub proof fn duty_moves_with_slot(
+  plan: Plan,
+  roster: [Holder],
+  at: Size,
+  holder: Holder,
+  who: Int,
+) {
+  require roster.size == plan.slots.size, at < roster.size, 0 <= who < plan.staff.size
+
+  spec before = duties(plan, roster, who, roster.size)
+  spec after = duties(plan, roster.with_item_at(at, holder), who, roster.size)
+  spec count = Int(holds(holder, who)) - Int(holds(roster[at], who))
+  claim has_more(after, before, plan.slots[at].duty(), count)
+
+  prove every page in 0..diary_pages {
+    time_on(after, page, false)
+        == time_on(before, page, false) + share_of(plan.slots[at].duty(), page, false, count)
+      and time_on(after, page, true)
+        == time_on(before, page, true) + share_of(plan.slots[at].duty(), page, true, count)
+  } by {
+    time_moves_with_slot(plan, roster, at, holder, who, roster.size, page, false)
+    time_moves_with_slot(plan, roster, at, holder, who, roster.size, page, true)
+  }
+}
+
+proof fn time_moves_with_slot(
+  plan: Plan,
+  roster: [Holder],
+  at: Size,
+  holder: Holder,
+  who: Int,
+  count: Int,
+  page: Int,
+  nights_only: Bool,
+) {
+  require roster.size == plan.slots.size, at < roster.size, 0 <= count <= roster.size
+  require 0 <= who < plan.staff.size
+
+  spec time = if at < count { share(plan.slots[at].duty(), page, nights_only) } else { 0 }
+  claim time_on(duties(plan, roster.with_item_at(at, holder), who, count), page, nights_only)
+    == time_on(duties(plan, roster, who, count), page, nights_only)
+      + (if holds(holder, who) { time } else { 0 })
+      - (if holds(roster[at], who) { time } else { 0 })
+
+  if count > 0 {
+    time_moves_with_slot(plan, roster, at, holder, who, count - 1, page, nights_only)
+  }
+}
+
+pub proof fn no_slots_leave_last_month(plan: Plan, roster: [Holder], who: Int, count: Int) {
+  require 0 <= who < plan.staff.size, every holder in roster { holder is none }
+  claim duties(plan, roster, who, count) == plan.staff[who].last_month
+}
+
+// Someone who may work a slot along with their others could work it alone.
+pub proof fn is_within_limits_alone(plan: Plan, roster: [Holder], at: Size, who: Int) {
+  require rules.fits(plan, roster), at < roster.size, 0 <= who < plan.staff.size
+  require rules.is_within_limits(plan, roster, at, who)
+
+  spec person = plan.staff[who]
+  claim keeps_limits(person.limits, person.last_month, plan.slots[at].duty())
+
+  prove person.last_month.is_prefix_of(other_duties(plan, roster, at, who)) by {
+    last_month_comes_first(plan, roster.with_item_at(at, none), who, roster.size)
+  }
+
+  others = other_duties(plan, roster, at, who)
+  prove others == person.last_month + others[person.last_month.size..]
+  adding_is_no_less(person.last_month, others[person.last_month.size..])
+  less_work_keeps_limits(person.limits, person.last_month, others, plan.slots[at].duty())
+}
+
+proof fn adding_is_no_less(few: [Duty], added: [Duty]) { claim is_no_more(few, few + added) }
+
+proof fn last_month_comes_first(plan: Plan, roster: [Holder], who: Int, count: Int) {
+  require 0 <= who < plan.staff.size
+  claim plan.staff[who].last_month.is_prefix_of(duties(plan, roster, who, count))
+}
+
+// Emptying a slot breaks no limit, and nor does filling one with someone whose limits allow it.
+pub proof fn change_keeps_limits(plan: Plan, roster: [Holder], at: Size, holder: Holder) {
+  require all_keep_limits(plan, roster), at < roster.size
+  require if holder is some(who) {
+    who < plan.staff.size and roster[at] is none and rules.is_within_limits(plan, roster, at, who)
+  }
+
+  spec after = roster.with_item_at(at, holder)
+  claim all_keep_limits(plan, after)
+
+  prove rules.fits(plan, roster)
+  prove after.with_item_at(at, none) == roster.with_item_at(at, none)
+  prove every other in 0..roster.size {
+    if after[other] is some(who) { rules.is_within_limits(plan, after, other, who) }
+  } by {
+    if other != at and roster[other] is some(keeper) {
+      change_keeps_other(plan, roster, at, holder, other, keeper)
+    }
+  }
+}
+
+proof fn change_keeps_other(
+  plan: Plan,
+  roster: [Holder],
+  at: Size,
+  holder: Holder,
+  other: Size,
+  who: Size,
+) {
+  require rules.fits(plan, roster), at < roster.size, other < roster.size, other != at
+  require roster[other] == who, rules.is_within_limits(plan, roster, other, who)
+  require if holder == who {
+    roster[at] is none and rules.is_within_limits(plan, roster, at, who)
+  }
+
+  claim rules.is_within_limits(plan, roster.with_item_at(at, holder), other, who)
+
+  limits = plan.staff[who].limits
+  without = roster.with_item_at(other, none)
+  before = other_duties(plan, roster, other, who)
+  after = other_duties(plan, roster.with_item_at(at, holder), other, who)
+  prove roster.with_item_at(at, holder).with_item_at(other, none)
+    == without.with_item_at(at, holder)
+  duty_moves_with_slot(plan, without, at, holder, who)
+  if holder == who {
+    prove without.with_item_at(other, some(who)) == roster.with_item_at(at, none)
+    duty_moves_with_slot(plan, without, other, some(who), who)
+    either_may_come_last(
+      limits,
+      before,
+      after,
+      other_duties(plan, roster, at, who),
+      plan.slots[at].duty(),
+      plan.slots[other].duty(),
+    )
+  } else {
+    less_work_keeps_limits(limits, after, before, plan.slots[other].duty())
+  }
+}
+
+proof fn less_work_keeps_limits(limits: Limits, fewer: [Duty], more: [Duty], duty: Duty) {
+  require is_no_more(fewer, more), keeps_limits(limits, more, duty)
+  claim keeps_limits(limits, fewer, duty)
+
+  less_is_no_more(daily(fewer, false), daily(more, false), duty.page())
+  less_is_no_more(daily(fewer, true), daily(more, true), duty.page())
+}
+
+proof fn less_is_no_more(less: [Int], more: [Int], page: Page) {
+  require less.size == diary_pages, more.size == diary_pages
+  require every each_page in 0..diary_pages { less[each_page] <= more[each_page] }
+  claim rules.run_through(less, page) <= rules.run_through(more, page)
+  claim rules.busiest_week(less, page) <= rules.busiest_week(more, page)
+
+  prove every first in page - 6..page + 1 {
+    rules.week_from(less, first) <= rules.week_from(more, first)
+  } by {
+    week_adds_up(less, first)
+    week_adds_up(more, first)
+  }
+}
+
+proof fn week_adds_up(times: [Int], first: Int) {
+  require 0 <= first <= times.size - 7
+  claim rules.week_from(times, first)
+    == times[first]
+      + times[first + 1]
+      + times[first + 2]
+      + times[first + 3]
+      + times[first + 4]
+      + times[first + 5]
+      + times[first + 6]
+}
+
+// A run or a week that has both duties in it was measured for the new one, and any other is as it
+// was.
+proof fn either_may_come_last(
+  limits: Limits,
+  base: [Duty],
+  with_new: [Duty],
+  with_held: [Duty],
+  new: Duty,
+  held: Duty,
+) {
+  require has_more(with_new, base, new, 1), has_more(with_held, base, held, 1)
+  require keeps_limits(limits, base, held), keeps_limits(limits, with_held, new)
+  claim keeps_limits(limits, with_new, held)
+
+  run_is_shared(
+    daily(base, false),
+    daily(with_new, false),
+    daily(with_held, false),
+    new.page(),
+    held.page(),
+  )
+  week_is_shared(
+    daily(base, false),
+    daily(with_new, false),
+    daily(with_held, false),
+    new.page(),
+    held.page(),
+    new.span.length(),
+    held.span.length(),
+  )
+  if new.is_night and held.is_night {
+    run_is_shared(
+      daily(base, true),
+      daily(with_new, true),
+      daily(with_held, true),
+      new.page(),
+      held.page(),
+    )
+  } else if held.is_night {
+    less_is_no_more(daily(with_new, true), daily(base, true), held.page())
+  }
+}
+
+spec fn is_raised(after: [Int], before: [Int], page: Int) -> Bool {
+  after.size == diary_pages and before.size == diary_pages and every each_page in 0..diary_pages {
+    if each_page == page { after[each_page] > 0 } else { after[each_page] == before[each_page] }
+  }
+}
+
+proof fn run_is_shared(base: [Int], with_new: [Int], with_held: [Int], new: Page, held: Page) {
+  require is_raised(with_new, base, new), is_raised(with_held, base, held)
+  claim rules.run_through(with_new, held) <= rules.run_through(base, held)
+    or rules.run_through(with_new, held) <= rules.run_through(with_held, new)
+}
+
+proof fn week_is_shared(
+  base: [Int],
+  with_new: [Int],
+  with_held: [Int],
+  new: Page,
+  held: Page,
+  new_time: Int,
+  held_time: Int,
+) {
+  require is_raised(with_new, base, new), is_raised(with_held, base, held)
+  require with_new[new] == base[new] + new_time, with_held[held] == base[held] + held_time
+  claim rules.busiest_week(with_new, held) <= rules.busiest_week(base, held)
+    or rules.busiest_week(with_new, held) + held_time
+      <= rules.busiest_week(with_held, new) + new_time
+
+  prove every first in held - 6..held + 1 {
+    if first <= new < first + 7 {
+      rules.week_from(with_new, first) + held_time == rules.week_from(with_held, first) + new_time
+    } else {
+      rules.week_from(with_new, first) == rules.week_from(base, first)
+    }
+  } by {
+    week_adds_up(base, first)
+    week_adds_up(with_new, first)
+    week_adds_up(with_held, first)
+  }
+}

@@ -1,5 +1,6 @@
-// Why the search only has to test the limits for the slot that it's giving out. None of this runs.
-import ./plan { Duty, Holder, Limits, Page, Plan, diary_pages }
+// Why the search only has to test the limits for the slot that it's giving out, and what keeping
+// them means for the staff. None of this runs.
+import ./plan { Day, Duty, Holder, Limits, Page, Plan, Span, day_zero, diary_pages }
 import ./rules { daily, duties, holds, keeps_limits, other_duties, share, time_on }
 
 pub spec fn all_keep_limits(plan: Plan, roster: [Holder]) -> Bool {
@@ -291,4 +292,144 @@ proof fn week_is_shared(
     week_adds_up(with_new, first)
     week_adds_up(with_held, first)
   }
+}
+
+// The lemmas below say what the limits come to for the staff, by dates and with no diary.
+
+spec fn works_on(plan: Plan, roster: [Holder], who: Int, day: Int, nights_only: Bool) -> Bool {
+  person = plan.staff.get(who) else return false
+  (any past in person.last_month { past.day == day and (past.is_night or not nights_only) })
+    or any at, slot in plan.slots {
+      at < roster.size
+        and holds(roster[at], who)
+        and slot.date.day == day
+        and (slot.is_night or not nights_only)
+    }
+}
+
+// If someone works on each of some dates in a row, and one of those shifts is this month's, there
+// are no more of them than their limit. The same goes for nights.
+pub proof fn nobody_works_too_long_a_run(
+  plan: Plan,
+  roster: [Holder],
+  at: Size,
+  who: Size,
+  first: Day,
+  last: Day,
+  nights_only: Bool,
+) {
+  require rules.keeps_rules(plan, roster), at < roster.size, roster[at] == who
+  require first <= plan.slots[at].date.day <= last, plan.slots[at].is_night or not nights_only
+  require every day in first..last + 1 { works_on(plan, roster, who, day, nights_only) }
+
+  spec limits = plan.staff[who].limits
+  claim if (if nights_only { limits.nights } else { limits.days }) is some(limit) {
+    last - first + 1 <= limit
+  }
+
+  others = other_duties(plan, roster, at, who)
+  prove keeps_limits(limits, others, plan.slots[at].duty())
+  prove every page in first + day_zero..last + day_zero + 1 {
+    page == plan.slots[at].duty().page() or daily(others, nights_only)[page] > 0
+  } by {
+    prove works_on(plan, roster, who, page - day_zero, nights_only)
+    worked_day_has_time(plan, roster.with_item_at(at, none), who, page - day_zero, nights_only)
+  }
+
+  run_is_no_shorter(
+    daily(others, nights_only),
+    plan.slots[at].duty().page(),
+    first + day_zero,
+    last + day_zero,
+  )
+}
+
+proof fn run_is_no_shorter(times: [Int], page: Page, first: Page, last: Page) {
+  require times.size == diary_pages, first <= page <= last
+  require every other in first..last + 1 { other == page or times[other] > 0 }
+  claim rules.run_through(times, page) >= last - first + 1
+}
+
+proof fn worked_day_has_time(plan: Plan, roster: [Holder], who: Size, day: Int, nights_only: Bool) {
+  require rules.fits(plan, roster), who < plan.staff.size
+  claim if works_on(plan, roster, who, day, nights_only) {
+    time_on(duties(plan, roster, who, roster.size), day + day_zero, nights_only) > 0
+  }
+
+  duties_are_all_there(plan, roster, who, roster.size)
+  each_duty_has_time(duties(plan, roster, who, roster.size), nights_only)
+}
+
+proof fn duties_are_all_there(plan: Plan, roster: [Holder], who: Size, count: Int) {
+  require rules.fits(plan, roster), who < plan.staff.size, 0 <= count <= roster.size
+  claim every past in plan.staff[who].last_month { duties(plan, roster, who, count).has(past) }
+  claim every at in 0..count {
+    if holds(roster[at], who) { duties(plan, roster, who, count).has(plan.slots[at].duty()) }
+  }
+}
+
+proof fn each_duty_has_time(listed: [Duty], nights_only: Bool) {
+  claim every duty in listed {
+    if duty.is_night or not nights_only { time_on(listed, duty.day + day_zero, nights_only) > 0 }
+  }
+}
+
+spec fn time_in_week(span: Span, day: Int, first: Int) -> Int {
+  if first <= day < first + 7 { span.end - span.start } else { 0 }
+}
+
+// The time in those of the first `count` slots that are this person's, and start in seven days.
+spec fn rostered_in_week(plan: Plan, roster: [Holder], who: Int, first: Int, count: Int) -> Int {
+  if count <= 0 or count > roster.size or count > plan.slots.size { return 0 }
+  slot = plan.slots[count - 1]
+  rostered_in_week(plan, roster, who, first, count - 1)
+    + if holds(roster[count - 1], who) { time_in_week(slot.span, slot.date.day, first) } else { 0 }
+}
+
+// In any seven dates that have one of someone's shifts this month, their shifts from both months
+// add up to no more than their limit.
+pub proof fn nobody_works_too_long_a_week(
+  plan: Plan,
+  roster: [Holder],
+  at: Size,
+  who: Size,
+  first: Day,
+) {
+  require rules.keeps_rules(plan, roster), at < roster.size, roster[at] == who
+  require first <= plan.slots[at].date.day < first + 7
+
+  spec person = plan.staff[who]
+  claim if person.limits.hours is some(limit) {
+    person.last_month.sum(past => time_in_week(past.span, past.day, first))
+        + rostered_in_week(plan, roster, who, first, roster.size)
+      <= limit
+  }
+
+  others = other_duties(plan, roster, at, who)
+  all = duties(plan, roster, who, roster.size)
+  prove keeps_limits(person.limits, others, plan.slots[at].duty())
+  duty_moves_with_slot(plan, roster, at, none, who)
+  week_adds_up(daily(others, false), first + day_zero)
+  week_has_its_days(all, first)
+  week_has_both_months(plan, roster, who, first, roster.size)
+  prove rules.week_from(daily(others, false), first + day_zero) + plan.slots[at].span.length()
+    == all.sum(duty => time_in_week(duty.span, duty.day, first))
+}
+
+proof fn week_has_its_days(listed: [Duty], first: Int) {
+  claim listed.sum(duty => time_in_week(duty.span, duty.day, first))
+    == time_on(listed, first + day_zero, false)
+      + time_on(listed, first + day_zero + 1, false)
+      + time_on(listed, first + day_zero + 2, false)
+      + time_on(listed, first + day_zero + 3, false)
+      + time_on(listed, first + day_zero + 4, false)
+      + time_on(listed, first + day_zero + 5, false)
+      + time_on(listed, first + day_zero + 6, false)
+}
+
+proof fn week_has_both_months(plan: Plan, roster: [Holder], who: Size, first: Int, count: Int) {
+  require rules.fits(plan, roster), who < plan.staff.size, 0 <= count <= roster.size
+  claim duties(plan, roster, who, count).sum(duty => time_in_week(duty.span, duty.day, first))
+    == plan.staff[who].last_month.sum(past => time_in_week(past.span, past.day, first))
+      + rostered_in_week(plan, roster, who, first, count)
 }

@@ -34,9 +34,10 @@ pub data Duty { day: Day, span: Span, is_night: Bool }
 
 // A diary has a page for each Day, and six more on either side, so that any week of theirs fits.
 pub const diary_pages = 6 + 62 + 6
+pub const day_zero = 6 + 30  // the page for last month's last day
 pub type Page = Int where 6 <= it < diary_pages - 6
 
-pub fn Duty.page(self) -> Page { 6 + 30 + @day }
+pub fn Duty.page(self) -> Page { day_zero + @day }
 
 // What can be limited: days in a row, nights in a row, and the time worked in seven days.
 pub type Measure = days | nights | hours

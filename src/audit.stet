@@ -1,5 +1,5 @@
 // Tests a roster against the rules, whoever made it.
-import ./diary { Diary, keeps_showing }
+import ./diary { Diary }
 import ./plan { Holder, Length, Measure, Plan, Total, as_total }
 import ./rules
 
@@ -144,13 +144,7 @@ pub fn figure(plan: Plan, roster: [Holder], at: Size, who: Size, measure: Measur
   for other, holder in roster {
     invariant diary.shows(rules.duties(plan, roster.with_item_at(at, none), who, other))
 
-    if holder == who and other != at {
-      spec earlier = diary
-      spec before = rules.duties(plan, roster.with_item_at(at, none), who, other)
-      duty = plan.slots[other].duty()
-      diary.add(duty)
-      proof keeps_showing(diary, earlier, before + [duty], before, duty, 1)
-    }
+    if holder == who and other != at { diary.add(plan.slots[other].duty()) }
   }
 
   diary.figure(measure, plan.slots[at].duty())

@@ -458,8 +458,6 @@ fn Search.is_within_limits(self, who: Size, at: Size) -> Bool {
   proved require who < @board.workloads.size and at < @board.roster.size
   claim if @board.roster[at] is none {
     result == rules.is_within_limits(@board.plan, @board.roster, at, who)
-  } by {
-    prove @board.roster.with_item_at(at, none) == @board.roster
   }
 
   @board.workloads[who].diary.allows(@duty(at), @board.plan.staff[who].limits)

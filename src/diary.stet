@@ -43,9 +43,7 @@ pub fn Diary.new(duties: [Duty]) -> Diary {
   for done, duty in duties {
     invariant diary.shows(duties[..done])
 
-    spec before = diary
     diary.add(duty)
-    proof keeps_showing(diary, before, duties[..done + 1], duties[..done], duty, 1)
   }
 
   diary

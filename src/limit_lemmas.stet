@@ -105,12 +105,8 @@ pub proof fn is_within_limits_alone(plan: Plan, roster: [Holder], at: Size, who:
   }
 
   others = other_duties(plan, roster, at, who)
-  prove others == person.last_month + others[person.last_month.size..]
-  adding_is_no_less(person.last_month, others[person.last_month.size..])
   less_work_keeps_limits(person.limits, person.last_month, others, plan.slots[at].duty())
 }
-
-proof fn adding_is_no_less(few: [Duty], added: [Duty]) { claim is_no_more(few, few + added) }
 
 proof fn last_month_comes_first(plan: Plan, roster: [Holder], who: Int, count: Int) {
   require 0 <= who < plan.staff.size
@@ -127,8 +123,6 @@ pub proof fn change_keeps_limits(plan: Plan, roster: [Holder], at: Size, holder:
   spec after = roster.with_item_at(at, holder)
   claim all_keep_limits(plan, after)
 
-  prove rules.fits(plan, roster)
-  prove after.with_item_at(at, none) == roster.with_item_at(at, none)
   prove every other in 0..roster.size {
     if after[other] is some(who) { rules.is_within_limits(plan, after, other, who) }
   } by {
@@ -158,11 +152,8 @@ proof fn change_keeps_other(
   without = roster.with_item_at(other, none)
   before = other_duties(plan, roster, other, who)
   after = other_duties(plan, roster.with_item_at(at, holder), other, who)
-  prove roster.with_item_at(at, holder).with_item_at(other, none)
-    == without.with_item_at(at, holder)
   duty_moves_with_slot(plan, without, at, holder, who)
   if holder == who {
-    prove without.with_item_at(other, some(who)) == roster.with_item_at(at, none)
     duty_moves_with_slot(plan, without, other, some(who), who)
     either_may_come_last(
       limits,
@@ -193,9 +184,6 @@ proof fn less_is_no_more(less: [Int], more: [Int], page: Page) {
 
   prove every first in page - 6..page + 1 {
     rules.week_from(less, first) <= rules.week_from(more, first)
-  } by {
-    week_adds_up(less, first)
-    week_adds_up(more, first)
   }
 }
 
@@ -288,6 +276,7 @@ proof fn week_is_shared(
       rules.week_from(with_new, first) == rules.week_from(base, first)
     }
   } by {
+    // Each week is just its seven pages, of which the three diaries differ in one.
     week_adds_up(base, first)
     week_adds_up(with_new, first)
     week_adds_up(with_held, first)
@@ -328,26 +317,11 @@ pub proof fn nobody_works_too_long_a_run(
   }
 
   others = other_duties(plan, roster, at, who)
-  prove keeps_limits(limits, others, plan.slots[at].duty())
   prove every page in first + day_zero..last + day_zero + 1 {
     page == plan.slots[at].duty().page() or daily(others, nights_only)[page] > 0
   } by {
-    prove works_on(plan, roster, who, page - day_zero, nights_only)
     worked_day_has_time(plan, roster.with_item_at(at, none), who, page - day_zero, nights_only)
   }
-
-  run_is_no_shorter(
-    daily(others, nights_only),
-    plan.slots[at].duty().page(),
-    first + day_zero,
-    last + day_zero,
-  )
-}
-
-proof fn run_is_no_shorter(times: [Int], page: Page, first: Page, last: Page) {
-  require times.size == diary_pages, first <= page <= last
-  require every other in first..last + 1 { other == page or times[other] > 0 }
-  claim rules.run_through(times, page) >= last - first + 1
 }
 
 proof fn worked_day_has_time(plan: Plan, roster: [Holder], who: Size, day: Int, nights_only: Bool) {
@@ -357,7 +331,6 @@ proof fn worked_day_has_time(plan: Plan, roster: [Holder], who: Size, day: Int, 
   }
 
   duties_are_all_there(plan, roster, who, roster.size)
-  each_duty_has_time(duties(plan, roster, who, roster.size), nights_only)
 }
 
 proof fn duties_are_all_there(plan: Plan, roster: [Holder], who: Size, count: Int) {
@@ -365,12 +338,6 @@ proof fn duties_are_all_there(plan: Plan, roster: [Holder], who: Size, count: In
   claim every past in plan.staff[who].last_month { duties(plan, roster, who, count).has(past) }
   claim every at in 0..count {
     if holds(roster[at], who) { duties(plan, roster, who, count).has(plan.slots[at].duty()) }
-  }
-}
-
-proof fn each_duty_has_time(listed: [Duty], nights_only: Bool) {
-  claim every duty in listed {
-    if duty.is_night or not nights_only { time_on(listed, duty.day + day_zero, nights_only) > 0 }
   }
 }
 

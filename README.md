@@ -20,49 +20,84 @@ Here is part of that report:
        Ana: too close to Wed 31 Mar early (nurse); would be 10 h over contract
        Ben: would be 10 h over contract
 
-It exits with 0 once the roster is published, even with holes, 1 if the old scheduler or the save failed, 2 for a mistake in the plan or the command line or if Python can't start, and 3 if only the report was lost. A month for 36 staff takes up to about 4 seconds, and one for 240 who are badly short of hours takes about 90.
+It exits with 0 once the roster is published, even with holes, 1 if the old scheduler or the save failed, 2 for a mistake in the plan or the command line or if Python can't start, and 3 if only the report was lost. A month for 36 staff takes up to about 4 seconds, and one for 240 who are badly short of hours takes about 90. With limits, a month for 40 staff takes about 2 seconds, or up to about 20 if the limits leave a fifth of its slots open.
 
 ## The plan
-example/ward.json is a whole one. A field marked ? can be left out.
+example/ward.json is a whole one, with no limits. A field marked ? can be left out.
 
 | Field | Holds |
 |-|-|
 | `month` | such as `"2027-03"` |
 | `time_zone` | the ward's, such as `"Europe/London"` or `"UTC"`, so that a change of the clocks is counted |
 | `rest_hours` | the least time from the end of a person's shift to the start of their next |
-| `shifts` | each with `name`, `start`, `end` and `needs`. A need has `skill`, `count` and `days`?, such as `["sat", "sun"]`. |
-| `staff` | each with `name`, `skills`, `contracted_hours` for the month, `leave`? as `first` and `last` dates, and `last_shift_ended`? from the month before, such as `"2027-03-01T07:30"` |
+| `limits`? | the ward's `days_in_a_row`?, `nights_in_a_row`? and `hours_in_7_days`? |
+| `shifts` | each with `name`, `start`, `end`, `night`? and `needs`. A need has `skill`, `count` and `days`?, such as `["sat", "sun"]`. |
+| `staff` | each with `name`, `skills`, `contracted_hours` for the month, `leave`? as `first` and `last` dates, `last_shift_ended`? from the month before, such as `"2027-03-01T07:30"`, their own `limits`?, and their shifts in `last_month`? |
 | `pins`? | each with `date`, `shift`, `skill` and `staff` |
 
 Each of a person's skills has to be named by a need, spelled exactly the same, or the plan is refused. A need names its skill whatever its count and days, so to keep a skill that this month doesn't use, give any shift a need such as `{"skill": "charge", "count": 0}`. A person may have no skills, and a need may be for a skill that nobody has.
 
 `last_shift_ended` is by the ward's clocks, and is refused if it's later than the month's first day. For March 2027, `2027-03-01T23:59` is accepted and `2027-03-02T00:00` isn't. Any earlier time is accepted, since someone may be back from a long absence. **So a date that's mistyped too early can't be noticed,** and that person may be rostered without their rest after last month.
 
+## Limits
+These additions to the example set limits for the ward, mark its night shift, and give Ben a limit of his own and two nights at the end of February.
+
+    "limits": {"days_in_a_row": 6, "nights_in_a_row": 4, "hours_in_7_days": 48},
+    "shifts": [
+      {"name": "night", "start": "21:30", "end": "07:30", "night": true, "needs": ...},
+      ...
+    "staff": [
+      {"name": "Ben", "skills": ["charge", "nurse"], "contracted_hours": 148,
+       "limits": {"nights_in_a_row": 2},
+       "last_month": [{"date": "2027-02-27", "shift": "night"},
+                      {"date": "2027-02-28", "shift": "night"}]},
+      ...
+
+- Each limit is optional, and may be reached exactly. The runs are whole numbers from 0 to 1,000. A person's limits replace the ward's field by field, whether higher or lower, so Ben still has the ward's 6 days and 48 hours.
+- A shift counts wholly on the date that it starts. A night is a shift marked `"night": true`, whatever its name and times, and is also a day. Hours are real time, in any seven consecutive dates.
+- `last_month` names the plan's shifts, at their present times, in any order. They count toward limits, but not contracted hours or weekend shifts. Rest is owed after them, or after `last_shift_ended` if that's later. **A shift that isn't listed isn't counted,** so list at least the last six days, and all of a run that reaches the month's end.
+- Last month's shifts are taken as worked, even if they broke a rule. Only a run, or seven days, that includes a shift of this month can break a limit. For nights, that shift has to be a night.
+- A plan is refused if its pins break a limit, if it has any `nights_in_a_row` and no night, or if a `last_month` entry is repeated, names no shift or isn't in the month before.
+
+A hole stays open sooner than a limit is broken. If the plan sets any limit, the report gives everyone's longest runs and most hours, among those that include a shift of this month. A hole's reasons give the whole run, or the worst seven days, that it would be part of.
+
+    RUNS OF WORK (the most for each person, in the published roster)
+    Staff  Days in a row  Nights in a row  Hours in 7 days
+    Ana                5                2               48
+    Ben                3                2               48
+    ...
+    2. Wed 31 Mar night (charge)
+       ...
+       Chloe: would be 8 h over contract; would work 50 h in 7 days (limit 48)
+
 ## What's proved
 src/rules.stet states the rules of a roster, src/plan_file_spec.stet what a plan's file means, and src/report_spec.stet what the report's figures mean. The proofs trust Stet's libraries. Those about the report say what its text contains, and not that it has nothing else.
 
-- **Reading a plan loses nothing.** A plan that's accepted has every person's skills, hours and periods of leave, every pin, and just the slots that its shifts ask for, at their times. No two of its people have the same name. The proof starts from the parsed JSON and the time zone's rules.
+- **Reading a plan loses nothing.** A plan that's accepted has every person's skills, hours, periods of leave, limits and shifts from last month, every pin, and just the slots that its shifts ask for, at their times and with their nights marked. A person's own limits replace the ward's, and their rest runs from the latest end that's given. No two of its people have the same name. The proof starts from the parsed JSON and the time zone's rules.
 - **A skill that no need names is refused.** In a plan that's accepted, each of everyone's skills is spelled exactly as in some shift's need.
 - **A `last_shift_ended` after the month's first day is refused.** Reading the date from its text is only tested.
-- **The audit is exact.** It passes a roster just when nobody works during leave, without their rest, without the skill or beyond their hours, and every pinned shift is held by its person.
+- **Slips in the limits are refused.** A plan that's accepted has a night if it has any `nights_in_a_row`. Each `last_month` entry is there once, names one of its shifts and is dated in the month before.
+- **The audit is exact.** It passes a roster just when nobody works during leave, without their rest, without the skill or beyond their hours or limits, and every pinned shift is held by its person.
 - **Rest is real time.** In a roster that passes the audit, the plan's hours of rest go by between the end of a person's shift and the start of their next that month, by the clocks of the zone that the plan names. This leaves out times that the clocks skip, and the year 9999.
+- **Nobody is rostered beyond a limit.** In a roster that passes the audit, no run of days or of nights, and no seven dates, that includes a shift of this month (for nights, a night) is over that person's limit, counting last month's listed shifts.
 - **The search keeps those rules,** so the published roster always passes the audit. Making the search's trades, in order, gives that roster.
 - **Mending gives a roster whenever the old scheduler's two pass the audit.** It ends, and it can't panic unless it runs out of stack or one person's shifts come to 100 billion years. Time and memory aren't bounded.
 - **The published roster has no more holes than the old scheduler's,** and none that someone could take without a trade.
 - **What's saved is that roster,** made from the plan that the command line names and the rosters that the old scheduler returned for it. It's the only file that's saved, and only once it's been found not to be the plan's. The report is of the same roster, and is only printed once that's saved. Apart from `--help`, the exit code is 0 just when both succeeded.
 - **Every hole is shown.** The list of holes has each once, and nothing else. The CSV has a row for each slot, with its date, shift, skill and holder, marked HOLE just when it's a hole. The report has a numbered line for each hole. For the CSV, the proof stops at the cells that are given to the library.
 - **The reasons for a hole are true, and none is missing,** for each person who has the skill. That the report gives no other reason is only tested. Someone on leave is given that reason alone, and a hole that's just like the one above it doesn't repeat them.
-- **The report's counts are right:** the holes in both rosters, each shift's coverage, each person's weekend shifts, and the fewest and most that anyone has who could work one. For the tables, the proof stops at the cells that are laid out.
+- **The report's counts are right:** the holes in both rosters, each shift's coverage, each person's weekend shifts, the fewest and most that anyone has who could work one within their limits, and each person's longest runs of days and of nights. For the tables, the proof stops at the cells that are laid out.
 
 ## What's checked on every run
 - Nothing is proved about Python, so both of the old scheduler's rosters are audited. It's proved that nothing is saved unless they pass.
 
 ## What's only tested
-- That a valid plan is accepted and published, and that a malformed one, such as one with no `time_zone`, is refused with its reason. Nothing outside mending is proved not to panic.
+- That a valid plan is accepted and published, and that a malformed one, such as one with no `time_zone`, is refused with its reason. That includes pins that break a limit. Nothing outside mending is proved not to panic.
 - How the text of `last_shift_ended` is read, and which different spellings count as the same name.
 - How slots, reasons, ranges and trades are worded, including whom a shift is taken from; the tables' headings and layout; the hours in the report; and the times and quoting in the CSV.
 - That the roster's file is replaced whole or not at all, if the disk fails or the power is cut.
-- The old scheduler, and the glue that calls it.
-- Which chain and which taker the search prefers, and how much it finds. It isn't exhaustive, so a listed hole may still be fillable by trades. In 500 small, crowded plans, trying every rearrangement could fill 5 of the 1,419 holes that it left. On a real ward it misses more, and even a chain of three or four trades can be missed.
+- That the report only speaks of limits if the plan sets one, and that a plan with no `limits`, `night` or `last_month` gets the roster and report that it always did.
+- The old scheduler, including that it passes over just those whom a limit stops, and the glue that calls it.
+- Which chain and which taker the search prefers, which shifts it hands on to get someone within a limit, and how much it finds. It isn't exhaustive, so a listed hole may still be fillable by trades. In 500 small, crowded plans, trying every rearrangement could fill 5 of the 1,419 holes that it left, and in 500 with limits, 21 of 1,924. On a real ward it misses more, and even a chain of three or four trades can be missed.
 
-test/odd_plans.py compares the built program's CSV and report with a plain model's, on 240 awkward plans. They have several periods of leave for one person, leave from the month before, and changes of the clocks. test/wards.py checks its files against the rules, on made-up wards of up to 120 staff.
+test/odd_plans.py compares the built program's CSV and report with a plain model's, on 240 awkward plans. They have several periods of leave for one person, leave from the month before, and changes of the clocks. test/wards.py checks its files against the rules, on made-up wards of up to 120 staff. test/odd_limits.py and test/limited_wards.py do the same with limits, on 160 more plans and on wards of up to 40.

@@ -1,7 +1,7 @@
 # Notes
 
 ## Open questions
-None.
+- May covering essential places leave more holes than the old scheduler does? A move that gives up several shifts adds holes, and SPEC.md forbids ending with more than the old roster has. SPEC.md's rule (5 below) is kept, so an essential place can stay open though someone could move to it. The report lists that hole like any other, and doesn't say that a move was held back.
 
 ## Rules that must always hold
 1. Nobody works during approved leave, not even the end of a night shift.
@@ -14,7 +14,9 @@ None.
 8. No roster is published from a plan in which someone has a skill that no need names.
 9. No roster is published from a plan with a `last_shift_ended` that's later than the month's first day, by the ward's clocks.
 10. Nobody is rostered beyond a limit that applies to them, on days in a row, nights in a row or hours in seven days, counting last month's listed shifts.
-11. A plan with no `limits`, `night` or `last_month` gets the roster and the report that it got before those fields were added.
+11. A plan with no `limits`, `night`, `last_month` or `essential_skills` gets the roster and the report that it got before those fields were added.
+12. An essential place that's filled without `essential_skills` is also filled with it.
+13. A plan with no `essential_skills`, or an empty list, gets the roster and the report that it got before that field was added.
 
 ## Other rules
 - Contracted hours are a ceiling for the month. A hole stays open sooner than anyone works overtime, and the report shows who is under their hours.
@@ -34,6 +36,9 @@ None.
 - The search is quick rather than exhaustive, so it can miss a chain. Once a shift couldn't be covered, it isn't tried again as shallowly for that hole, even if other trades have since made room. If the plan sets a limit, a shift that trades couldn't cover stands for the other places on that shift with that skill.
 - Chains with fewer links are tried first, and earlier holes before later ones. Among equal takers, a weekend shift goes to whoever has fewest, and then any shift to whoever has most hours to spare.
 - The chains start from the draft. If that leaves more holes than the old repair does, they start from the old roster instead, and the report says so.
+- Which roster the chains start from is settled before anyone moves to an essential place.
+- Nobody gives up a pinned shift for an essential place, even an ordinary one.
+- Every move to an essential place is made if, once the chains have run again, there are no more holes than the old roster has. Otherwise the moves are made afresh, in the same order, passing over each that would there and then take the holes above the old roster's. The chains then run after those instead.
 - A plan is refused if it has an unknown field, or two people or two shifts whose names differ only in case, in the kind or amount of space around their words, or in invisible characters. A name has to have something visible. Pins and `last_month` have to spell names exactly.
 - Hours are from 0 to 10,000, with up to two decimal places. A need is for at most 65,535 people. Shifts start and end on whole minutes.
 - `last_shift_ended` needs a date and a time with its minutes after a colon, and no fraction of a second. `24:00` is the next day's `00:00`, so it's refused on the month's first day.

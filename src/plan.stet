@@ -106,7 +106,11 @@ pub data Plan {
   slots: List<Slot>,  // in order of their starts
   staff: List<Person>,
   sets_limits: Bool,  // for the ward, even if it has no staff, or for anyone
+  essential_skills: List<Text>,
 }
+
+// A slot that isn't essential is ordinary.
+pub fn Plan.is_essential(self, at: Size) -> Bool { @essential_skills.has(@slots[at].skill) }
 
 // Whether someone who held both slots would get less than the required rest.
 pub fn Plan.are_too_close(self, first: Size, second: Size) -> Bool {

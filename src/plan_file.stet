@@ -21,6 +21,7 @@ data PlanFile is Json {
   time_zone: Text,
   rest_hours: Hours,
   limits: WrittenLimits = WrittenLimits {},
+  essential_skills: List<Text> = [],
   shifts: List<Shift>,
   staff: List<Employee>,
   pins: List<Pin> = [],
@@ -132,6 +133,12 @@ pub fn read(source: [u8]) -> Plan {
     json.decode_strict<PlanFile>(source) returns file and has_nights_if_limited(file)
   }
 
+  // No place is taken for ordinary because its skill was misspelled in the list.
+  claim if succeeds {
+    json.decode_strict<PlanFile>(source) returns file
+      and every skill in result.essential_skills { is_named_by_a_need(skill, file.shifts) }
+  }
+
   file = json.decode_strict<PlanFile>(source) catch e { fail InvalidPlan { message: "{e}" } }
   clocks = tzdata.load(file.time_zone)
     else fail InvalidPlan { message: "there's no time zone named {file.time_zone}" }
@@ -145,6 +152,7 @@ pub fn read(source: [u8]) -> Plan {
   }
 
   refuse_unmarked_nights(file)
+  refuse_unneeded_essentials(file)
   lay_out(file, clocks)
 }
 
@@ -158,6 +166,7 @@ fn lay_out(file: PlanFile, clocks: zone.Zone) -> Plan {
     staff: file.staff.map(employee => person(employee, file, clocks)),
     sets_limits: file.limits != WrittenLimits {}
       or file.staff.any(employee => employee.limits != WrittenLimits {}),
+    essential_skills: file.essential_skills,
   }
 
   for pin in file.pins {
@@ -187,11 +196,21 @@ fn refuse_repeats(list: Str, names: [Name]) {
 fn refuse_unneeded_skills(employee: Employee, shifts: [Shift]) {
   claim succeeds == every skill in employee.skills { is_named_by_a_need(skill, shifts) }
 
-  for skill in employee.skills {
-    if not shifts.any(shift => shift.needs.any(need => need.skill == skill)) {
-      held = "{employee.name} has the skill \"{skill}\""
-      fail InvalidPlan { message: "{held}, but no need of any shift is spelled that way" }
-    }
+  for skill in employee.skills { refuse_unneeded(skill, employee.name, shifts) }
+}
+
+fn refuse_unneeded_essentials(file: PlanFile) {
+  claim succeeds == every skill in file.essential_skills { is_named_by_a_need(skill, file.shifts) }
+
+  for skill in file.essential_skills { refuse_unneeded(skill, "essential_skills", file.shifts) }
+}
+
+fn refuse_unneeded(skill: Str, listed_by: Str, shifts: [Shift]) {
+  claim succeeds == is_named_by_a_need(skill, shifts)
+
+  if not shifts.any(shift => shift.needs.any(need => need.skill == skill)) {
+    listed = "{listed_by} has the skill \"{skill}\""
+    fail InvalidPlan { message: "{listed}, but no need of any shift is spelled that way" }
   }
 }
 

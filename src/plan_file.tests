@@ -442,3 +442,28 @@ test "a limit on nights is refused if no shift is marked as one" {
   expect refusal(sample, with_limits(nights, "", marks_night: false)) == "the ward's {slip}"
   expect refusal(sample, with_limits("", nights, marks_night: false)) == "Ben's {slip}"
 }
+
+test "a slot is essential just if its skill is listed, in any order and however often" {
+  (listed, count) = each(
+    ("", 0),
+    (`"aide"`, 9),
+    (`"aide", "aide"`, 9),
+    (`"aide", "nurse"`, 71),
+    (`"nurse", "aide"`, 71),
+  )
+  plan = read(sample.replace(`"shifts"`, `"essential_skills": [` + listed + `], "shifts"`))
+  expect List.filled_by(plan.slots.size, at => Int(plan.is_essential(at))).sum() == count
+}
+
+test "an essential skill has to be spelled exactly as a need's is" {
+  wrong = each("Nurse", "nurse ", "charge", "")
+  expect refusal(`"shifts"`, `"essential_skills": ["aide", "` + wrong + `"], "shifts"`)
+    == "essential_skills has the skill \"{wrong}\", but no need of any shift is spelled that way"
+}
+
+test "a need for nobody is enough to name an essential skill" {
+  source = sample
+    .replace(`"shifts"`, `"essential_skills": ["charge"], "shifts"`)
+    .replace(`"count": 2}`, `"count": 2}, {"skill": "charge", "count": 0}`)
+  expect read(source).essential_skills == ["charge"]
+}

@@ -7,6 +7,7 @@ spec fn is_plan(plan: Plan, file: PlanFile, clocks: zone.Zone) -> Bool {
     and has_staff(plan.staff, file, clocks)
     and has_slots(plan.slots, file, clocks)
     and has_pins(plan, file.pins)
+    and plan.essential_skills == file.essential_skills
     and plan.sets_limits
       == (sets_any(file.limits) or any employee in file.staff { sets_any(employee.limits) })
 }

@@ -64,6 +64,7 @@ pub fn plan_of(slots: [Slot], staff: [Person]) -> Plan {
     slots: copy slots,
     staff: List.filled_by(staff.size, who => Person { ..staff[who], name: "P{who}" }),
     sets_limits: staff.any(each_person => each_person.limits != Limits {}),
+    essential_skills: [],
   }
 }
 

@@ -69,6 +69,30 @@ pub fn Board.new(plan: Plan, start: [Holder]) -> Board {
   Board { plan, roster, workloads, history: proof_only([start]) }
 }
 
+// Whether a person's hours, rest and limits leave room for an empty slot.
+pub fn Board.has_room(self, who: Size, at: Size) -> Bool {
+  proved require who < @workloads.size and at < @roster.size
+  claim if @roster[at] is none {
+    rules.may_hold(@plan, @roster, at, who)
+      == (result and rules.could_work(@plan.staff[who], @plan.slots[at], @plan.rest))
+  } by {
+    if rules.is_within_limits(@plan, @roster, at, who) {
+      limit_lemmas.is_within_limits_alone(@plan, @roster, at, who)
+    }
+  }
+
+  @workloads[who].spare >= @plan.slots[at].span.length()
+    and not @workloads[who].slots.any(held => @plan.are_too_close(at, held))
+    and @is_within_limits(who, at)
+}
+
+pub fn Board.is_within_limits(self, who: Size, at: Size) -> Bool {
+  proved require who < @workloads.size and at < @roster.size
+  claim if @roster[at] is none { result == rules.is_within_limits(@plan, @roster, at, who) }
+
+  @workloads[who].diary.allows(@plan.slots[at].duty(), @plan.staff[who].limits)
+}
+
 pub fn Board.change(edit self, at: Size, holder: Holder) {
   proved require at < @roster.size and (@roster[at] is none) != (holder is none)
   proved require if holder is some(who) { who < @plan.staff.size }

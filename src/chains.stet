@@ -314,7 +314,7 @@ fn Search.displace(edit self, who: Size, at: Size, depth: Int) -> List<Size>? {
 
   spec too_close = clashes
   var handed_on = clashes
-  while not @is_within_limits(who, at) {
+  while not @board.is_within_limits(who, at) {
     invariant has_emptied(@board, old @board, who, handed_on)
     invariant every clash in too_close { handed_on.has(clash) }
     decreases @board.roster.count(holder => holder is not none)
@@ -433,34 +433,10 @@ fn Search.first_with_room(self, takers: [Size], at: Size) -> Size? {
   }
 
   for who in takers {
-    if @has_room(who, at) { return who }
+    if @board.has_room(who, at) { return who }
   }
 
   none
-}
-
-fn Search.has_room(self, who: Size, at: Size) -> Bool {
-  proved require who < @board.workloads.size and at < @board.roster.size
-  claim if @board.roster[at] is none {
-    rules.may_hold(@board.plan, @board.roster, at, who) == (result and @candidates[at].has(who))
-  } by {
-    if rules.is_within_limits(@board.plan, @board.roster, at, who) {
-      limit_lemmas.is_within_limits_alone(@board.plan, @board.roster, at, who)
-    }
-  }
-
-  @board.workloads[who].spare >= @length(at)
-    and not @board.workloads[who].slots.any(held => @board.plan.are_too_close(at, held))
-    and @is_within_limits(who, at)
-}
-
-fn Search.is_within_limits(self, who: Size, at: Size) -> Bool {
-  proved require who < @board.workloads.size and at < @board.roster.size
-  claim if @board.roster[at] is none {
-    result == rules.is_within_limits(@board.plan, @board.roster, at, who)
-  }
-
-  @board.workloads[who].diary.allows(@duty(at), @board.plan.staff[who].limits)
 }
 
 // A pinned slot never moves, and no slot moves twice in one chain.

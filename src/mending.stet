@@ -1,6 +1,7 @@
 // Takes over the old scheduler's repair stage, and decides which roster is published.
 import ./audit { Breach }
 import ./chains { Chain }
+import ./essentials { Move }
 import ./legacy { OldRosters }
 import ./plan { Holder, Plan, as_total }
 import ./rules
@@ -14,6 +15,8 @@ pub type Mended {
   pub readonly old_rosters: OldRosters,
   pub readonly start: Start,
   pub readonly chains: List<Chain>,
+  pub readonly moves: List<Move>,
+  pub readonly later_chains: List<Chain>,
   pub readonly published: List<Holder>,
   pub readonly holes: List<Size>,
 }
@@ -51,19 +54,40 @@ pub fn mend(plan: Plan, old_rosters: OldRosters) -> Mended {
   refuse_unsafe(plan, old_rosters.draft)
   refuse_unsafe(plan, old_rosters.repaired)
 
+  old_holes = holes_in(old_rosters.repaired).size
   var start = Start.draft, found = chains.find(plan, old_rosters.draft)
-  var published = traded(old_rosters.draft, found)
+  var chained = traded(old_rosters.draft, found)
 
   // Filling one hole can use up what two others needed, so the old repair may have been luckier.
-  if holes_in(published).size > holes_in(old_rosters.repaired).size {
+  if holes_in(chained).size > old_holes {
     start = :repaired
     found = chains.find(plan, old_rosters.repaired)
-    published = traded(old_rosters.repaired, found)
+    chained = traded(old_rosters.repaired, found)
   }
+
+  // A move can open more holes than it fills, and only the chains after it show whether they stay
+  // open. So moves are only held back if making them all does worse than the old scheduler.
+  var covered = cover_essentials(plan, chained, max_holes: chained.size)
+  if holes_in(covered.roster).size > old_holes {
+    covered = cover_essentials(plan, chained, max_holes: old_holes)
+  }
+
+  Covered { moves, later_chains, roster: published } = take covered
 
   // SPEC.md asks for an audit of both rosters, so this one is run, though it's proved to pass.
   if not audit.breaches(plan, published).is_empty() { panic("a chain of trades broke a rule") }
-  Mended { plan, old_rosters, start, chains: found, holes: holes_in(published), published }
+  holes = holes_in(published)
+  Mended { plan, old_rosters, start, chains: found, moves, later_chains, published, holes }
+}
+
+data Covered { moves: List<Move>, later_chains: List<Chain>, roster: List<Holder> }
+
+// Moves people to essential holes, and if anyone moved, runs the chains once more.
+fn cover_essentials(plan: Plan, roster: [Holder], max_holes: Size) -> Covered {
+  var moved = copy roster
+  moves = essentials.cover(plan, edit moved, max_holes)
+  later_chains = if moves.is_empty() { List<Chain>() } else { chains.find(plan, moved) }
+  Covered { moves, roster: traded(moved, later_chains), later_chains }
 }
 
 fn refuse_unsafe(plan: Plan, roster: [Holder]) {

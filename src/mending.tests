@@ -1,4 +1,5 @@
 import ./legacy { OldScheduler }
+import ./plan { Person, Slot }
 import ./samples { person, plan_of, random_plan, slot }
 
 fn scheduled(plan: Plan) -> OldRosters {
@@ -47,4 +48,28 @@ test "the published roster is its start with the listed trades, and no hole has 
   for hole in mended.holes {
     for who in 0..plan.staff.size { expect audit.obstacles(plan, replayed, hole, who) != [] }
   }
+}
+
+// Both of the old scheduler's rosters are the one that's given, and only the skill e is essential.
+fn mended_with_essentials(slots: [Slot], staff: [Person], roster: [Holder]) -> Mended {
+  plan = Plan { ..plan_of(slots, staff), essential_skills: ["e"] }
+  mend(plan, OldRosters { draft: copy roster, repaired: copy roster })
+}
+
+test "a move isn't made if it would leave more holes than the old roster has, but others are" {
+  slots = [slot(9), slot(22, "e"), slot(33), slot(81), slot(94, "e")]
+  mended = mended_with_essentials(slots, [person("ae")], [0, none, 0, 0, none])
+  expect mended.moves == [Move { slot: 4, who: 0, given_up: [3] }] and mended.holes == [1, 3]
+}
+
+test "a move may add a hole if the first chains have filled one more than the old repair" {
+  slots = [slot(9), slot(22, "e"), slot(33), slot(81)]
+  expect mended_with_essentials(slots, [person("ae")], [0, none, 0, none]).holes == [0, 2]
+}
+
+test "a move may add a hole if the later chains make up for it" {
+  // The two days that are given up for the night leave the hours for the last slot.
+  slots = [slot(9), slot(22, "e"), slot(33), slot(81)]
+  mended = mended_with_essentials(slots, [person("ae", hours: 16)], [0, none, 0, none])
+  expect mended.chains == [] and mended.later_chains.size == 1 and mended.holes == [0, 2]
 }

@@ -3,6 +3,8 @@ part report_spec
 
 import unicode
 import ./audit { Obstacle }
+import ./chains { Chain }
+import ./essentials { Move }
 import ./mending { Mended }
 import ./plan { Holder, Measure, Person, Plan, Slot }
 import ./rules
@@ -235,19 +237,36 @@ fn trades(mended: Mended) -> Text {
     :repaired => "TRADES (made on the old roster, since those on the draft left more holes)\n"
   }
 
-  if mended.chains.is_empty() { section.add("None.\n") }
-  for index, chain in mended.chains {
+  entries = mended.chains.map(chain => chain_lines(plan, chain))
+    + mended.moves.map(move => move_lines(plan, move))
+    + mended.later_chains.map(chain => chain_lines(plan, chain))
+  if entries.is_empty() { section.add("None.\n") }
+  for index, lines in entries {
     number = "{index + 1}. "
-    for trade in chain {
-      taken = "{plan.staff[trade.to].name} takes {wording.slot(plan.slots[trade.slot])}"
-      section.add(match trade.from {
-        none => "{number}{taken}\n"
-        some(giver) => "{" ".repeat(number.size)}{taken} from {plan.staff[giver].name}\n"
-      })
-    }
+    section.add("{number}{lines.join("\n" + " ".repeat(number.size))}\n")
   }
 
   section
+}
+
+fn chain_lines(plan: Plan, chain: Chain) -> List<Text> {
+  chain.map(trade => match trade.from {
+    none => takes(plan, trade.to, trade.slot)
+    some(giver) => "{takes(plan, trade.to, trade.slot)} from {plan.staff[giver].name}"
+  })
+}
+
+fn move_lines(plan: Plan, move: Move) -> List<Text> {
+  var lines: List<Text> = [takes(plan, move.who, move.slot)]
+  for at in move.given_up {
+    lines.push("{plan.staff[move.who].name} gives up {wording.slot(plan.slots[at])}")
+  }
+
+  lines
+}
+
+fn takes(plan: Plan, who: Size, at: Size) -> Text {
+  "{plan.staff[who].name} takes {wording.slot(plan.slots[at])}"
 }
 
 fn holes(mended: Mended) -> Text {

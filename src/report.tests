@@ -140,3 +140,18 @@ test "a hole's limits come after its other reasons, and leave is still given alo
   ]
   expect lines[3..] == ["   P1: on leave"]
 }
+
+test "the first chains, the moves and the later chains are numbered together" {
+  slots = [slot(9), slot(22, "e"), slot(33), slot(81)]
+    + slots_on([5, 6, 7, 8, 9, 10, 11, 12, 13], skill: "b")
+  plan = Plan { ..plan_of(slots, [person("ae", hours: 16), person("b")]), essential_skills: ["e"] }
+  var roster: List<Holder> = [0, none, 0]
+  roster.grow_to(slots.size, none)
+  expect trades(unchanged(plan, roster)).lines()[9..] == [
+    "9. P1 takes Sat 13 Feb s9 (b)",
+    "10. P0 takes Mon 1 Feb s22 (e)",
+    "    P0 gives up Mon 1 Feb s9 (a)",
+    "    P0 gives up Tue 2 Feb s9 (a)",
+    "11. P0 takes Thu 4 Feb s9 (a)",
+  ]
+}

@@ -6,9 +6,11 @@ import ./rules
 // The slots that are given up are in order of their starts.
 pub data Move { slot: Size, who: Size, given_up: List<Size> }
 
-// Goes once through the essential holes, and returns the moves that it made, in order. It passes
-// over any that would leave more than `max_holes`.
-pub fn cover(plan: Plan, edit roster: List<Holder>, max_holes: Size) -> List<Move> {
+// The moves in the order that they're made, and the roster that they leave.
+pub data Moved { moves: List<Move>, roster: List<Holder> }
+
+// Goes once through the essential holes, passing over any move that would leave over `max_holes`.
+pub fn cover(plan: Plan, roster: [Holder], max_holes: Size) -> Moved {
   proved require rules.keeps_rules(plan, roster)
 
   var board = Board(plan, roster), moves = List<Move>()
@@ -24,8 +26,7 @@ pub fn cover(plan: Plan, edit roster: List<Holder>, max_holes: Size) -> List<Mov
     moves.push(move)
   }
 
-  roster = board.roster
-  moves
+  Moved { moves, roster: board.roster }
 }
 
 // Whoever gives up fewest moves, and a tie goes to the first in the staff list.

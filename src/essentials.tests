@@ -6,10 +6,9 @@ import ./samples { hour, january, person, plan_of, slot, slots_on, span }
 fn described(slots: [Slot], staff: [Person], start: [Holder], max_holes: Size = 99) -> List<Text> {
   plan = Plan { ..plan_of(slots, staff), essential_skills: ["e"] }
   expect audit.breaches(plan, start) == []
-  var roster = copy start
-  moves = cover(plan, edit roster, max_holes)
-  expect audit.breaches(plan, roster) == []
-  moves.map(move => "{move.slot}>{move.who} {move.given_up}")
+  moved = cover(plan, start, max_holes)
+  expect audit.breaches(plan, moved.roster) == []
+  moved.moves.map(move => "{move.slot}>{move.who} {move.given_up}")
 }
 
 test "someone moves to an essential place on the shift that they're already working" {

@@ -1,7 +1,8 @@
 // Takes over the old scheduler's repair stage, and decides which roster is published.
+import parallel
 import ./audit { Breach }
 import ./chains { Chain }
-import ./essentials { Move }
+import ./essentials { Move, Moved }
 import ./legacy { OldRosters }
 import ./plan { Holder, Plan, as_total }
 import ./rules
@@ -65,14 +66,7 @@ pub fn mend(plan: Plan, old_rosters: OldRosters) -> Mended {
     chained = traded(old_rosters.repaired, found)
   }
 
-  // A move can open more holes than it fills, and only the chains after it show whether they stay
-  // open. So moves are only held back if making them all does worse than the old scheduler.
-  var covered = cover_essentials(plan, chained, max_holes: chained.size)
-  if holes_in(covered.roster).size > old_holes {
-    covered = cover_essentials(plan, chained, max_holes: old_holes)
-  }
-
-  Covered { moves, later_chains, roster: published } = take covered
+  Covered { moves, later_chains, roster: published } = cover_essentials(plan, chained, old_holes)
 
   // SPEC.md asks for an audit of both rosters, so this one is run, though it's proved to pass.
   if not audit.breaches(plan, published).is_empty() { panic("a chain of trades broke a rule") }
@@ -82,12 +76,23 @@ pub fn mend(plan: Plan, old_rosters: OldRosters) -> Mended {
 
 data Covered { moves: List<Move>, later_chains: List<Chain>, roster: List<Holder> }
 
-// Moves people to essential holes, and if anyone moved, runs the chains once more.
-fn cover_essentials(plan: Plan, roster: [Holder], max_holes: Size) -> Covered {
-  var moved = copy roster
-  moves = essentials.cover(plan, edit moved, max_holes)
-  later_chains = if moves.is_empty() { List<Chain>() } else { chains.find(plan, moved) }
-  Covered { moves, roster: traded(moved, later_chains), later_chains }
+// A move can open more holes than it fills, and only the chains after it show whether they stay
+// open. So moves are only held back if making them all ends with more holes than the old roster.
+fn cover_essentials(plan: Plan, roster: [Holder], old_holes: Size) -> Covered {
+  moved = essentials.cover(plan, roster, max_holes: roster.size)
+  if holes_in(moved.roster).size <= old_holes { return with_later_chains(plan, moved) }
+
+  // It's understaffed wards that get here, whose searches are slow, so the two run side by side.
+  (in_full, held_back) = parallel.both_complete(
+    () => with_later_chains(plan, moved),
+    () => with_later_chains(plan, essentials.cover(plan, roster, max_holes: old_holes)),
+  )
+  if holes_in(in_full.roster).size <= old_holes { in_full } else { held_back }
+}
+
+fn with_later_chains(plan: Plan, moved: Moved) -> Covered {
+  found = if moved.moves.is_empty() { List<Chain>() } else { chains.find(plan, moved.roster) }
+  Covered { moves: moved.moves, roster: traded(moved.roster, found), later_chains: found }
 }
 
 fn refuse_unsafe(plan: Plan, roster: [Holder]) {

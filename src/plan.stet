@@ -20,7 +20,8 @@ pub data Span { start: Seconds, end: Seconds } where start < end
 pub fn Span.length(self) -> Int { @end - @start }
 
 fn Span.is_within(self, margin: Length, other: Span) -> Bool {
-  @start < other.end + margin and other.start < @end + margin
+  // This is the search's busiest line, and one comparison is easier to predict than two.
+  max(@start - other.end, other.start - @end) < margin
 }
 
 // A roster is a list with a Holder for each slot: a position in the staff list, or none for a hole.

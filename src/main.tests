@@ -684,3 +684,315 @@ test "nothing is published if the old scheduler breaks a limit" {
     == "  Ana can't work Sat 6 Mar late (nurse): would work 2 days in a row (limit 1)"
   expect saved() == "last time's"
 }
+
+// On Mondays, Ana can work the day or take charge of the night, but not both.
+const day_or_night = """
+  \{
+    "month": "2027-02", "time_zone": "Europe/London", "rest_hours": 11,
+    "essential_skills": ["charge"],
+    "shifts": [
+      \{"name": "day", "start": "09:00", "end": "17:00",
+       "needs": [\{"skill": "nurse", "count": 1, "days": ["mon"]}]},
+      \{"name": "night", "start": "22:00", "end": "06:00",
+       "needs": [\{"skill": "charge", "count": 1, "days": ["mon"]}]}
+    ],
+    "staff": [
+      \{"name": "Ana", "skills": ["nurse", "charge"], "contracted_hours": 160}
+    ]
+  }
+  """
+
+test "an ordinary shift is left open to cover an essential one" {
+  expect run_on(day_or_night) == 0
+  expect saved().lines()[1..3]
+    == ["2027-02-01,day,09:00,17:00,nurse,,HOLE", "2027-02-01,night,22:00,06:00,charge,Ana,"]
+  expect Stdout.out.utf8_lossy() == """
+    Roster for 2027-02: 4 holes, where the old scheduler leaves 4.
+    Both rosters passed the audit of leave, rest, pins, skills and contracted hours.
+
+    COVERAGE (slots filled)
+    Shift  Needed  Draft  Old  Published
+    day         4      4    4          0
+    night       4      0    0          4
+    Total       8      4    4          4
+
+    WEEKEND FAIRNESS
+    Nobody has a weekend shift that they could work.
+    Staff  Old weekend shifts  Published  Old hours  Published  Contracted
+    Ana                     0          0         32         32         160
+
+    TRADES (made on the draft, in this order)
+    1. Ana takes Mon 1 Feb night (charge)
+       Ana gives up Mon 1 Feb day (nurse)
+    2. Ana takes Mon 8 Feb night (charge)
+       Ana gives up Mon 8 Feb day (nurse)
+    3. Ana takes Mon 15 Feb night (charge)
+       Ana gives up Mon 15 Feb day (nurse)
+    4. Ana takes Mon 22 Feb night (charge)
+       Ana gives up Mon 22 Feb day (nurse)
+
+    HOLES (with what stops each person who has the skill)
+    1. Mon 1 Feb day (nurse)
+       Ana: too close to Mon 1 Feb night (charge)
+    2. Mon 8 Feb day (nurse)
+       Ana: too close to Mon 8 Feb night (charge)
+    3. Mon 15 Feb day (nurse)
+       Ana: too close to Mon 15 Feb night (charge)
+    4. Mon 22 Feb day (nurse)
+       Ana: too close to Mon 22 Feb night (charge)
+
+    """
+}
+
+test "nobody moves if every skill is essential, or none is" {
+  expect run_on(day_or_night.replace(`["charge"]`, each(`["charge", "nurse"]`, "[]"))) == 0
+  expect Stdout.out.utf8_lossy() == """
+    Roster for 2027-02: 4 holes, where the old scheduler leaves 4.
+    Both rosters passed the audit of leave, rest, pins, skills and contracted hours.
+
+    COVERAGE (slots filled)
+    Shift  Needed  Draft  Old  Published
+    day         4      4    4          4
+    night       4      0    0          0
+    Total       8      4    4          4
+
+    WEEKEND FAIRNESS
+    Nobody has a weekend shift that they could work.
+    Staff  Old weekend shifts  Published  Old hours  Published  Contracted
+    Ana                     0          0         32         32         160
+
+    TRADES (made on the draft, in this order)
+    None.
+
+    HOLES (with what stops each person who has the skill)
+    1. Mon 1 Feb night (charge)
+       Ana: too close to Mon 1 Feb day (nurse)
+    2. Mon 8 Feb night (charge)
+       Ana: too close to Mon 8 Feb day (nurse)
+    3. Mon 15 Feb night (charge)
+       Ana: too close to Mon 15 Feb day (nurse)
+    4. Mon 22 Feb night (charge)
+       Ana: too close to Mon 22 Feb day (nurse)
+
+    """
+}
+
+test "a misspelled essential skill is refused" {
+  expect refusal(day_or_night.replace(`["charge"]`, `["Charge"]`))
+    == `essential_skills has the skill "Charge", but no need of any shift is spelled that way`
+}
+
+test "of two who would give up as many shifts, the first in the staff list moves" {
+  plan = """
+    \{
+      "month": "2027-02", "time_zone": "Europe/London", "rest_hours": 11,
+      "essential_skills": ["charge", "charge"],
+      "shifts": [
+        \{"name": "day", "start": "09:00", "end": "17:00",
+         "needs": [\{"skill": "nurse", "count": 1, "days": ["mon"]}]},
+        \{"name": "night", "start": "22:00", "end": "06:00",
+         "needs": [\{"skill": "charge", "count": 1, "days": ["sat"]}]}
+      ],
+      "staff": [
+        \{"name": "Ben", "skills": ["nurse", "charge"], "contracted_hours": 24},
+        \{"name": "Ana", "skills": ["nurse", "charge"], "contracted_hours": 32}
+      ]
+    }
+    """
+  expect run_on(plan) == 0
+  expect Stdout.out.utf8_lossy() == """
+    Roster for 2027-02: 1 hole, where the old scheduler leaves 1.
+    Both rosters passed the audit of leave, rest, pins, skills and contracted hours.
+
+    COVERAGE (slots filled)
+    Shift  Needed  Draft  Old  Published
+    day         4      4    4          3
+    night       4      3    3          4
+    Total       8      7    7          7
+
+    WEEKEND FAIRNESS
+    Weekend shifts each, among those who can work one: old 1 to 2, published 1 to 3.
+    Staff  Old weekend shifts  Published  Old hours  Published  Contracted
+    Ben                     2          3         24         24          24
+    Ana                     1          1         32         32          32
+
+    TRADES (made on the draft, in this order)
+    1. Ben takes Sat 27 Feb night (charge)
+       Ben gives up Mon 1 Feb day (nurse)
+
+    HOLES (with what stops each person who has the skill)
+    1. Mon 1 Feb day (nurse)
+       Ben: would be 8 h over contract
+       Ana: would be 8 h over contract
+
+    """
+}
+
+test "the earliest shift that gets someone within a limit is given up" {
+  plan = """
+    \{
+      "month": "2027-02", "time_zone": "Europe/London", "rest_hours": 11,
+      "essential_skills": ["charge"],
+      "limits": \{"days_in_a_row": 2},
+      "shifts": [
+        \{"name": "day", "start": "09:00", "end": "17:00",
+         "needs": [\{"skill": "nurse", "count": 1, "days": ["mon", "tue"]}]},
+        \{"name": "late", "start": "14:00", "end": "22:00",
+         "needs": [\{"skill": "charge", "count": 1, "days": ["wed"]}]}
+      ],
+      "staff": [
+        \{"name": "Ana", "skills": ["nurse", "charge"], "contracted_hours": 160}
+      ]
+    }
+    """
+  expect run_on(plan) == 0
+  expect Stdout.out.utf8_lossy() == """
+    Roster for 2027-02: 4 holes, where the old scheduler leaves 4.
+    Both rosters passed the audit of leave, rest, pins, skills, contracted hours and limits.
+
+    COVERAGE (slots filled)
+    Shift  Needed  Draft  Old  Published
+    day         8      8    8          4
+    late        4      0    0          4
+    Total      12      8    8          8
+
+    WEEKEND FAIRNESS
+    Nobody has a weekend shift that they could work.
+    Staff  Old weekend shifts  Published  Old hours  Published  Contracted
+    Ana                     0          0         64         64         160
+
+    RUNS OF WORK (the most for each person, in the published roster)
+    Staff  Days in a row  Nights in a row  Hours in 7 days
+    Ana                2                0               16
+
+    TRADES (made on the draft, in this order)
+    1. Ana takes Wed 3 Feb late (charge)
+       Ana gives up Mon 1 Feb day (nurse)
+    2. Ana takes Wed 10 Feb late (charge)
+       Ana gives up Mon 8 Feb day (nurse)
+    3. Ana takes Wed 17 Feb late (charge)
+       Ana gives up Mon 15 Feb day (nurse)
+    4. Ana takes Wed 24 Feb late (charge)
+       Ana gives up Mon 22 Feb day (nurse)
+
+    HOLES (with what stops each person who has the skill)
+    1. Mon 1 Feb day (nurse)
+       Ana: would work 3 days in a row (limit 2)
+    2. Mon 8 Feb day (nurse)
+       Ana: would work 3 days in a row (limit 2)
+    3. Mon 15 Feb day (nurse)
+       Ana: would work 3 days in a row (limit 2)
+    4. Mon 22 Feb day (nurse)
+       Ana: would work 3 days in a row (limit 2)
+
+    """
+}
+
+test "a move follows the chains, and may give up several shifts" {
+  plan = """
+    \{
+      "month": "2027-02", "time_zone": "Europe/London", "rest_hours": 11,
+      "essential_skills": ["charge"],
+      "shifts": [
+        \{"name": "day", "start": "09:00", "end": "17:00",
+         "needs": [\{"skill": "nurse", "count": 1, "days": ["mon", "tue"]}]},
+        \{"name": "night", "start": "22:00", "end": "06:00",
+         "needs": [\{"skill": "charge", "count": 1, "days": ["mon"]}]}
+      ],
+      "staff": [
+        \{"name": "Ana", "skills": ["nurse", "charge"], "contracted_hours": 160},
+        \{"name": "Ben", "skills": ["nurse"], "contracted_hours": 48,
+         "leave": [\{"first": "2027-02-22", "last": "2027-02-28"}]}
+      ]
+    }
+    """
+  expect run_on(plan) == 0
+  expect Stdout.out.utf8_lossy() == """
+    Roster for 2027-02: 2 holes, where the old scheduler leaves 2.
+    Both rosters passed the audit of leave, rest, pins, skills and contracted hours.
+
+    COVERAGE (slots filled)
+    Shift  Needed  Draft  Old  Published
+    day         8      8    8          6
+    night       4      0    2          4
+    Total      12      8   10         10
+
+    WEEKEND FAIRNESS
+    Nobody has a weekend shift that they could work.
+    Staff  Old weekend shifts  Published  Old hours  Published  Contracted
+    Ana                     0          0         48         32         160
+    Ben                     0          0         32         48          48
+
+    TRADES (made on the draft, in this order)
+    1. Ana takes Mon 1 Feb night (charge)
+       Ben takes Mon 1 Feb day (nurse) from Ana
+    2. Ana takes Mon 8 Feb night (charge)
+       Ben takes Mon 8 Feb day (nurse) from Ana
+       Ben takes Tue 9 Feb day (nurse) from Ana
+    3. Ana takes Mon 15 Feb night (charge)
+       Ben takes Mon 15 Feb day (nurse) from Ana
+    4. Ana takes Mon 22 Feb night (charge)
+       Ana gives up Mon 22 Feb day (nurse)
+       Ana gives up Tue 23 Feb day (nurse)
+
+    HOLES (with what stops each person who has the skill)
+    1. Mon 22 Feb day (nurse)
+       Ana: too close to Mon 22 Feb night (charge)
+       Ben: on leave
+    2. Tue 23 Feb day (nurse)
+       Ana: too close to Mon 22 Feb night (charge)
+       Ben: on leave
+
+    """
+}
+
+test "the chains run again after a move" {
+  plan = """
+    \{
+      "month": "2027-02", "time_zone": "Europe/London", "rest_hours": 11,
+      "essential_skills": ["charge"],
+      "shifts": [
+        \{"name": "long", "start": "08:00", "end": "20:00",
+         "needs": [\{"skill": "nurse", "count": 1, "days": ["mon"]}]},
+        \{"name": "round", "start": "09:00", "end": "13:00",
+         "needs": [\{"skill": "charge", "count": 1, "days": ["tue"]}]},
+        \{"name": "clinic", "start": "09:00", "end": "13:00",
+         "needs": [\{"skill": "nurse", "count": 1, "days": ["wed"]}]}
+      ],
+      "staff": [
+        \{"name": "Ana", "skills": ["nurse", "charge"], "contracted_hours": 48}
+      ]
+    }
+    """
+  expect run_on(plan) == 0
+  expect Stdout.out.utf8_lossy() == """
+    Roster for 2027-02: 3 holes, where the old scheduler leaves 4.
+    Both rosters passed the audit of leave, rest, pins, skills and contracted hours.
+
+    COVERAGE (slots filled)
+    Shift   Needed  Draft  Old  Published
+    long         4      2    2          1
+    round        4      3    3          4
+    clinic       4      3    3          4
+    Total       12      8    8          9
+
+    WEEKEND FAIRNESS
+    Nobody has a weekend shift that they could work.
+    Staff  Old weekend shifts  Published  Old hours  Published  Contracted
+    Ana                     0          0         48         44          48
+
+    TRADES (made on the draft, in this order)
+    1. Ana takes Tue 23 Feb round (charge)
+       Ana gives up Mon 1 Feb long (nurse)
+    2. Ana takes Wed 24 Feb clinic (nurse)
+
+    HOLES (with what stops each person who has the skill)
+    1. Mon 1 Feb long (nurse)
+       Ana: would be 8 h over contract
+    2. Mon 15 Feb long (nurse)
+       Ana: would be 8 h over contract
+    3. Mon 22 Feb long (nurse)
+       Ana: would be 8 h over contract
+
+    """
+}

@@ -158,6 +158,10 @@ class Ward:
     def replay(self, start, trades):
         roster, labels = list(start), [str(slot) for slot in self.slots]
         for line in [] if trades == ["None."] else trades:
+            if given_up := re.fullmatch(r" +(.+) gives up (.+)", line):
+                giver, label = given_up.groups()
+                roster[list(zip(labels, map(self.name, roster))).index((label, giver))] = None
+                continue
             trade = re.fullmatch(r"(\d+\.)? +(.+) takes (.+\))(?: from (.+))?", line)
             number, taker, label, giver = trade.groups("")
             assert bool(number) != bool(giver), line
@@ -198,6 +202,46 @@ class Ward:
                 shown = max(round(time / 3600, 2), max_hours + 0.01)
                 found.append(f"would work {shown:g} h in 7 days (limit {max_hours:g})")
         return found
+
+    def is_essential(self, at):
+        return self.slots[at].skill in self.plan.get("essential_skills", [])
+
+    def to_give_up(self, roster, hole, who):
+        """Lists what a person would give up for a hole, or gives None if they can't take it."""
+
+        def without(places):
+            return [None if at in places else holder for at, holder in enumerate(roster)]
+
+        held = (at for at, holder in enumerate(roster) if holder == who)
+        ordinary = [at for at in held if not self.is_essential(at) and self.slots[at].pin is None]
+        if self.reasons(without(ordinary), hole, who):
+            return None
+        for places in [[]] + [[at] for at in ordinary]:
+            if not self.reasons(without(places), hole, who):
+                return places
+
+        kept = without(ordinary)
+        kept[hole] = who
+        for at in reversed(ordinary):
+            if not self.reasons(kept, at, who):
+                kept[at] = who
+        return [at for at in ordinary if kept[at] is None]
+
+    def moves(self, start, max_holes=math.inf):
+        """Gives the report's lines for the moves to essential holes, without their numbers."""
+        roster, lines = list(start), []
+        for hole in [at for at, who in enumerate(start) if who is None and self.is_essential(at)]:
+            offers = [(who, self.to_give_up(roster, hole, who)) for who in range(len(self.staff))]
+            offers = [(len(places), who, places) for who, places in offers if places is not None]
+            if not offers or roster.count(None) - 1 + min(offers)[0] > max_holes:
+                continue
+            _, who, places = min(offers)
+            roster[hole] = who
+            lines.append(f"{self.names[who]} takes {self.slots[hole]}")
+            for at in places:
+                roster[at] = None
+                lines.append(f"{self.names[who]} gives up {self.slots[at]}")
+        return lines
 
     def check_rules(self, roster):
         for at, (slot, who) in enumerate(zip(self.slots, roster)):

@@ -13,6 +13,11 @@ test "$code" = 2
 grep -q 'would overwrite the plan' err
 
 # The example in README.md.
-"$PROGRAM" "$(dirname "$0")/../example/ward.json" roster.csv > report
+example="$(dirname "$0")/../example/ward.json"
+"$PROGRAM" "$example" roster.csv > report
 grep -qx 'Roster for 2027-03: 2 holes, where the old scheduler leaves 5.' report
 test "$(grep -c ',HOLE' roster.csv)" -eq 2
+
+sed 's/"shifts"/"essential_skills": ["charge"], &/' "$example" > plan.json
+"$PROGRAM" plan.json roster.csv > report
+test "$(grep -c 'charge,,HOLE' roster.csv)" -eq 0

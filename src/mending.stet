@@ -1,5 +1,4 @@
 // Takes over the old scheduler's repair stage, and decides which roster is published.
-import parallel
 import ./audit { Breach }
 import ./chains { Chain }
 import ./essentials { Move, Moved }
@@ -79,15 +78,9 @@ data Covered { moves: List<Move>, later_chains: List<Chain>, roster: List<Holder
 // A move can open more holes than it fills, and only the chains after it show whether they stay
 // open. So moves are only held back if making them all ends with more holes than the old roster.
 fn cover_essentials(plan: Plan, roster: [Holder], old_holes: Size) -> Covered {
-  moved = essentials.cover(plan, roster, max_holes: roster.size)
-  if holes_in(moved.roster).size <= old_holes { return with_later_chains(plan, moved) }
-
-  // It's understaffed wards that get here, whose searches are slow, so the two run side by side.
-  (in_full, held_back) = parallel.both_complete(
-    () => with_later_chains(plan, moved),
-    () => with_later_chains(plan, essentials.cover(plan, roster, max_holes: old_holes)),
-  )
-  if holes_in(in_full.roster).size <= old_holes { in_full } else { held_back }
+  in_full = with_later_chains(plan, essentials.cover(plan, roster, max_holes: roster.size))
+  if holes_in(in_full.roster).size <= old_holes { return in_full }
+  with_later_chains(plan, essentials.cover(plan, roster, max_holes: old_holes))
 }
 
 fn with_later_chains(plan: Plan, moved: Moved) -> Covered {

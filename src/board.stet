@@ -193,7 +193,7 @@ fn set_holder(
   }
 }
 
-proof fn hours_move_with_slot(
+pub proof fn hours_move_with_slot(
   plan: Plan,
   roster: [Holder],
   at: Size,

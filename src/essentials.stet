@@ -1,5 +1,8 @@
 // Moves people to essential holes, leaving open the ordinary slots that they give up.
-import ./board { Board }
+part essentials_spec
+
+import ./board { Board, hours_move_with_slot }
+import ./limit_lemmas
 import ./plan { Holder, Plan }
 import ./rules
 
@@ -12,10 +15,22 @@ pub data Moved { moves: List<Move>, roster: List<Holder> }
 // Goes once through the essential holes, passing over any move that would leave over `max_holes`.
 pub fn cover(plan: Plan, roster: [Holder], max_holes: Size) -> Moved {
   proved require rules.keeps_rules(plan, roster)
+  claim rules.keeps_rules(plan, result.roster)
+  claim result.roster == after_moves(roster, result.moves)
+  claim rules.hole_count(result.roster) <= max(max_holes, rules.hole_count(roster))
+  claim rules.keeps_essentials(plan, roster, result.roster)
+  claim every move in result.moves { is_to_essential(plan, move) }
 
   var board = Board(plan, roster), moves = List<Move>()
   var holes = roster.count(holder => holder is none)
   for at in 0..plan.slots.size {
+    invariant board.plan == plan and rules.keeps_rules(plan, board.roster)
+    invariant board.roster == after_moves(roster, moves)
+    invariant holes == rules.hole_count(board.roster)
+    invariant holes <= max(max_holes, rules.hole_count(roster))
+    invariant rules.keeps_essentials(plan, roster, board.roster)
+    invariant every made in moves { is_to_essential(plan, made) }
+
     if board.roster[at] is not none or not plan.is_essential(at) { continue }
     move = best_move(edit board, at) else continue
     holes_after = holes - 1 + move.given_up.size
@@ -31,9 +46,21 @@ pub fn cover(plan: Plan, roster: [Holder], max_holes: Size) -> Moved {
 
 // Whoever gives up fewest moves, and a tie goes to the first in the staff list.
 fn best_move(edit board: Board, hole: Size) -> Move? {
+  proved require hole < board.roster.size and board.roster[hole] is none
+  claim board.plan == old board.plan and board.roster == old board.roster
+  claim if result is some(move) {
+    move.slot == hole and is_allowed(board.plan, board.roster, move)
+  }
+
   var best: Move? = none
   start = board.trail.size
   for who in 0..board.plan.staff.size {
+    invariant board.plan == old board.plan and board.roster == old board.roster
+    invariant board.trail.size == start
+    invariant if best is some(move) {
+      move.slot == hole and is_allowed(old board.plan, old board.roster, move)
+    }
+
     if not board.plan.staff[who].could_work(board.plan.slots[hole], board.plan.rest) { continue }
     found = make_room(edit board, who, hole)
     board.undo_to(start)
@@ -49,10 +76,23 @@ fn best_move(edit board: Board, hole: Size) -> Move? {
 // Empties and returns the slots that a person would give up for a hole. If all that they may give
 // up isn't enough, the caller has to undo it.
 fn make_room(edit board: Board, who: Size, hole: Size) -> List<Size>? {
+  proved require hole < board.roster.size and board.roster[hole] is none
+  proved require who < board.plan.staff.size
+  proved require rules.could_work(board.plan.staff[who], board.plan.slots[hole], board.plan.rest)
+  claim board.follows(old board)
+  claim if result is some(slots) {
+    are_theirs_to_give_up(board.plan, old board.roster, who, slots)
+      and board.roster == without(old board.roster, slots)
+      and rules.may_hold(board.plan, board.roster, hole, who)
+  }
+
   if board.has_room(who, hole) { return [] }
 
   ordinary = board.workloads[who].slots.filter(held => may_give_up(board.plan, held)).sorted()
+  prove are_theirs_to_give_up(board.plan, board.roster, who, ordinary)
   for held in ordinary {
+    invariant board.follows(old board) and board.roster == old board.roster
+
     board.change(held, none)
     if board.has_room(who, hole) { return [held] }
     board.change(held, who)
@@ -63,7 +103,16 @@ fn make_room(edit board: Board, who: Size, hole: Size) -> List<Size>? {
 
   // It takes several, so they go back from their latest, keeping each one that still fits.
   var given_up = List<Size>()
-  for _, held in reverse ordinary {
+  for left, held in reverse ordinary {
+    invariant board.follows(old board)
+    invariant every at, holder in board.roster {
+      holder
+        == if ordinary[..left].has(at) or given_up.has(at) { none } else { (old board.roster)[at] }
+    }
+
+    invariant rules.has_no_repeats(given_up) and every at in given_up { ordinary[left..].has(at) }
+    invariant rules.may_hold(board.plan, board.roster, hole, who)
+
     board.change(held, who)
     if not board.has_room(who, hole) {
       board.change(held, none)
@@ -79,11 +128,41 @@ fn may_give_up(plan: Plan, at: Size) -> Bool {
 }
 
 fn make(edit board: Board, move: Move) {
+  proved require rules.keeps_rules(board.plan, board.roster)
+  proved require is_allowed(board.plan, board.roster, move)
+  claim board.plan == old board.plan and board.roster == after_move(old board.roster, move)
+  claim rules.keeps_rules(board.plan, board.roster)
+  claim rules.hole_count(board.roster)
+    == rules.hole_count(old board.roster) - 1 + move.given_up.size
+
   empty(edit board, move.given_up)
+  proof change_keeps_rules(board.plan, board.roster, move.slot, move.who)
   board.change(move.slot, move.who)
   board.keep_changes()
 }
 
 fn empty(edit board: Board, slots: [Size]) {
-  for at in slots { board.change(at, none) }
+  proved require rules.has_no_repeats(slots)
+  proved require every at in slots {
+    at < board.roster.size
+      and board.roster[at] is not none
+      and board.plan.slots[at].pinned_to is none
+  }
+
+  claim board.follows(old board) and board.roster == without(old board.roster, slots)
+  claim rules.hole_count(board.roster) == rules.hole_count(old board.roster) + slots.size
+  claim if rules.keeps_rules(board.plan, old board.roster) {
+    rules.keeps_rules(board.plan, board.roster)
+  }
+
+  for done, at in slots {
+    invariant board.follows(old board) and board.roster == without(old board.roster, slots[..done])
+    invariant rules.hole_count(board.roster) == rules.hole_count(old board.roster) + done
+    invariant if rules.keeps_rules(board.plan, old board.roster) {
+      rules.keeps_rules(board.plan, board.roster)
+    }
+
+    proof change_keeps_rules(board.plan, board.roster, at, none)
+    board.change(at, none)
+  }
 }

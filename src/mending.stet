@@ -26,10 +26,34 @@ pub type Mended {
   claim rules.hole_count(@published) <= rules.hole_count(@old_rosters.repaired)
   claim lists_holes(@published, @holes)
   claim rules.every_hole_is_blocked(@plan, @published)
-  claim @published == chains.after_chains(
-    if @start is :draft { @old_rosters.draft } else { @old_rosters.repaired },
-    @chains,
+  claim is_covered(
+    @plan,
+    after_first_chains(@old_rosters, @start, @chains),
+    @moves,
+    @later_chains,
+    @published,
   )
+
+spec fn after_first_chains(old_rosters: OldRosters, start: Start, found: [Chain]) -> [Holder] {
+  chains.after_chains(if start is :draft { old_rosters.draft } else { old_rosters.repaired }, found)
+}
+
+// The moves and then the later chains lead from one roster to the other, and open no essential
+// slot. A plan with no essential skills has neither.
+spec fn is_covered(
+  plan: Plan,
+  before: [Holder],
+  moves: [Move],
+  later: [Chain],
+  after: [Holder],
+) -> Bool {
+  after == chains.after_chains(essentials.after_moves(before, moves), later)
+    and rules.keeps_essentials(plan, before, after)
+    and (every move in moves { essentials.is_to_essential(plan, move) })
+    and if plan.essential_skills.is_empty() {
+      moves.is_empty() and later.is_empty() and after == before
+    }
+}
 
 spec fn lists_holes(roster: [Holder], holes: [Size]) -> Bool {
   holes.size == rules.hole_count(roster)
@@ -78,12 +102,22 @@ data Covered { moves: List<Move>, later_chains: List<Chain>, roster: List<Holder
 // A move can open more holes than it fills, and only the chains after it show whether they stay
 // open. So moves are only held back if making them all ends with more holes than the old roster.
 fn cover_essentials(plan: Plan, roster: [Holder], old_holes: Size) -> Covered {
+  proved require rules.keeps_rules(plan, roster) and rules.every_hole_is_blocked(plan, roster)
+  proved require rules.hole_count(roster) <= old_holes
+  claim rules.keeps_rules(plan, result.roster) and rules.every_hole_is_blocked(plan, result.roster)
+  claim rules.hole_count(result.roster) <= old_holes
+  claim is_covered(plan, roster, result.moves, result.later_chains, result.roster)
+
   in_full = with_later_chains(plan, essentials.cover(plan, roster, max_holes: roster.size))
   if holes_in(in_full.roster).size <= old_holes { return in_full }
   with_later_chains(plan, essentials.cover(plan, roster, max_holes: old_holes))
 }
 
 fn with_later_chains(plan: Plan, moved: Moved) -> Covered {
+  proved require rules.keeps_rules(plan, moved.roster)
+  proved require if moved.moves.is_empty() { rules.every_hole_is_blocked(plan, moved.roster) }
+  claim rules.keeps_rules(plan, result.roster) and rules.every_hole_is_blocked(plan, result.roster)
+
   found = if moved.moves.is_empty() { List<Chain>() } else { chains.find(plan, moved.roster) }
   Covered { moves: moved.moves, roster: traded(moved.roster, found), later_chains: found }
 }
@@ -102,6 +136,7 @@ fn traded(roster: [Holder], found: [Chain]) -> List<Holder> {
 
   claim result == chains.after_chains(roster, found)
   claim rules.hole_count(result) <= rules.hole_count(roster)
+  claim every at, holder in roster { holder is none or result[at] is not none }
 
   var after = copy roster
   for chain in found {

@@ -209,6 +209,17 @@ pub spec fn has_no_repeats(positions: [Size]) -> Bool {
 
 pub spec fn hole_count(roster: [Holder]) -> Int { roster.count(holder => holder is none) }
 
+pub spec fn is_essential(plan: Plan, at: Int) -> Bool {
+  plan.slots.get(at) is some(slot) and any skill in plan.essential_skills { skill == slot.skill }
+}
+
+// Every essential slot that was filled is still filled.
+pub spec fn keeps_essentials(plan: Plan, before: [Holder], after: [Holder]) -> Bool {
+  after.size == before.size and every at, holder in before {
+    if holder is not none and is_essential(plan, at) { after[at] is not none }
+  }
+}
+
 // The lemmas below say what the rules come to for the people who rely on them.
 
 pub proof fn nobody_works_during_leave(

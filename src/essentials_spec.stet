@@ -1,0 +1,73 @@
+// The words that the claims on moves use. None of this runs.
+part of essentials
+
+pub spec fn after_moves(roster: [Holder], moves: [Move]) -> [Holder] {
+  claim result.size == roster.size
+
+  last = moves.last() else return roster
+  after_move(after_moves(roster, moves[..moves.size - 1]), last)
+}
+
+spec fn after_move(roster: [Holder], move: Move) -> [Holder] {
+  emptied = without(roster, move.given_up)
+  if move.slot < roster.size { emptied.with_item_at(move.slot, some(move.who)) } else { emptied }
+}
+
+spec fn without(roster: [Holder], slots: [Size]) -> [Holder] {
+  opaque
+
+  claim result.size == roster.size
+  claim every at: Size {
+    if at < roster.size {
+      result[at] == if slots.has(at) { none } else { roster[at] }
+    }
+  }
+
+  last = slots.last() else return roster
+  before = without(roster, slots[..slots.size - 1])
+  if last < before.size { before.with_item_at(last, none) } else { before }
+}
+
+// The slot that's taken is essential, and those that are given up are ordinary.
+pub spec fn is_to_essential(plan: Plan, move: Move) -> Bool {
+  rules.is_essential(plan, move.slot)
+    and every at in move.given_up { not rules.is_essential(plan, at) }
+}
+
+spec fn are_theirs_to_give_up(plan: Plan, roster: [Holder], who: Size, slots: [Size]) -> Bool {
+  roster.size == plan.slots.size and rules.has_no_repeats(slots) and every at in slots {
+    at < roster.size
+      and roster[at] == who
+      and plan.slots[at].pinned_to is none
+      and not rules.is_essential(plan, at)
+  }
+}
+
+spec fn is_allowed(plan: Plan, roster: [Holder], move: Move) -> Bool {
+  move.slot < roster.size
+    and roster[move.slot] is none
+    and are_theirs_to_give_up(plan, roster, move.who, move.given_up)
+    and rules.may_hold(plan, without(roster, move.given_up), move.slot, move.who)
+}
+
+// No rule is broken by emptying a slot that isn't pinned, or filling one with someone who may hold
+// it.
+proof fn change_keeps_rules(plan: Plan, roster: [Holder], at: Size, holder: Holder) {
+  require rules.fits(plan, roster), at < roster.size
+  require match holder {
+    some(who) => roster[at] is none and rules.may_hold(plan, roster, at, who)
+    none => plan.slots[at].pinned_to is none
+  }
+
+  spec after = roster.with_item_at(at, holder)
+  claim if rules.keeps_rules(plan, roster) { rules.keeps_rules(plan, after) }
+
+  if rules.keeps_rules(plan, roster) {
+    limit_lemmas.change_keeps_limits(plan, roster, at, holder)
+    prove every other in 0..roster.size { rules.slot_keeps_rules(plan, after, other) } by {
+      if after[other] is some(who) {
+        hours_move_with_slot(plan, roster, at, holder, who, roster.size)
+      }
+    }
+  }
+}

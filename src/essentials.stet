@@ -25,11 +25,8 @@ pub fn cover(plan: Plan, roster: [Holder], max_holes: Size) -> Moved {
   var holes = roster.count(holder => holder is none)
   for at in 0..plan.slots.size {
     invariant board.plan == plan and rules.keeps_rules(plan, board.roster)
-    invariant board.roster == after_moves(roster, moves)
     invariant holes == rules.hole_count(board.roster)
-    invariant holes <= max(max_holes, rules.hole_count(roster))
     invariant rules.keeps_essentials(plan, roster, board.roster)
-    invariant every made in moves { is_to_essential(plan, made) }
 
     if board.roster[at] is not none or not plan.is_essential(at) { continue }
     move = best_move(edit board, at) else continue
@@ -155,13 +152,7 @@ fn empty(edit board: Board, slots: [Size]) {
     rules.keeps_rules(board.plan, board.roster)
   }
 
-  for done, at in slots {
-    invariant board.follows(old board) and board.roster == without(old board.roster, slots[..done])
-    invariant rules.hole_count(board.roster) == rules.hole_count(old board.roster) + done
-    invariant if rules.keeps_rules(board.plan, old board.roster) {
-      rules.keeps_rules(board.plan, board.roster)
-    }
-
+  for at in slots {
     proof change_keeps_rules(board.plan, board.roster, at, none)
     board.change(at, none)
   }

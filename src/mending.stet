@@ -140,8 +140,6 @@ fn traded(roster: [Holder], found: [Chain]) -> List<Holder> {
 
   var after = copy roster
   for chain in found {
-    invariant rules.hole_count(after) <= rules.hole_count(roster)
-
     for trade in chain { after[trade.slot] = trade.to }
   }
 

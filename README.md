@@ -20,10 +20,10 @@ Here is part of that report:
        Ana: too close to Wed 31 Mar early (nurse); would be 10 h over contract
        Ben: would be 10 h over contract
 
-It exits with 0 once the roster is published, even with holes, 1 if the old scheduler or the save failed, 2 for a mistake in the plan or the command line or if Python can't start, and 3 if only the report was lost. A month for 36 staff takes up to about 4 seconds, and one for 240 who are badly short of hours takes about 90. With limits, a month for 40 staff takes about 2 seconds, or up to about 20 if the limits leave a fifth of its slots open.
+It exits with 0 once the roster is published, even with holes, 1 if the old scheduler or the save failed, 2 for a mistake in the plan or the command line or if Python can't start, and 3 if only the report was lost. A month for 36 staff takes up to about 4 seconds, and one for 240 who are badly short of hours takes about 90. With limits, a month for 40 staff takes about 2 seconds, or up to about 20 if the limits leave a fifth of its slots open. With essential skills, the chains may run twice more: 40 staff take up to about 5 seconds, 10 to 20 if a tenth to a sixth of the slots are open, and up to about 40 if limits leave nearly a quarter open.
 
 ## The plan
-example/ward.json is a whole one, with no limits. A field marked ? can be left out.
+example/ward.json is a whole one, with no limits or essential skills. A field marked ? can be left out.
 
 | Field | Holds |
 |-|-|
@@ -31,6 +31,7 @@ example/ward.json is a whole one, with no limits. A field marked ? can be left o
 | `time_zone` | the ward's, such as `"Europe/London"` or `"UTC"`, so that a change of the clocks is counted |
 | `rest_hours` | the least time from the end of a person's shift to the start of their next |
 | `limits`? | the ward's `days_in_a_row`?, `nights_in_a_row`? and `hours_in_7_days`? |
+| `essential_skills`? | the skills to cover first, such as `["charge"]` |
 | `shifts` | each with `name`, `start`, `end`, `night`? and `needs`. A need has `skill`, `count` and `days`?, such as `["sat", "sun"]`. |
 | `staff` | each with `name`, `skills`, `contracted_hours` for the month, `leave`? as `first` and `last` dates, `last_shift_ended`? from the month before, such as `"2027-03-01T07:30"`, their own `limits`?, and their shifts in `last_month`? |
 | `pins`? | each with `date`, `shift`, `skill` and `staff` |
@@ -70,17 +71,39 @@ A hole stays open sooner than a limit is broken. If the plan sets any limit, the
        ...
        Chloe: would be 8 h over contract; would work 50 h in 7 days (limit 48)
 
+## Essential skills
+The example leaves two nights with nobody in charge. An agency can send a nurse, but not someone to take charge, so add this to the plan:
+
+    "essential_skills": ["charge"],
+
+Both nights are then covered, and two nurse shifts are open instead.
+
+    7. Ana takes Tue 30 Mar night (charge)
+       Ana gives up Mon 22 Mar late (nurse)
+       Ana gives up Wed 31 Mar early (nurse)
+
+A place is essential if its skill is listed, and otherwise ordinary. Order and repeats mean nothing, and an empty list is the same as none. The plan is refused if no need names a listed skill, spelled exactly.
+
+The old scheduler and the chains first run as they do without the list. Then each essential hole is tried once, in the report's order. If someone could take it by giving up ordinary shifts that aren't pinned, they move to it.
+
+- A person gives up nothing if they can, or else their earliest shift that's enough alone. If it takes several, they go back from their latest, keeping each one that still fits.
+- Whoever gives up fewest moves. A tie goes to the first in the staff list.
+- If anyone moved, the chains run once more. A shift that's still open is a hole like any other. TRADES numbers the first chains, the moves and the later chains together.
+
+**The roster still never has more holes than the old scheduler's.** If all of that would end with more, the moves are made afresh, passing over each that would take the holes above the old scheduler's count, and the chains run after those. So an essential place can stay open though someone could take it by giving up several shifts.
+
 ## What's proved
 src/rules.stet states the rules of a roster, src/plan_file_spec.stet what a plan's file means, and src/report_spec.stet what the report's figures mean. The proofs trust Stet's libraries. Those about the report say what its text contains, and not that it has nothing else.
 
-- **Reading a plan loses nothing.** A plan that's accepted has every person's skills, hours, periods of leave, limits and shifts from last month, every pin, and just the slots that its shifts ask for, at their times and with their nights marked. A person's own limits replace the ward's, and their rest runs from the latest end that's given. No two of its people have the same name. The proof starts from the parsed JSON and the time zone's rules.
-- **A skill that no need names is refused.** In a plan that's accepted, each of everyone's skills is spelled exactly as in some shift's need.
+- **Reading a plan loses nothing.** A plan that's accepted has every person's skills, hours, periods of leave, limits and shifts from last month, every pin and essential skill, and just the slots that its shifts ask for, at their times and with their nights marked. A person's own limits replace the ward's, and their rest runs from the latest end that's given. No two of its people have the same name. The proof starts from the parsed JSON and the time zone's rules.
+- **A skill that no need names is refused.** In a plan that's accepted, each of everyone's skills, and each essential skill, is spelled exactly as in some shift's need.
 - **A `last_shift_ended` after the month's first day is refused.** Reading the date from its text is only tested.
 - **Slips in the limits are refused.** A plan that's accepted has a night if it has any `nights_in_a_row`. Each `last_month` entry is there once, names one of its shifts and is dated in the month before.
 - **The audit is exact.** It passes a roster just when nobody works during leave, without their rest, without the skill or beyond their hours or limits, and every pinned shift is held by its person.
 - **Rest is real time.** In a roster that passes the audit, the plan's hours of rest go by between the end of a person's shift and the start of their next that month, by the clocks of the zone that the plan names. This leaves out times that the clocks skip, and the year 9999.
 - **Nobody is rostered beyond a limit.** In a roster that passes the audit, no run of days or of nights, and no seven dates, that includes a shift of this month (for nights, a night) is over that person's limit, counting last month's listed shifts.
-- **The search keeps those rules,** so the published roster always passes the audit. Making the search's trades, in order, gives that roster.
+- **The search and the moves keep those rules,** so the published roster always passes the audit. Making the first chains, the moves and the later chains, in order, gives that roster.
+- **No essential place is opened.** One that's filled after the first chains is filled in the published roster. Each move takes an essential place, and gives up only ordinary ones. With no essential skills, nobody moves, and the first chains' roster is published. That the old scheduler and the first chains ignore the list is only tested.
 - **Mending gives a roster whenever the old scheduler's two pass the audit.** It ends, and it can't panic unless it runs out of stack or one person's shifts come to 100 billion years. Time and memory aren't bounded.
 - **The published roster has no more holes than the old scheduler's,** and none that someone could take without a trade.
 - **What's saved is that roster,** made from the plan that the command line names and the rosters that the old scheduler returned for it. It's the only file that's saved, and only once it's been found not to be the plan's. The report is of the same roster, and is only printed once that's saved. Apart from `--help`, the exit code is 0 just when both succeeded.
@@ -94,10 +117,11 @@ src/rules.stet states the rules of a roster, src/plan_file_spec.stet what a plan
 ## What's only tested
 - That a valid plan is accepted and published, and that a malformed one, such as one with no `time_zone`, is refused with its reason. That includes pins that break a limit. Nothing outside mending is proved not to panic.
 - How the text of `last_shift_ended` is read, and which different spellings count as the same name.
-- How slots, reasons, ranges and trades are worded, including whom a shift is taken from; the tables' headings and layout; the hours in the report; and the times and quoting in the CSV.
+- How slots, reasons, ranges, trades and moves are worded, including whom a shift is taken from; the tables' headings and layout; the hours in the report; and the times and quoting in the CSV.
 - That the roster's file is replaced whole or not at all, if the disk fails or the power is cut.
-- That the report only speaks of limits if the plan sets one, and that a plan with no `limits`, `night` or `last_month` gets the roster and report that it always did.
+- That the report only speaks of limits if the plan sets one, and that a plan with no `limits`, `night`, `last_month` or essential skills gets the roster and report that it always did.
+- That someone moves to an essential hole when they can, who it is, which shifts they give up, and when moves are held back.
 - The old scheduler, including that it passes over just those whom a limit stops, and the glue that calls it.
 - Which chain and which taker the search prefers, which shifts it hands on to get someone within a limit, and how much it finds. It isn't exhaustive, so a listed hole may still be fillable by trades. In 500 small, crowded plans, trying every rearrangement could fill 5 of the 1,419 holes that it left, and in 500 with limits, 21 of 1,924. On a real ward it misses more, and even a chain of three or four trades can be missed.
 
-test/odd_plans.py compares the built program's CSV and report with a plain model's, on 240 awkward plans. They have several periods of leave for one person, leave from the month before, and changes of the clocks. test/wards.py checks its files against the rules, on made-up wards of up to 120 staff. test/odd_limits.py and test/limited_wards.py do the same with limits, on 160 more plans and on wards of up to 40.
+test/odd_plans.py compares the built program's CSV and report with a plain model's, on 240 awkward plans. They have several periods of leave for one person, leave from the month before, and changes of the clocks. test/wards.py checks its files against the rules, on made-up wards of up to 120 staff. test/odd_limits.py and test/limited_wards.py do the same with limits, on 160 more plans and on wards of up to 40. test/odd_essentials.py runs awkward plans with and without essential skills, and compares each move with the model's. test/essential_wards.py tries them on wards of 40.

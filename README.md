@@ -93,23 +93,25 @@ The old scheduler and the chains first run as they do without the list. Then eac
 **The roster still never has more holes than the old scheduler's.** If all of that would end with more, the moves are made afresh, passing over each that would take the holes above the old scheduler's count, and the chains run after those. So an essential place can stay open though someone could take it by giving up several shifts.
 
 ## What's proved
-src/rules.stet states the rules of a roster, src/plan_file_spec.stet what a plan's file means, and src/report_spec.stet what the report's figures mean. The proofs trust Stet's libraries. Those about the report say what its text contains, and not that it has nothing else.
+src/rules.stet states the rules of a roster, src/plan_file_spec.stet what a plan's file means, and src/report_spec.stet what the report's figures mean. The proofs trust Stet's libraries.
 
-- **Reading a plan loses nothing.** A plan that's accepted has every person's skills, hours, periods of leave, limits and shifts from last month, every pin and essential skill, and just the slots that its shifts ask for, at their times and with their nights marked. A person's own limits replace the ward's, and their rest runs from the latest end that's given. No two of its people have the same name. The proof starts from the parsed JSON and the time zone's rules.
+The proofs about the report and the CSV cover which holes, reasons and counts go into them. Putting those into words, tables and quoted cells is only tested, including the date and shift that name a hole in the report, and the figures in its reasons. So is that the report says nothing more. A *slot* is one person's place on one shift.
+
+- **Reading a plan loses nothing.** A plan that's accepted has every person's skills, hours, periods of leave, limits and shifts from last month, every pin and essential skill, and just the slots that its shifts ask for, at their times and with their nights marked. A person's own limits replace the ward's, and their rest runs from the latest end that's given. No two of its people have the same name. This proof starts from the parsed JSON and the time zone's rules.
 - **A skill that no need names is refused.** In a plan that's accepted, each of everyone's skills, and each essential skill, is spelled exactly as in some shift's need.
 - **A `last_shift_ended` after the month's first day is refused.** Reading the date from its text is only tested.
 - **Slips in the limits are refused.** A plan that's accepted has a night if it has any `nights_in_a_row`. Each `last_month` entry is there once, names one of its shifts and is dated in the month before.
 - **The audit is exact.** It passes a roster just when nobody works during leave, without their rest, without the skill or beyond their hours or limits, and every pinned shift is held by its person.
 - **Rest is real time.** In a roster that passes the audit, the plan's hours of rest go by between the end of a person's shift and the start of their next that month, by the clocks of the zone that the plan names. This leaves out times that the clocks skip, and the year 9999.
 - **Nobody is rostered beyond a limit.** In a roster that passes the audit, no run of days or of nights, and no seven dates, that includes a shift of this month (for nights, a night) is over that person's limit, counting last month's listed shifts.
-- **The search and the moves keep those rules,** so the published roster always passes the audit. Making the first chains, the moves and the later chains, in order, gives that roster.
-- **No essential place is opened.** One that's filled after the first chains is filled in the published roster. Each move takes an essential place, and gives up only ordinary ones. With no essential skills, nobody moves, and the first chains' roster is published. That the old scheduler and the first chains ignore the list is only tested.
+- **The published roster always passes the audit,** so it keeps all of those rules. Making the first chains, the moves and the later chains, in order, gives that roster. That TRADES prints them all, in that order, is only tested.
+- **An essential place that's filled after the first chains stays filled.** Each move takes an essential place, and gives up only ordinary ones. With no essential skills, nobody moves, and the first chains' roster is published. That the old scheduler and the first chains ignore the list is only tested.
 - **Mending gives a roster whenever the old scheduler's two pass the audit.** It ends, and it can't panic unless it runs out of stack or one person's shifts come to 100 billion years. Time and memory aren't bounded.
-- **The published roster has no more holes than the old scheduler's,** and none that someone could take without a trade.
+- **The published roster has no more holes than the old scheduler's,** and none that someone could take without a trade. This compares the totals, so it doesn't promise that a place which the old scheduler filled is filled, even an essential one.
 - **What's saved is that roster,** made from the plan that the command line names and the rosters that the old scheduler returned for it. It's the only file that's saved, and only once it's been found not to be the plan's. The report is of the same roster, and is only printed once that's saved. Apart from `--help`, the exit code is 0 just when both succeeded.
-- **Every hole is shown.** The list of holes has each once, and nothing else. The CSV has a row for each slot, with its date, shift, skill and holder, marked HOLE just when it's a hole. The report has a numbered line for each hole. For the CSV, the proof stops at the cells that are given to the library.
-- **The reasons for a hole are true, and none is missing,** for each person who has the skill. That the report gives no other reason is only tested. Someone on leave is given that reason alone, and a hole that's just like the one above it doesn't repeat them.
-- **The report's counts are right:** the holes in both rosters, each shift's coverage, each person's weekend shifts, the fewest and most that anyone has who could work one within their limits, and each person's longest runs of days and of nights. For the tables, the proof stops at the cells that are laid out.
+- **Every hole is shown.** The CSV has a row for each slot, with its date, shift, skill and holder, marked HOLE just when it's a hole. The report has a numbered line for each hole.
+- **The reasons for a hole are true, and none is missing,** for each person who has the skill. Someone on leave is given that reason alone, and a hole that's just like the one above it doesn't repeat them.
+- **The report's counts are right:** the holes in both rosters, each shift's coverage, each person's weekend shifts, the fewest and most of those among the people who could work one, and each person's longest runs of days and of nights. Its hours are only tested.
 
 ## What's checked on every run
 - Nothing is proved about Python, so both of the old scheduler's rosters are audited. It's proved that nothing is saved unless they pass.

@@ -204,6 +204,24 @@ test "a shift that ends when it starts lasts a whole day" {
   expect read(sample.replace("12:30", "09:00")).slots[0].span.length() == 24 * hour
 }
 
+// The zone database files each place under one of these. Its other names, such as GMT and EST, may
+// stand for a ward's winter time all year round.
+const regions: List<Text> = [
+  "Africa", "America", "Antarctica", "Arctic", "Asia", "Atlantic", "Australia", "Brazil", "Canada",
+  "Chile", "Europe", "Indian", "Mexico", "Pacific", "US",
+]
+
+test "of all the zones that there are, just UTC and those of places are accepted" {
+  for name in tzdata.names() {
+    reason = refusal("Europe/London", name)
+    if regions.has(name.cut('/').0) or name == "UTC" or name == "Etc/UTC" {
+      expect reason == "accepted"
+    } else {
+      expect reason.contains("time_zone") and reason.contains(`such as "Europe/London"`)
+    }
+  }
+}
+
 test "a mistake in the file is named" {
   expect refusal("Europe/London", "Mars") == "there's no time zone named Mars"
   expect refusal(`"Europe/London"`, "null").contains("time_zone")

@@ -10,7 +10,7 @@
 4. Nobody works a shift without its skill, or beyond their contracted hours.
 5. The published roster has no more holes than the old scheduler's, under the same limits.
 6. Every hole in the published roster is listed, with its true reasons.
-7. No roster is published from a plan that doesn't name its time zone.
+7. No roster is published from a plan that doesn't name its time zone, as UTC or as a place.
 8. No roster is published from a plan in which someone has a skill that no need names.
 9. No roster is published from a plan with a `last_shift_ended` that's later than the month's first day, by the ward's clocks.
 10. Nobody is rostered beyond a limit that applies to them, on days in a row, nights in a row or hours in seven days, counting last month's listed shifts.

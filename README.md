@@ -36,6 +36,8 @@ example/ward.json is a whole one, with no limits or essential skills. A field ma
 | `staff` | each with `name`, `skills`, `contracted_hours` for the month, `leave`? as `first` and `last` dates, `last_shift_ended`? from the month before, such as `"2027-03-01T07:30"`, their own `limits`?, and their shifts in `last_month`? |
 | `pins`? | each with `date`, `shift`, `skill` and `staff` |
 
+`time_zone` is `"UTC"`, `"Etc/UTC"`, or a known zone whose name has a slash and doesn't begin with `Etc/`. Names such as `"GMT"`, `"EST"`, `"CET"` and `"Etc/GMT+1"` are refused, since they may not follow the ward's clocks. Only write UTC if the ward's clocks never change.
+
 Each of a person's skills has to be named by a need, spelled exactly the same, or the plan is refused. A need names its skill whatever its count and days, so to keep a skill that this month doesn't use, give any shift a need such as `{"skill": "charge", "count": 0}`. A person may have no skills, and a need may be for a skill that nobody has.
 
 `last_shift_ended` is by the ward's clocks, and is refused if it's later than the month's first day. For March 2027, `2027-03-01T23:59` is accepted and `2027-03-02T00:00` isn't. Any earlier time is accepted, since someone may be back from a long absence. **So a date that's mistyped too early can't be noticed,** and that person may be rostered without their rest after last month.
@@ -117,7 +119,7 @@ The proofs about the report and the CSV cover which holes, reasons and counts go
 - Nothing is proved about Python, so both of the old scheduler's rosters are audited. It's proved that nothing is saved unless they pass.
 
 ## What's only tested
-- That a valid plan is accepted and published, and that a malformed one, such as one with no `time_zone`, is refused with its reason. That includes pins that break a limit. Nothing outside mending is proved not to panic.
+- That a valid plan is accepted and published, and that a malformed one, such as one with no `time_zone`, is refused with its reason. That includes pins that break a limit, and zones that aren't UTC or a place, for which every known zone is tried. Nothing outside mending is proved not to panic.
 - How the text of `last_shift_ended` is read, and which different spellings count as the same name.
 - How slots, reasons, ranges, trades and moves are worded, including whom a shift is taken from; the tables' headings and layout; the hours in the report; and the times and quoting in the CSV.
 - That the roster's file is replaced whole or not at all, if the disk fails or the power is cut.

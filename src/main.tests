@@ -102,7 +102,7 @@ test "a plan with no time zone is refused, since a change of the clocks could cu
 
 test "a London ward can't write GMT, which would count the hour that its clocks skip as rest" {
   expect refusal(weekends.replace("Europe/London", "GMT"))
-    == `time_zone can't be "GMT": it has to be "UTC" or a place, such as "Europe/London"`
+    == `time_zone can't be "GMT": it has to be "UTC" or a known place, such as "Europe/London"`
 }
 
 test "the hour that the clocks skip isn't counted as rest" {

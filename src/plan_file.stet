@@ -140,9 +140,7 @@ pub fn read(source: [u8]) -> Plan {
   }
 
   file = json.decode_strict<PlanFile>(source) catch e { fail InvalidPlan { message: "{e}" } }
-  clocks = tzdata.load(file.time_zone)
-    else fail InvalidPlan { message: "there's no time zone named {file.time_zone}" }
-
+  clocks = ward_clocks(file.time_zone)
   refuse_repeats("shifts", file.shifts.map(shift => copy shift.name))
   refuse_repeats("staff", file.staff.map(employee => copy employee.name))
   for employee in file.staff {
@@ -154,6 +152,16 @@ pub fn read(source: [u8]) -> Plan {
   refuse_unmarked_nights(file)
   refuse_unneeded_essentials(file)
   lay_out(file, clocks)
+}
+
+// A name such as GMT or Etc/GMT+1 can look like the ward's, and yet miss its change of the clocks.
+fn ward_clocks(name: Str) -> zone.Zone {
+  is_utc = name == "UTC" or name == "Etc/UTC"
+  is_place = name.has('/') and not name.starts_with("Etc/")
+  if (is_utc or is_place) and tzdata.load(name) is some(clocks) { return clocks }
+
+  wanted = `"UTC" or a known place, such as "Europe/London"`
+  fail InvalidPlan { message: "time_zone can't be \"{name}\": it has to be {wanted}" }
 }
 
 fn lay_out(file: PlanFile, clocks: zone.Zone) -> Plan {

@@ -223,7 +223,9 @@ test "of all the zones that there are, just UTC and those of places are accepted
 }
 
 test "a mistake in the file is named" {
-  expect refusal("Europe/London", "Mars") == "there's no time zone named Mars"
+  expect refusal("Europe/London", "Mars")
+    == `time_zone can't be "Mars": it has to be "UTC" or a known place, such as "Europe/London"`
+  expect refusal("London", "Londn").starts_with(`time_zone can't be "Europe/Londn": `)
   expect refusal(`"Europe/London"`, "null").contains("time_zone")
   expect refusal("Ana", "ben ") == "two of the staff are named Ben"
   expect refusal("clinic", "Night") == "two of the shifts are named Night"

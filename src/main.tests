@@ -89,6 +89,49 @@ test "nobody is rostered in any of their periods of leave" {
   ]
 }
 
+const wednesdays = """
+  \{
+    "month": "2027-03", "time_zone": "Etc/UTC", "rest_hours": 11,
+    "shifts": [
+      \{"name": "night", "start": "21:30", "end": "07:30",
+       "needs": [\{"skill": "nurse", "count": 1, "days": ["wed"]}]}
+    ],
+    "staff": [
+      \{"name": "Ana", "skills": ["nurse"], "contracted_hours": 160,
+       "leave": [\{"first": "2026-03-23", "last": "2026-03-27"},
+                 \{"first": "2027-04-01", "last": "2027-04-05"}]}
+    ]
+  }
+  """
+
+test "leave in the wrong year gets a warning, and the roster is still published" {
+  expect run_on(wednesdays) == 0 and saved().contains("2027-03-24,night,21:30,07:30,nurse,Ana,")
+  expect Log.lines
+    == ["mend-roster: warning: Ana's leave from 2026-03-23 to 2026-03-27 is outside 2027-03"]
+  expect Stdout.out.utf8_lossy() == """
+    Roster for 2027-03: 1 hole, where the old scheduler leaves 1.
+    Both rosters passed the audit of leave, rest, pins, skills and contracted hours.
+
+    COVERAGE (slots filled)
+    Shift  Needed  Draft  Old  Published
+    night       5      4    4          4
+    Total       5      4    4          4
+
+    WEEKEND FAIRNESS
+    Nobody has a weekend shift that they could work.
+    Staff  Old weekend shifts  Published  Old hours  Published  Contracted
+    Ana                     0          0         40         40         160
+
+    TRADES (made on the draft, in this order)
+    None.
+
+    HOLES (with what stops each person who has the skill)
+    1. Wed 31 Mar night (nurse)
+       Ana: on leave
+
+    """
+}
+
 test "a last shift that's given a date and no time doesn't cost anyone their rest" {
   // Ana worked until 22:00 on the Sunday, so she can't start at 07:00 on Monday the 1st.
   mondays = saturdays.replace(`["sat"]}]},`, `["sat", "mon"]}]},`)

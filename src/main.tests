@@ -2,6 +2,7 @@
 import glue
 import sim
 import system { FakeDisk, FakeEnv, FakeLog, FakeStdout }
+import time
 
 // On the 6th, the draft gives the day to Ana and the late to Ben, who alone can work the night.
 const saturdays = """
@@ -130,6 +131,41 @@ test "leave in the wrong year gets a warning, and the roster is still published"
        Ana: on leave
 
     """
+}
+
+// With a night on every day, the only leave that keeps nobody off a shift is outside the month.
+test "every period of leave either keeps its person off a shift, or gets a warning" {
+  month = try time.YearMonth.parse(each("2027-01", "2027-12", "2028-02"))
+  days = [-365, -2, -1, 0, 1].filter_map(offset => month.first_day().plus_days(offset))
+    + [0, 1, 2, 365].filter_map(offset => month.last_day().plus_days(offset))
+  var periods = List<(time.Date, time.Date)>()
+  for first in days {
+    for last in days.filter(day => day >= first) { periods.push((first, last)) }
+  }
+
+  staff = List.filled_by(periods.size, who => """
+    \{"name": "P{who}", "skills": ["nurse"], "contracted_hours": 0,
+     "leave": [\{"first": "{periods[who].0}", "last": "{periods[who].1}"}]}
+    """)
+  plan = """
+    \{
+      "month": "{month}", "time_zone": "Pacific/Auckland", "rest_hours": 11,
+      "shifts": [
+        \{"name": "night", "start": "22:00", "end": "06:00",
+         "needs": [\{"skill": "nurse", "count": 1}]}
+      ],
+      "staff": [{staff.join(", ")}]
+    }
+    """
+  expect run_on(plan) == 0
+
+  var warnings = List<Text>()
+  for who, (first, last) in periods {
+    if Stdout.out.contains("P{who}: on leave") { continue }
+    warnings.push("mend-roster: warning: P{who}'s leave from {first} to {last} is outside {month}")
+  }
+
+  expect Log.lines == warnings and warnings.size == 9
 }
 
 test "a last shift that's given a date and no time doesn't cost anyone their rest" {

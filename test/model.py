@@ -256,6 +256,18 @@ class Ward:
             rows.append([str(slot.day), *shift, slot.skill, self.name(who), note])
         return rows
 
+    def warnings(self):
+        month = self.plan["month"]
+        first = date.fromisoformat(month + "-01")
+        next_first = (first + 31 * DAY).replace(day=1)
+        return [
+            f"mend-roster: warning: {person['name']}'s leave"
+            f" from {leave['first']} to {leave['last']} is outside {month}"
+            for person in self.staff
+            for leave in person["leave"]
+            if leave["last"] < str(first) or leave["first"] > str(next_first)
+        ]
+
     def summary(self, old, published):
         month, count = self.plan["month"], published.count(None)
         holes = "1 hole" if count == 1 else f"{count} holes"

@@ -150,6 +150,7 @@ def check(plan):
 
     with open("roster.csv", encoding="utf-8-sig", newline="") as file:
         assert list(csv.reader(file)) == ward.sheet(published)
+    assert finished.stderr.splitlines() == ward.warnings()
     assert summary == ward.summary(old, published)
     assert cells(coverage[1:]) == ward.coverage(draft, old, published)
     assert fairness[1] == ward.weekend_spread(old, published)

@@ -28,6 +28,7 @@
 - Fairness only breaks ties, and never keeps a hole open.
 - A shift belongs to the day on which it starts. If its end isn't after its start, it ends the next day.
 - Leave runs from midnight on its first day to midnight after its last. It doesn't lower contracted hours, so give the hours that can be rostered.
+- Warnings about leave outside the month are given whenever the roster is published, even if the report is lost, and not otherwise.
 - Hours and rest are real time. If the clocks skip or repeat a time, a start takes the earlier reading and an end the later.
 - One person fills one place on a shift, however many skills they have.
 - A chain may fork, and moves each shift at most once. It never opens one hole to fill another.

@@ -42,6 +42,12 @@ Each of a person's skills has to be named by a need, spelled exactly the same, o
 
 `last_shift_ended` is by the ward's clocks, and is refused if it's later than the month's first day. For March 2027, `2027-03-01T23:59` is accepted and `2027-03-02T00:00` isn't. Any earlier time is accepted, since someone may be back from a long absence. **So a date that's mistyped too early can't be noticed,** and that person may be rostered without their rest after last month.
 
+Leave that ends before the month's first day, or begins after the next month's first day, may be meant, so the roster is still published, with the same exit code. After the report, each such period gets a line on standard error, in the plan's order.
+
+    mend-roster: warning: Ana's leave from 2026-03-23 to 2026-03-27 is outside 2027-03
+
+**Other mistyped dates can't be noticed.** If leave is typed for the wrong days of the month, or one wrong date still leaves part of it in the month, there's no warning, and that person may be rostered during their real leave.
+
 ## Limits
 These additions to the example set limits for the ward, mark its night shift, and give Ben a limit of his own and two nights at the end of February.
 
@@ -120,6 +126,7 @@ The proofs about the report and the CSV cover which holes, reasons and counts go
 
 ## What's only tested
 - That a valid plan is accepted and published, and that a malformed one, such as one with no `time_zone`, is refused with its reason. That includes pins that break a limit, and zones that aren't UTC or a place, for which every known zone is tried. Nothing outside mending is proved not to panic.
+- Which leave gets a warning, and that the warnings follow the report.
 - How the text of `last_shift_ended` is read, and which different spellings count as the same name.
 - How slots, reasons, ranges, trades and moves are worded, including whom a shift is taken from; the tables' headings and layout; the hours in the report; and the times and quoting in the CSV.
 - That the roster's file is replaced whole or not at all, if the disk fails or the power is cut.

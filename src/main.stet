@@ -129,11 +129,21 @@ fn run(options: Options) {
     fail Failure { fault: :not_published, message: "{e}" }
   }
 
+  // The warnings come last, where they'll be seen. A published roster needs them, report or not.
   io.write_stdout(report.text(mended)) catch e {
+    warn(plan)
     fail Failure {
       fault: :report_lost,
       message: "the roster is published, but not its report: {e}",
     }
+  }
+
+  warn(plan)
+}
+
+fn warn(plan: Plan) {
+  for warning in plan.warnings {
+    Log.line("mend-roster: warning: {system.unquoted_line(warning)}")
   }
 }
 

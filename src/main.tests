@@ -133,6 +133,22 @@ test "leave in the wrong year gets a warning, and the roster is still published"
     """
 }
 
+test "a warning is given just if the roster is published, even without its report" {
+  expect run_on(wednesdays, roster: "nowhere/roster.csv") == 1
+  expect not Log.lines.any(line => line.contains("warning"))
+  Stdout.lost = true
+  expect run_on(wednesdays) == 3 and Log.lines.count(line => line.contains("warning")) == 1
+}
+
+test "leave in the year 0, which Python lacks, gets a warning even in the last month there is" {
+  evenings = wednesdays.replace("07:30", "23:30")  // No night can start on the last day of all.
+  expect run_on(evenings.replace("2026", "0000").replace(`"2027-03"`, `"9999-12"`)) == 0
+  expect Log.lines == [
+    "mend-roster: warning: Ana's leave from 0000-03-23 to 0000-03-27 is outside 9999-12",
+    "mend-roster: warning: Ana's leave from 2027-04-01 to 2027-04-05 is outside 9999-12",
+  ]
+}
+
 // With a night on every day, the only leave that keeps nobody off a shift is outside the month.
 test "every period of leave either keeps its person off a shift, or gets a warning" {
   month = try time.YearMonth.parse(each("2027-01", "2027-12", "2028-02"))

@@ -175,6 +175,7 @@ fn lay_out(file: PlanFile, clocks: zone.Zone) -> Plan {
     sets_limits: file.limits != WrittenLimits {}
       or file.staff.any(employee => employee.limits != WrittenLimits {}),
     essential_skills: file.essential_skills,
+    warnings: file.staff.flat_map(employee => leave_warnings(employee, file.month)),
   }
 
   for pin in file.pins {
@@ -254,6 +255,17 @@ fn refuse_unmarked_nights(file: PlanFile) {
       fail InvalidPlan { message: "{employee.name}'s {slip}" }
     }
   }
+}
+
+fn leave_warnings(employee: Employee, month: time.YearMonth) -> List<Text> {
+  employee.leave.filter(leave => leave.is_outside(month)).map(leave => {
+    "{employee.name}'s leave from {leave.first} to {leave.last} is outside {month}"
+  })
+}
+
+// Leave from the next month's first day isn't outside, since this month's last night runs into it.
+fn Leave.is_outside(self, month: time.YearMonth) -> Bool {
+  @last < month.first_day() or @first.day_number() > month.last_day().day_number() + 1
 }
 
 fn seconds_in(hours: Hours) -> Int { hours.units * 36 }

@@ -21,3 +21,9 @@ test "$(grep -c ',HOLE' roster.csv)" -eq 2
 sed 's/"shifts"/"essential_skills": ["charge"], &/' "$example" > plan.json
 "$PROGRAM" plan.json roster.csv > report
 test "$(grep -c 'charge,,HOLE' roster.csv)" -eq 0
+
+# A warning follows the report.
+sed 's/2027-03-2[37]/2026-03-23/g' "$example" > plan.json
+"$PROGRAM" plan.json roster.csv > report 2>&1
+tail -n 1 report |
+  grep -qx "mend-roster: warning: Ana's leave from 2026-03-23 to 2026-03-23 is outside 2027-03"

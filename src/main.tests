@@ -268,6 +268,23 @@ test "a need for nobody keeps a skill, and a person may have none" {
     """
 }
 
+test "an empty list of days is refused, since it would hide all of a need's holes" {
+  plan = """
+    \{
+      "month": "2027-03", "time_zone": "Europe/London", "rest_hours": 11,
+      "shifts": [
+        \{"name": "day", "start": "09:00", "end": "17:00",
+         "needs": [\{"skill": "nurse", "count": 1, "days": ["mon"]}]},
+        \{"name": "night", "start": "21:30", "end": "07:30",
+         "needs": [\{"skill": "charge", "count": 1, "days": []}]}
+      ],
+      "staff": [\{"name": "Ana", "skills": ["nurse", "charge"], "contracted_hours": 160}]
+    }
+    """
+  expect refusal(plan)
+    == `night's need for "charge" has an empty list of days: leave out "days" to mean every day`
+}
+
 test "a last shift that ends after the month's first day is refused" {
   (time_zone, ended) =
     each(("Europe/London", "2028-03-01T07:30"), ("Australia/Sydney", "2027-03-02T00:00"))

@@ -116,6 +116,13 @@ pub fn read(source: [u8]) -> Plan {
     }
   }
 
+  // No need is for no day of the month, which would hide all of its holes.
+  claim if succeeds {
+    json.decode_strict<PlanFile>(source) returns file and every shift in file.shifts {
+      every need in shift.needs { applies_in(need, result.month) }
+    }
+  }
+
   // Nobody is kept off it by resting from a shift that can't have been last month's.
   claim if succeeds {
     json.decode_strict<PlanFile>(source) returns file

@@ -186,6 +186,10 @@ spec fn applies_on(need: Need, date: time.Date) -> Bool {
   }
 }
 
+spec fn applies_in(need: Need, month: time.YearMonth) -> Bool {
+  any date: time.Date { date.year_month() == month and applies_on(need, date) }
+}
+
 // A need names its skill whatever its count and days.
 spec fn is_named_by_a_need(skill: Str, shifts: [Shift]) -> Bool {
   any shift in shifts {

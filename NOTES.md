@@ -17,6 +17,7 @@
 11. A plan with no `limits`, `night`, `last_month` or `essential_skills` gets the roster and the report that it got before those fields were added.
 12. An essential place that's filled without `essential_skills` is also filled with it.
 13. A plan with no `essential_skills`, or an empty list, gets the roster and the report that it got before that field was added.
+14. No roster is published from a plan in which a need has an empty list of `days`.
 
 ## Other rules
 - Contracted hours are a ceiling for the month. A hole stays open sooner than anyone works overtime, and the report shows who is under their hours.

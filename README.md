@@ -32,7 +32,7 @@ example/ward.json is a whole one, with no limits or essential skills. A field ma
 | `rest_hours` | the least time from the end of a person's shift to the start of their next |
 | `limits`? | the ward's `days_in_a_row`?, `nights_in_a_row`? and `hours_in_7_days`? |
 | `essential_skills`? | the skills to cover first, such as `["charge"]` |
-| `shifts` | each with `name`, `start`, `end`, `night`? and `needs`. A need has `skill`, `count` and `days`?, such as `["sat", "sun"]`. |
+| `shifts` | each with `name`, `start`, `end`, `night`? and `needs`. A need has `skill`, `count` and `days`?, such as `["sat", "sun"]`. Leaving `days` out means every day, and an empty list is refused, whatever the count. |
 | `staff` | each with `name`, `skills`, `contracted_hours` for the month, `leave`? as `first` and `last` dates, `last_shift_ended`? from the month before, such as `"2027-03-01T07:30"`, their own `limits`?, and their shifts in `last_month`? |
 | `pins`? | each with `date`, `shift`, `skill` and `staff` |
 
@@ -107,6 +107,7 @@ The proofs about the report and the CSV cover which holes, reasons and counts go
 
 - **Reading a plan loses nothing.** A plan that's accepted has every person's skills, hours, periods of leave, limits and shifts from last month, every pin and essential skill, and just the slots that its shifts ask for, at their times and with their nights marked. A person's own limits replace the ward's, and their rest runs from the latest end that's given. No two of its people have the same name. This proof starts from the parsed JSON and the time zone's rules.
 - **A skill that no need names is refused.** In a plan that's accepted, each of everyone's skills, and each essential skill, is spelled exactly as in some shift's need.
+- **An empty list of `days` is refused.** In a plan that's accepted, every need falls on some day of the month.
 - **A `last_shift_ended` after the month's first day is refused.** Reading the date from its text is only tested.
 - **Slips in the limits are refused.** A plan that's accepted has a night if it has any `nights_in_a_row`. Each `last_month` entry is there once, names one of its shifts and is dated in the month before.
 - **The audit is exact.** It passes a roster just when nobody works during leave, without their rest, without the skill or beyond their hours or limits, and every pinned shift is held by its person.

@@ -156,6 +156,14 @@ pub fn read(source: [u8]) -> Plan {
     refuse_repeated_past_shifts(employee)
   }
 
+  for shift in file.shifts { refuse_empty_days(shift) }
+
+  prove every shift in file.shifts {
+    every need in shift.needs { applies_in(need, file.month) }
+  } by {
+    every_weekday_comes(need, file.month)
+  }
+
   refuse_unmarked_nights(file)
   refuse_unneeded_essentials(file)
   lay_out(file, clocks)
@@ -227,6 +235,17 @@ fn refuse_unneeded(skill: Str, listed_by: Str, shifts: [Shift]) {
   if not shifts.any(shift => shift.needs.any(need => need.skill == skill)) {
     listed = "{listed_by} has the skill \"{skill}\""
     fail InvalidPlan { message: "{listed}, but no need of any shift is spelled that way" }
+  }
+}
+
+fn refuse_empty_days(shift: Shift) {
+  claim succeeds == every need in shift.needs { has_days(need) }
+
+  for need in shift.needs {
+    if need.days is some(days) and days.is_empty() {
+      slip = "{shift.name}'s need for \"{need.skill}\" has an empty list of days"
+      fail InvalidPlan { message: "{slip}: leave out \"days\" to mean every day" }
+    }
   }
 }
 

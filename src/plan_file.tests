@@ -39,6 +39,15 @@ test "each need becomes slots on its days, in order of their starts" {
   expect plan.slots[1].span == span("2027-03-01T22:00:00Z", "2027-03-02T06:00:00Z")
 }
 
+test "any list of days is accepted but an empty one, whatever the count" {
+  count = each(0, 1)
+  for chosen in 0..128 {
+    days = Weekday.all.filter(day => ((chosen >> Int(day)) & 1) == 1).map(day => "\"{day.name}\"")
+    reason = refusal(`1, "days": ["mon", "sun"]`, "{count}, \"days\": [{days.join(", ")}]")
+    expect if chosen == 0 { reason.starts_with("clinic's need") } else { reason == "accepted" }
+  }
+}
+
 test "a weekend shift is one that starts on a Saturday or a Sunday" {
   var days = read(sample).slots.filter(slot => slot.is_weekend).map(slot => Int(slot.date.day))
   days.dedup()

@@ -190,6 +190,21 @@ spec fn applies_in(need: Need, month: time.YearMonth) -> Bool {
   any date: time.Date { date.year_month() == month and applies_on(need, date) }
 }
 
+spec fn has_days(need: Need) -> Bool {
+  if need.days is some(days) { not days.is_empty() }
+}
+
+// Whichever day of the week a need lists, it comes in the month's first week.
+proof fn every_weekday_comes(need: Need, month: time.YearMonth) {
+  require has_days(need)
+  claim applies_in(need, month)
+
+  weekday = if need.days is some(days) { Int(days[0]) + 1 } else { 1 }
+  first = month.first_day()
+  date = first.with_day(1 + (weekday - first.weekday()).floor_mod(7))
+  prove date.year_month() == month and date.weekday() == weekday and applies_on(need, date)
+}
+
 // A need names its skill whatever its count and days.
 spec fn is_named_by_a_need(skill: Str, shifts: [Shift]) -> Bool {
   any shift in shifts {

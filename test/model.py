@@ -82,6 +82,12 @@ def unneeded_skills(plan):
     return [(name, skill) for name, skill in held if skill not in named]
 
 
+def needs_without_days(plan):
+    """Lists each shift's name and need for which the plan has to be refused."""
+    needs = [(shift["name"], need) for shift in plan["shifts"] for need in shift["needs"]]
+    return [(name, need) for name, need in needs if need.get("days") == []]
+
+
 class Ward:
     def __init__(self, plan):
         self.plan, self.staff, self.rest = plan, plan["staff"], seconds(plan["rest_hours"])

@@ -9,7 +9,7 @@ from pathlib import Path
 
 sys.dont_write_bytecode = True
 from model import Ward
-from odd_plans import check, check_skills, odd_plan, run
+from odd_plans import check, check_days, check_skills, odd_plan, run
 
 
 def outcome(plan, report):
@@ -72,6 +72,7 @@ seen = Counter()
 for seed, plan, skills in cases():
     try:
         check_skills(plan)
+        check_days(plan)
         seen.update(check_moves(plan, skills))
     except Exception as error:
         error.add_note(f"with seed {seed}")

@@ -14,7 +14,7 @@ from datetime import date
 from pathlib import Path
 
 sys.dont_write_bytecode = True
-from model import DAY, WEEKDAYS, Ward, unneeded_skills
+from model import DAY, WEEKDAYS, Ward, needs_without_days, unneeded_skills
 
 # Each has a day of note, which is mostly when the clocks change. They're in the past, so that
 # Python's copy of the zone database agrees with Stet's.
@@ -121,18 +121,32 @@ def run(plan):
     return subprocess.run(command, capture_output=True, encoding="utf-8")
 
 
+def refusal(plan):
+    refused = run(plan)
+    assert (refused.returncode, refused.stdout) == (2, "")
+    assert Path("roster.csv").read_text() == "last time's"
+    return refused.stderr
+
+
 def check_skills(plan):
     """Returns any refusal, and then keeps each skill that caused it by a need for nobody."""
     slips = unneeded_skills(plan)
     if not slips:
         return ""
 
-    refused = run(plan)
-    assert (refused.returncode, refused.stdout) == (2, "")
-    assert Path("roster.csv").read_text() == "last time's"
-    assert any(f'{name} has the skill "{skill}"' in refused.stderr for name, skill in slips)
+    reason = refusal(plan)
+    assert any(f'{name} has the skill "{skill}"' in reason for name, skill in slips)
     plan["shifts"][-1]["needs"] += [{"skill": skill, "count": 0} for _, skill in slips]
-    return refused.stderr
+    return reason
+
+
+def check_days(plan):
+    """Expects a refusal for each need with an empty list of days, and makes it one for nobody."""
+    for name, need in needs_without_days(plan):
+        slip = f"{name}'s need for \"{need['skill']}\" has an empty list of days"
+        assert slip in refusal(plan)
+        del need["days"]
+        need["count"] = 0
 
 
 def check(plan):
@@ -187,7 +201,9 @@ def check_all(seeds, has_limits, phrases):
     for seed in seeds:
         try:
             plan = odd_plan(seed, has_limits)
-            output = check_skills(plan) + check(plan)
+            output = check_skills(plan)
+            check_days(plan)
+            output += check(plan)
         except Exception as error:
             error.add_note(f"with seed {seed}")
             raise

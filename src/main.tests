@@ -1113,3 +1113,82 @@ test "the chains run again after a move" {
 
     """
 }
+
+test "essential holes are tried again, once other moves have made room for them" {
+  plan = """
+    \{
+      "month": "2027-02", "time_zone": "Europe/London", "rest_hours": 11,
+      "essential_skills": ["charge"],
+      "shifts": [
+        \{"name": "day", "start": "09:00", "end": "17:00",
+         "needs": [\{"skill": "nurse", "count": 1, "days": ["mon", "tue", "thu", "fri"]}]},
+        \{"name": "night", "start": "22:00", "end": "06:00",
+         "needs": [\{"skill": "charge", "count": 1, "days": ["mon", "tue", "thu"]}]}
+      ],
+      "staff": [
+        \{"name": "Ana", "skills": ["nurse", "charge"], "contracted_hours": 160}
+      ]
+    }
+    """
+  expect run_on(plan) == 0
+  expect Stdout.out.utf8_lossy() == """
+    Roster for 2027-02: 12 holes, where the old scheduler leaves 12.
+    Both rosters passed the audit of leave, rest, pins, skills and contracted hours.
+
+    COVERAGE (slots filled)
+    Shift  Needed  Draft  Old  Published
+    day        16     16   16          8
+    night      12      0    0          8
+    Total      28     16   16         16
+
+    WEEKEND FAIRNESS
+    Nobody has a weekend shift that they could work.
+    Staff  Old weekend shifts  Published  Old hours  Published  Contracted
+    Ana                     0          0        128        128         160
+
+    TRADES (made on the draft, in this order)
+    1. Ana takes Tue 2 Feb night (charge)
+       Ana gives up Tue 2 Feb day (nurse)
+    2. Ana takes Tue 9 Feb night (charge)
+       Ana gives up Tue 9 Feb day (nurse)
+    3. Ana takes Tue 16 Feb night (charge)
+       Ana gives up Tue 16 Feb day (nurse)
+    4. Ana takes Tue 23 Feb night (charge)
+       Ana gives up Tue 23 Feb day (nurse)
+    5. Ana takes Mon 1 Feb night (charge)
+       Ana gives up Mon 1 Feb day (nurse)
+    6. Ana takes Mon 8 Feb night (charge)
+       Ana gives up Mon 8 Feb day (nurse)
+    7. Ana takes Mon 15 Feb night (charge)
+       Ana gives up Mon 15 Feb day (nurse)
+    8. Ana takes Mon 22 Feb night (charge)
+       Ana gives up Mon 22 Feb day (nurse)
+
+    HOLES (with what stops each person who has the skill)
+    1. Mon 1 Feb day (nurse)
+       Ana: too close to Mon 1 Feb night (charge)
+    2. Tue 2 Feb day (nurse)
+       Ana: too close to Mon 1 Feb night (charge); too close to Tue 2 Feb night (charge)
+    3. Thu 4 Feb night (charge)
+       Ana: too close to Thu 4 Feb day (nurse); too close to Fri 5 Feb day (nurse)
+    4. Mon 8 Feb day (nurse)
+       Ana: too close to Mon 8 Feb night (charge)
+    5. Tue 9 Feb day (nurse)
+       Ana: too close to Mon 8 Feb night (charge); too close to Tue 9 Feb night (charge)
+    6. Thu 11 Feb night (charge)
+       Ana: too close to Thu 11 Feb day (nurse); too close to Fri 12 Feb day (nurse)
+    7. Mon 15 Feb day (nurse)
+       Ana: too close to Mon 15 Feb night (charge)
+    8. Tue 16 Feb day (nurse)
+       Ana: too close to Mon 15 Feb night (charge); too close to Tue 16 Feb night (charge)
+    9. Thu 18 Feb night (charge)
+       Ana: too close to Thu 18 Feb day (nurse); too close to Fri 19 Feb day (nurse)
+    10. Mon 22 Feb day (nurse)
+        Ana: too close to Mon 22 Feb night (charge)
+    11. Tue 23 Feb day (nurse)
+        Ana: too close to Mon 22 Feb night (charge); too close to Tue 23 Feb night (charge)
+    12. Thu 25 Feb night (charge)
+        Ana: too close to Thu 25 Feb day (nurse); too close to Fri 26 Feb day (nurse)
+
+    """
+}

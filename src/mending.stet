@@ -26,6 +26,7 @@ pub type Mended {
   claim rules.hole_count(@published) <= rules.hole_count(@old_rosters.repaired)
   claim lists_holes(@published, @holes)
   claim rules.every_hole_is_blocked(@plan, @published)
+  claim rules.no_swap_fills_an_essential(@plan, @published)
   claim is_covered(
     @plan,
     after_first_chains(@old_rosters, @start, @chains),

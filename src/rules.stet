@@ -220,6 +220,28 @@ pub spec fn keeps_essentials(plan: Plan, before: [Holder], after: [Holder]) -> B
   }
 }
 
+// Whether a person could take a hole by giving up just this slot, an ordinary one with no pin.
+pub spec fn could_swap(plan: Plan, roster: [Holder], hole: Int, who: Int, held: Int) -> Bool {
+  slot = plan.slots.get(held) else return false
+  held < roster.size
+    and holds(roster[held], who)
+    and slot.pinned_to is none
+    and not is_essential(plan, held)
+    and may_hold(plan, roster.with_item_at(held, none), hole, who)
+}
+
+pub spec fn nobody_could_swap(plan: Plan, roster: [Holder], hole: Int) -> Bool {
+  every who in 0..plan.staff.size {
+    every held in 0..roster.size { not could_swap(plan, roster, hole, who, held) }
+  }
+}
+
+pub spec fn no_swap_fills_an_essential(plan: Plan, roster: [Holder]) -> Bool {
+  every at, holder in roster {
+    if holder is none and is_essential(plan, at) { nobody_could_swap(plan, roster, at) }
+  }
+}
+
 // The lemmas below say what the rules come to for the people who rely on them.
 
 pub proof fn nobody_works_during_leave(

@@ -1,14 +1,14 @@
 # Notes
 
 ## Open questions
-- May covering essential places leave more holes than the old scheduler does? A move that gives up several shifts adds holes, and SPEC.md forbids ending with more than the old roster has. SPEC.md's rule (5 below) is kept, so an essential place can stay open though someone could move to it. The report lists that hole like any other, and doesn't say that a move was held back.
+None.
 
 ## Rules that must always hold
 1. Nobody works during approved leave, not even the end of a night shift.
 2. Nobody works without the required rest between shifts, counted in real time in the zone that the plan names. That includes the rest after last month's listed shifts.
 3. A shift that the supervisor has pinned never changes hands.
 4. Nobody works a shift without its skill, or beyond their contracted hours.
-5. The published roster has no more holes than the old scheduler's, under the same limits.
+5. The published roster has no more holes than the old scheduler's, under the same limits, even to cover an essential place.
 6. Every hole in the published roster is listed, with its true reasons.
 7. No roster is published from a plan that doesn't name its time zone, as UTC or as a place.
 8. No roster is published from a plan in which someone has a skill that no need names.
@@ -18,6 +18,7 @@
 12. An essential place that's filled without `essential_skills` is also filled with it.
 13. A plan with no `essential_skills`, or an empty list, gets the roster and the report that it got before that field was added.
 14. No roster is published from a plan in which a need has an empty list of `days`.
+15. No essential place stays open that someone could take by giving up just one ordinary shift that isn't pinned.
 
 ## Other rules
 - Contracted hours are a ceiling for the month. A hole stays open sooner than anyone works overtime, and the report shows who is under their hours.
@@ -40,7 +41,7 @@
 - The chains start from the draft. If that leaves more holes than the old repair does, they start from the old roster instead, and the report says so.
 - Which roster the chains start from is settled before anyone moves to an essential place.
 - Nobody gives up a pinned shift for an essential place, even an ordinary one.
-- Every move to an essential place is made if, once the chains have run again, there are no more holes than the old roster has. Otherwise the moves are made afresh, in the same order, passing over each that would there and then take the holes above the old roster's. The chains then run after those instead.
+- In the first round, every move to an essential place is made if, once the chains have run again, there are no more holes than the old roster has. A later round passes over a move that would there and then leave more, even if its chains would have made up for it.
 - A plan is refused if it has an unknown field, or two people or two shifts whose names differ only in case, in the kind or amount of space around their words, or in invisible characters. A name has to have something visible. Pins and `last_month` have to spell names exactly.
 - Hours are from 0 to 10,000, with up to two decimal places. A need is for at most 65,535 people. Shifts start and end on whole minutes.
 - `last_shift_ended` needs a date and a time with its minutes after a colon, and no fraction of a second. `24:00` is the next day's `00:00`, so it's refused on the month's first day.

@@ -92,13 +92,14 @@ Both nights are then covered, and two nurse shifts are open instead.
 
 A place is essential if its skill is listed, and otherwise ordinary. Order and repeats mean nothing, and an empty list is the same as none. The plan is refused if no need names a listed skill, spelled exactly.
 
-The old scheduler and the chains first run as they do without the list. Then each essential hole is tried once, in the report's order. If someone could take it by giving up ordinary shifts that aren't pinned, they move to it.
+The old scheduler and the chains first run as they do without the list. Then each essential hole is tried, in the report's order. If someone could take it by giving up ordinary shifts that aren't pinned, they move to it.
 
 - A person gives up nothing if they can, or else their earliest shift that's enough alone. If it takes several, they go back from their latest, keeping each one that still fits.
 - Whoever gives up fewest moves. A tie goes to the first in the staff list.
-- If anyone moved, the chains run once more. A shift that's still open is a hole like any other. TRADES numbers the first chains, the moves and the later chains together.
+- If anyone moved, the chains run again, and then the essential holes are tried again. These rounds go on until nobody moves.
+- A shift that's still open is a hole like any other. TRADES numbers all the chains and moves together, in the order that they're made.
 
-**The roster still never has more holes than the old scheduler's.** If all of that would end with more, the moves are made afresh, passing over each that would take the holes above the old scheduler's count, and the chains run after those. So an essential place can stay open though someone could take it by giving up several shifts.
+**The roster still never has more holes than the old scheduler's.** If the first round would end with more, its moves are made afresh, passing over each that would there and then take the holes above the old scheduler's count. Later rounds always pass over those. So an essential place can stay open though someone could take it by giving up several shifts, but never if one would do. The report doesn't say that a move was held back.
 
 ## What's proved
 src/rules.stet states the rules of a roster, src/plan_file_spec.stet what a plan's file means, and src/report_spec.stet what the report's figures mean. The proofs trust Stet's libraries.
@@ -113,8 +114,9 @@ The proofs about the report and the CSV cover which holes, reasons and counts go
 - **The audit is exact.** It passes a roster just when nobody works during leave, without their rest, without the skill or beyond their hours or limits, and every pinned shift is held by its person.
 - **Rest is real time.** In a roster that passes the audit, the plan's hours of rest go by between the end of a person's shift and the start of their next that month, by the clocks of the zone that the plan names. This leaves out times that the clocks skip, and the year 9999.
 - **Nobody is rostered beyond a limit.** In a roster that passes the audit, no run of days or of nights, and no seven dates, that includes a shift of this month (for nights, a night) is over that person's limit, counting last month's listed shifts.
-- **The published roster always passes the audit,** so it keeps all of those rules. Making the first chains, the moves and the later chains, in order, gives that roster. That TRADES prints them all, in that order, is only tested.
+- **The published roster always passes the audit,** so it keeps all of those rules. Making the first chains, and then each round's moves and chains, in order, gives that roster. That TRADES prints them all, in that order, is only tested.
 - **An essential place that's filled after the first chains stays filled.** Each move takes an essential place, and gives up only ordinary ones. With no essential skills, nobody moves, and the first chains' roster is published. That the old scheduler and the first chains ignore the list is only tested.
+- **No essential place stays open that someone could take by giving up just one ordinary shift that isn't pinned.**
 - **Mending gives a roster whenever the old scheduler's two pass the audit.** It ends, and it can't panic unless it runs out of stack or one person's shifts come to 100 billion years. Time and memory aren't bounded.
 - **The published roster has no more holes than the old scheduler's,** and none that someone could take without a trade. This compares the totals, so it doesn't promise that a place which the old scheduler filled is filled, even an essential one.
 - **What's saved is that roster,** made from the plan that the command line names and the rosters that the old scheduler returned for it. It's the only file that's saved, and only once it's been found not to be the plan's. The report is of the same roster, and is only printed once that's saved. Apart from `--help`, the exit code is 0 just when both succeeded.
@@ -132,8 +134,8 @@ The proofs about the report and the CSV cover which holes, reasons and counts go
 - How slots, reasons, ranges, trades and moves are worded, including whom a shift is taken from; the tables' headings and layout; the hours in the report; and the times and quoting in the CSV.
 - That the roster's file is replaced whole or not at all, if the disk fails or the power is cut.
 - That the report only speaks of limits if the plan sets one, and that a plan with no `limits`, `night`, `last_month` or essential skills gets the roster and report that it always did.
-- That someone moves to an essential hole when they can, who it is, which shifts they give up, and when moves are held back.
+- That someone moves to an essential hole when it takes several shifts, who moves, which shifts they give up, and when moves are held back.
 - The old scheduler, including that it passes over just those whom a limit stops, and the glue that calls it.
 - Which chain and which taker the search prefers, which shifts it hands on to get someone within a limit, and how much it finds. It isn't exhaustive, so a listed hole may still be fillable by trades. In 500 small, crowded plans, trying every rearrangement could fill 5 of the 1,419 holes that it left, and in 500 with limits, 21 of 1,924. On a real ward it misses more, and even a chain of three or four trades can be missed.
 
-test/odd_plans.py compares the built program's CSV and report with a plain model's, on 240 awkward plans. They have several periods of leave for one person, leave from the month before, and changes of the clocks. test/wards.py checks its files against the rules, on made-up wards of up to 120 staff. test/odd_limits.py and test/limited_wards.py do the same with limits, on 160 more plans and on wards of up to 40. test/odd_essentials.py runs awkward plans with and without essential skills, and compares each move with the model's. test/essential_wards.py tries them on wards of 40.
+test/odd_plans.py compares the built program's CSV and report with a plain model's, on 240 awkward plans. They have several periods of leave for one person, leave from the month before, and changes of the clocks. test/wards.py checks its files against the rules, on made-up wards of up to 120 staff. test/odd_limits.py and test/limited_wards.py do the same with limits, on 160 more plans and on wards of up to 40. test/odd_essentials.py runs awkward and crowded plans with and without essential skills, and compares each move of each round with the model's. test/essential_wards.py tries them on wards of 40.

@@ -20,6 +20,13 @@ pub fn cover(plan: Plan, roster: [Holder], max_holes: Size) -> Moved {
   claim rules.hole_count(result.roster) <= max(max_holes, rules.hole_count(roster))
   claim rules.keeps_essentials(plan, roster, result.roster)
   claim every move in result.moves { is_to_essential(plan, move) }
+  claim every move in result.moves {
+    roster[move.slot] is none and result.roster[move.slot] is not none
+  }
+
+  claim if result.moves.is_empty() and rules.hole_count(roster) <= max_holes {
+    rules.no_swap_fills_an_essential(plan, roster)
+  }
 
   var board = Board(plan, roster), moves = List<Move>()
   var holes = roster.count(holder => holder is none)
@@ -27,6 +34,19 @@ pub fn cover(plan: Plan, roster: [Holder], max_holes: Size) -> Moved {
     invariant board.plan == plan and rules.keeps_rules(plan, board.roster)
     invariant holes == rules.hole_count(board.roster)
     invariant rules.keeps_essentials(plan, roster, board.roster)
+    invariant every move in moves {
+      rules.is_essential(plan, move.slot)
+        and roster[move.slot] is none
+        and board.roster[move.slot] is not none
+    }
+
+    invariant if moves.is_empty() and holes <= max_holes {
+      board.roster == roster and every done in 0..at {
+        if roster[done] is none and rules.is_essential(plan, done) {
+          rules.nobody_could_swap(plan, roster, done)
+        }
+      }
+    }
 
     if board.roster[at] is not none or not plan.is_essential(at) { continue }
     move = best_move(edit board, at) else continue
@@ -49,6 +69,9 @@ fn best_move(edit board: Board, hole: Size) -> Move? {
     move.slot == hole and is_allowed(board.plan, board.roster, move)
   }
 
+  claim (result is some(move) and move.given_up.size <= 1)
+    or rules.nobody_could_swap(board.plan, board.roster, hole)
+
   var best: Move? = none
   start = board.trail.size
   for who in 0..board.plan.staff.size {
@@ -58,6 +81,11 @@ fn best_move(edit board: Board, hole: Size) -> Move? {
       move.slot == hole and is_allowed(old board.plan, old board.roster, move)
     }
 
+    invariant (best is some(move) and move.given_up.size <= 1) or every done in 0..who {
+      not rules.could_swap(old board.plan, old board.roster, hole, done)
+    }
+
+    proof swapper_could_work(board.plan, board.roster, hole, who)
     if not board.plan.staff[who].could_work(board.plan.slots[hole], board.plan.rest) { continue }
     found = make_room(edit board, who, hole)
     board.undo_to(start)
@@ -83,18 +111,26 @@ fn make_room(edit board: Board, who: Size, hole: Size) -> List<Size>? {
       and rules.may_hold(board.plan, board.roster, hole, who)
   }
 
+  claim if rules.could_swap(board.plan, old board.roster, hole, who) {
+    result is some(slots) and slots.size <= 1
+  }
+
   if board.has_room(who, hole) { return [] }
 
   ordinary = board.workloads[who].slots.filter(held => may_give_up(board.plan, held)).sorted()
   prove are_theirs_to_give_up(board.plan, board.roster, who, ordinary)
-  for held in ordinary {
+  for done, held in ordinary {
     invariant board.follows(old board) and board.roster == old board.roster
+    invariant every tried in ordinary[..done] {
+      not rules.may_hold(old board.plan, (old board.roster).with_item_at(tried, none), hole, who)
+    }
 
     board.change(held, none)
     if board.has_room(who, hole) { return [held] }
     board.change(held, who)
   }
 
+  prove not rules.could_swap(board.plan, board.roster, hole, who)
   empty(edit board, ordinary)
   if not board.has_room(who, hole) { return none }
 

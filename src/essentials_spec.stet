@@ -71,3 +71,18 @@ proof fn change_keeps_rules(plan: Plan, roster: [Holder], at: Size, holder: Hold
     }
   }
 }
+
+proof fn swapper_could_work(plan: Plan, roster: [Holder], hole: Size, who: Size) {
+  require rules.fits(plan, roster), hole < roster.size, roster[hole] is none, who < plan.staff.size
+  claim if rules.could_swap(plan, roster, hole, who) {
+    rules.could_work(plan.staff[who], plan.slots[hole], plan.rest)
+  }
+
+  prove every held in 0..roster.size {
+    if rules.may_hold(plan, roster.with_item_at(held, none), hole, who) {
+      rules.could_work(plan.staff[who], plan.slots[hole], plan.rest)
+    }
+  } by {
+    limit_lemmas.is_within_limits_alone(plan, roster.with_item_at(held, none), hole, who)
+  }
+}

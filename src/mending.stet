@@ -1,7 +1,7 @@
 // Takes over the old scheduler's repair stage, and decides which roster is published.
 import ./audit { Breach }
 import ./chains { Chain }
-import ./essentials { Move, Moved }
+import ./essentials { Move }
 import ./legacy { OldRosters }
 import ./plan { Holder, Plan, as_total }
 import ./rules
@@ -9,14 +9,16 @@ import ./rules
 // Which of the old scheduler's rosters the chains of trades start from.
 pub type Start = draft | repaired
 
+// The moves from going once through the essential holes, and the chains that were found after them.
+pub data Round { moves: List<Move>, chains: List<Chain> }
+
 // Only this module can make one, so whatever is published has these claims.
 pub type Mended {
   pub readonly plan: Plan,
   pub readonly old_rosters: OldRosters,
   pub readonly start: Start,
   pub readonly chains: List<Chain>,
-  pub readonly moves: List<Move>,
-  pub readonly later_chains: List<Chain>,
+  pub readonly rounds: List<Round>,
   pub readonly published: List<Holder>,
   pub readonly holes: List<Size>,
 }
@@ -27,33 +29,27 @@ pub type Mended {
   claim lists_holes(@published, @holes)
   claim rules.every_hole_is_blocked(@plan, @published)
   claim rules.no_swap_fills_an_essential(@plan, @published)
-  claim is_covered(
-    @plan,
-    after_first_chains(@old_rosters, @start, @chains),
-    @moves,
-    @later_chains,
-    @published,
-  )
+  claim is_covered(@plan, after_first_chains(@old_rosters, @start, @chains), @rounds, @published)
 
 spec fn after_first_chains(old_rosters: OldRosters, start: Start, found: [Chain]) -> [Holder] {
   chains.after_chains(if start is :draft { old_rosters.draft } else { old_rosters.repaired }, found)
 }
 
-// The moves and then the later chains lead from one roster to the other, and open no essential
-// slot. A plan with no essential skills has neither.
-spec fn is_covered(
-  plan: Plan,
-  before: [Holder],
-  moves: [Move],
-  later: [Chain],
-  after: [Holder],
-) -> Bool {
-  after == chains.after_chains(essentials.after_moves(before, moves), later)
+spec fn after_rounds(roster: [Holder], rounds: [Round]) -> [Holder] {
+  last = rounds.last() else return roster
+  before = after_rounds(roster, rounds[..rounds.size - 1])
+  chains.after_chains(essentials.after_moves(before, last.moves), last.chains)
+}
+
+// The rounds lead from one roster to the other, and open no essential slot. A plan with no
+// essential skills has none.
+spec fn is_covered(plan: Plan, before: [Holder], rounds: [Round], after: [Holder]) -> Bool {
+  after == after_rounds(before, rounds)
     and rules.keeps_essentials(plan, before, after)
-    and (every move in moves { essentials.is_to_essential(plan, move) })
-    and if plan.essential_skills.is_empty() {
-      moves.is_empty() and later.is_empty() and after == before
-    }
+    and (every round in rounds {
+      every move in round.moves { essentials.is_to_essential(plan, move) }
+    })
+    and if plan.essential_skills.is_empty() { rounds.is_empty() and after == before }
 }
 
 spec fn lists_holes(roster: [Holder], holes: [Size]) -> Bool {
@@ -90,37 +86,77 @@ pub fn mend(plan: Plan, old_rosters: OldRosters) -> Mended {
     chained = traded(old_rosters.repaired, found)
   }
 
-  Covered { moves, later_chains, roster: published } = cover_essentials(plan, chained, old_holes)
+  Covered { rounds, roster: published } = cover_essentials(plan, chained, old_holes)
 
   // SPEC.md asks for an audit of both rosters, so this one is run, though it's proved to pass.
   if not audit.breaches(plan, published).is_empty() { panic("a chain of trades broke a rule") }
   holes = holes_in(published)
-  Mended { plan, old_rosters, start, chains: found, moves, later_chains, published, holes }
+  Mended { plan, old_rosters, start, chains: found, rounds, published, holes }
 }
 
-data Covered { moves: List<Move>, later_chains: List<Chain>, roster: List<Holder> }
+data Covered { rounds: List<Round>, roster: List<Holder> }
 
-// A move can open more holes than it fills, and only the chains after it show whether they stay
-// open. So moves are only held back if making them all ends with more holes than the old roster.
 fn cover_essentials(plan: Plan, roster: [Holder], old_holes: Size) -> Covered {
   proved require rules.keeps_rules(plan, roster) and rules.every_hole_is_blocked(plan, roster)
   proved require rules.hole_count(roster) <= old_holes
   claim rules.keeps_rules(plan, result.roster) and rules.every_hole_is_blocked(plan, result.roster)
   claim rules.hole_count(result.roster) <= old_holes
-  claim is_covered(plan, roster, result.moves, result.later_chains, result.roster)
+  claim rules.no_swap_fills_an_essential(plan, result.roster)
+  claim is_covered(plan, roster, result.rounds, result.roster)
 
-  in_full = with_later_chains(plan, essentials.cover(plan, roster, max_holes: roster.size))
-  if holes_in(in_full.roster).size <= old_holes { return in_full }
-  with_later_chains(plan, essentials.cover(plan, roster, max_holes: old_holes))
+  // A move can open more holes than it fills, and only the chains after it show whether they stay
+  // open. So the first round holds no move back, unless it then ends with too many holes.
+  var covered = Covered { rounds: [], roster: copy roster }
+  if after_round(plan, covered, max_holes: roster.size) is some(in_full)
+      and holes_in(in_full.roster).size <= old_holes {
+    covered = in_full
+  }
+
+  // One round's moves and chains can make room for another's.
+  loop {
+    decreases rules.essential_holes(plan, covered.roster)
+    invariant rules.keeps_rules(plan, covered.roster)
+    invariant rules.every_hole_is_blocked(plan, covered.roster)
+    invariant rules.hole_count(covered.roster) <= old_holes
+    invariant is_covered(plan, roster, covered.rounds, covered.roster)
+
+    covered = after_round(plan, covered, max_holes: old_holes) else return covered
+  }
 }
 
-fn with_later_chains(plan: Plan, moved: Moved) -> Covered {
-  proved require rules.keeps_rules(plan, moved.roster)
-  proved require if moved.moves.is_empty() { rules.every_hole_is_blocked(plan, moved.roster) }
-  claim rules.keeps_rules(plan, result.roster) and rules.every_hole_is_blocked(plan, result.roster)
+// Returns none if nobody moves.
+fn after_round(plan: Plan, before: Covered, max_holes: Size) -> Covered? {
+  proved require rules.keeps_rules(plan, before.roster)
+  claim if result is some(after) {
+    rules.keeps_rules(plan, after.roster)
+      and rules.every_hole_is_blocked(plan, after.roster)
+      and rules.hole_count(after.roster) <= max(max_holes, rules.hole_count(before.roster))
+      and rules.essential_holes(plan, after.roster) < rules.essential_holes(plan, before.roster)
+  }
 
-  found = if moved.moves.is_empty() { List<Chain>() } else { chains.find(plan, moved.roster) }
-  Covered { moves: moved.moves, roster: traded(moved.roster, found), later_chains: found }
+  claim if result is none and rules.hole_count(before.roster) <= max_holes {
+    rules.no_swap_fills_an_essential(plan, before.roster)
+  }
+
+  moved = essentials.cover(plan, before.roster, max_holes)
+  if moved.moves.is_empty() { return none }
+  round = Round { moves: moved.moves, chains: chains.find(plan, moved.roster) }
+  roster = traded(moved.roster, round.chains)
+  proof fewer_essential_holes(plan, before.roster, roster, round.moves[0].slot)
+  Covered { rounds: before.rounds + [round], roster }
+}
+
+proof fn fewer_essential_holes(plan: Plan, before: [Holder], after: [Holder], filled: Size) {
+  require rules.keeps_essentials(plan, before, after), rules.is_essential(plan, filled)
+
+  spec is_filled = filled < before.size and before[filled] is none and after[filled] is not none
+  claim rules.essential_holes(plan, after) + Int(is_filled) <= rules.essential_holes(plan, before)
+
+  decreases before.size
+
+  if not before.is_empty() {
+    fewer_essential_holes(plan, before[..before.size - 1], after[..after.size - 1], filled)
+  }
 }
 
 fn refuse_unsafe(plan: Plan, roster: [Holder]) {

@@ -1,6 +1,6 @@
 import ./legacy { OldScheduler }
 import ./plan { Person, Slot }
-import ./samples { person, plan_of, random_plan, slot }
+import ./samples { person, plan_of, random_plan, slot, slots_on }
 
 fn scheduled(plan: Plan) -> OldRosters {
   :ok(rosters) = OldScheduler.schedule(plan) else panic("Python gave no answer")
@@ -59,7 +59,8 @@ fn mended_with_essentials(slots: [Slot], staff: [Person], roster: [Holder]) -> M
 test "a move isn't made if it would leave more holes than the old roster has, but others are" {
   slots = [slot(9), slot(22, "e"), slot(33), slot(81), slot(94, "e")]
   mended = mended_with_essentials(slots, [person("ae")], [0, none, 0, 0, none])
-  expect mended.moves == [Move { slot: 4, who: 0, given_up: [3] }] and mended.holes == [1, 3]
+  expect mended.rounds == [Round { moves: [Move { slot: 4, who: 0, given_up: [3] }], chains: [] }]
+  expect mended.holes == [1, 3]
 }
 
 test "a move may add a hole if the first chains have filled one more than the old repair" {
@@ -71,5 +72,17 @@ test "a move may add a hole if the later chains make up for it" {
   // The two days that are given up for the night leave the hours for the last slot.
   slots = [slot(9), slot(22, "e"), slot(33), slot(81)]
   mended = mended_with_essentials(slots, [person("ae", hours: 16)], [0, none, 0, none])
-  expect mended.chains == [] and mended.later_chains.size == 1 and mended.holes == [0, 2]
+  expect mended.chains == [] and mended.rounds.map(round => round.chains.size) == [1]
+  expect mended.holes == [0, 2]
+}
+
+test "rounds go on until nobody moves" {
+  // Friday night would add a hole, so moves are held back. Each of the nights before it then has
+  // to wait until the day after it has been given up.
+  slots = (slots_on([1, 2, 3, 5, 6]) + slots_on([1, 2, 3, 5], start: 22, skill: "e")).sorted_by(
+    each_slot => each_slot.span.start
+  )
+  mended = mended_with_essentials(slots, [person("ae")], [0, none, 0, none, 0, none, 0, none, 0])
+  expect mended.rounds.map(round => round.moves.map(move => move.slot)) == [[5], [3], [1]]
+  expect mended.holes == [0, 2, 4, 7]
 }

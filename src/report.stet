@@ -237,9 +237,12 @@ fn trades(mended: Mended) -> Text {
     :repaired => "TRADES (made on the old roster, since those on the draft left more holes)\n"
   }
 
-  entries = mended.chains.map(chain => chain_lines(plan, chain))
-    + mended.moves.map(move => move_lines(plan, move))
-    + mended.later_chains.map(chain => chain_lines(plan, chain))
+  var entries = mended.chains.map(chain => chain_lines(plan, chain))
+  for round in mended.rounds {
+    entries.append(round.moves.map(move => move_lines(plan, move)))
+    entries.append(round.chains.map(chain => chain_lines(plan, chain)))
+  }
+
   if entries.is_empty() { section.add("None.\n") }
   for index, lines in entries {
     number = "{index + 1}. "

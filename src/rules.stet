@@ -213,6 +213,14 @@ pub spec fn is_essential(plan: Plan, at: Int) -> Bool {
   plan.slots.get(at) is some(slot) and any skill in plan.essential_skills { skill == slot.skill }
 }
 
+pub spec fn essential_holes(plan: Plan, roster: [Holder]) -> Int {
+  claim result >= 0
+
+  if roster.is_empty() { return 0 }
+  last = roster.size - 1
+  essential_holes(plan, roster[..last]) + Int(roster[last] is none and is_essential(plan, last))
+}
+
 // Every essential slot that was filled is still filled.
 pub spec fn keeps_essentials(plan: Plan, before: [Holder], after: [Holder]) -> Bool {
   after.size == before.size and every at, holder in before {
@@ -220,20 +228,18 @@ pub spec fn keeps_essentials(plan: Plan, before: [Holder], after: [Holder]) -> B
   }
 }
 
-// Whether a person could take a hole by giving up just this slot, an ordinary one with no pin.
-pub spec fn could_swap(plan: Plan, roster: [Holder], hole: Int, who: Int, held: Int) -> Bool {
-  slot = plan.slots.get(held) else return false
-  held < roster.size
-    and holds(roster[held], who)
-    and slot.pinned_to is none
-    and not is_essential(plan, held)
-    and may_hold(plan, roster.with_item_at(held, none), hole, who)
+// Whether a person could take a hole by giving up just one slot, an ordinary one with no pin.
+pub spec fn could_swap(plan: Plan, roster: [Holder], hole: Int, who: Int) -> Bool {
+  roster.size == plan.slots.size and any held in 0..roster.size {
+    holds(roster[held], who)
+      and plan.slots[held].pinned_to is none
+      and not is_essential(plan, held)
+      and may_hold(plan, roster.with_item_at(held, none), hole, who)
+  }
 }
 
 pub spec fn nobody_could_swap(plan: Plan, roster: [Holder], hole: Int) -> Bool {
-  every who in 0..plan.staff.size {
-    every held in 0..roster.size { not could_swap(plan, roster, hole, who, held) }
-  }
+  every who in 0..plan.staff.size { not could_swap(plan, roster, hole, who) }
 }
 
 pub spec fn no_swap_fills_an_essential(plan: Plan, roster: [Holder]) -> Bool {

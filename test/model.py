@@ -18,6 +18,7 @@ import old_scheduler
 DAY = timedelta(days=1)
 WEEKDAYS = ["mon", "tue", "wed", "thu", "fri", "sat", "sun"]
 LIMITS = ["days_in_a_row", "nights_in_a_row", "hours_in_7_days"]
+TRADE = r"(.+) takes (.+\))(?: from (.+))?"
 
 
 @dataclass
@@ -86,6 +87,18 @@ def needs_without_days(plan):
     """Lists each shift's name and need for which the plan has to be refused."""
     needs = [(shift["name"], need) for shift in plan["shifts"] for need in shift["needs"]]
     return [(name, need) for name, need in needs if need.get("days") == []]
+
+
+def entries_in(trades):
+    """Splits the lines of TRADES into its entries, each a list of lines without their number."""
+    entries = []
+    for line in [] if trades == ["None."] else trades:
+        number, text = re.fullmatch(r"(\d+\.)? +(.+)", line).groups()
+        if number:
+            assert number == f"{len(entries) + 1}."
+            entries.append([])
+        entries[-1].append(text)
+    return entries
 
 
 class Ward:
@@ -161,18 +174,21 @@ class Ward:
         scheduler = old_scheduler.Scheduler(list(map(old_slot, self.slots)), staff, self.rest)
         return scheduler.draft(), scheduler.repair()
 
-    def replay(self, start, trades):
+    def replay(self, start, entries):
         roster, labels = list(start), [str(slot) for slot in self.slots]
-        for line in [] if trades == ["None."] else trades:
-            if given_up := re.fullmatch(r" +(.+) gives up (.+)", line):
-                giver, label = given_up.groups()
-                roster[list(zip(labels, map(self.name, roster))).index((label, giver))] = None
-                continue
-            trade = re.fullmatch(r"(\d+\.)? +(.+) takes (.+\))(?: from (.+))?", line)
-            number, taker, label, giver = trade.groups("")
-            assert bool(number) != bool(giver), line
-            at = list(zip(labels, map(self.name, roster))).index((label, giver))
-            roster[at] = self.names.index(taker)
+
+        def place(label, name):
+            return list(zip(labels, map(self.name, roster))).index((label, name))
+
+        for entry in entries:
+            for position, line in enumerate(entry):
+                if given_up := re.fullmatch(r"(.+) gives up (.+)", line):
+                    giver, label = given_up.groups()
+                    roster[place(label, giver)] = None
+                    continue
+                taker, label, giver = re.fullmatch(TRADE, line).groups("")
+                assert bool(position) == bool(giver), line
+                roster[place(label, giver)] = self.names.index(taker)
         return roster
 
     def held(self, roster, who):
@@ -234,8 +250,8 @@ class Ward:
         return [at for at in ordinary if kept[at] is None]
 
     def moves(self, start, max_holes=math.inf):
-        """Gives the report's lines for the moves to essential holes, without their numbers."""
-        roster, lines = list(start), []
+        """Gives the report's entries for going once through the essential holes."""
+        roster, entries = list(start), []
         for hole in [at for at, who in enumerate(start) if who is None and self.is_essential(at)]:
             offers = [(who, self.to_give_up(roster, hole, who)) for who in range(len(self.staff))]
             offers = [(len(places), who, places) for who, places in offers if places is not None]
@@ -243,11 +259,11 @@ class Ward:
                 continue
             _, who, places = min(offers)
             roster[hole] = who
-            lines.append(f"{self.names[who]} takes {self.slots[hole]}")
+            entries.append([f"{self.names[who]} takes {self.slots[hole]}"])
             for at in places:
                 roster[at] = None
-                lines.append(f"{self.names[who]} gives up {self.slots[at]}")
-        return lines
+                entries[-1].append(f"{self.names[who]} gives up {self.slots[at]}")
+        return entries
 
     def check_rules(self, roster):
         for at, (slot, who) in enumerate(zip(self.slots, roster)):

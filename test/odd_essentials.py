@@ -2,23 +2,27 @@
 """Runs odd_plans.py's plans with and without essential skills, and checks every move."""
 
 import random
-import re
 import sys
 from collections import Counter
+from itertools import takewhile
 from pathlib import Path
 
 sys.dont_write_bytecode = True
-from model import Ward
+from model import WEEKDAYS, Ward, entries_in
 from odd_plans import check, check_days, check_skills, odd_plan, run
 
 
 def outcome(plan, report):
-    """Gives the heading of the trades, their lines without numbers, and the published roster."""
+    """Gives the heading of the trades, their entries, and the published roster."""
     heading, *trades = report.split("\n\n")[-2].splitlines()
     ward = Ward(plan)
     draft, old = ward.old_rosters()
-    roster = ward.replay(draft if "made on the draft," in heading else old, trades)
-    return heading, [re.sub(r"^(\d+\.)? +", "", line) for line in trades if line != "None."], roster
+    entries = entries_in(trades)
+    return heading, entries, ward.replay(draft if "made on the draft," in heading else old, entries)
+
+
+def gives_up(entry):
+    return sum(" gives up " in line for line in entry)
 
 
 def check_moves(plan, skills):
@@ -29,36 +33,78 @@ def check_moves(plan, skills):
 
     listed = plan | {"essential_skills": skills}
     first_heading, first_chains, before = outcome(plan, report)
-    heading, lines, after = outcome(listed, check(listed))
-    assert heading == first_heading and lines[: len(first_chains)] == first_chains
+    heading, entries, after = outcome(listed, check(listed))
+    assert heading == first_heading and entries[: len(first_chains)] == first_chains
 
     ward = Ward(listed)
     for at in filter(ward.is_essential, range(len(before))):
         assert before[at] is None or after[at] is not None
 
     # The model doesn't search, so if these differ, it can't tell which the later chains call for.
-    in_full = ward.moves(before)
-    held_back = ward.moves(before, max_holes=ward.old_rosters()[1].count(None))
-    rest = lines[len(first_chains) :]
-    moves = in_full if rest[: len(in_full)] == in_full else held_back
-    later_chains = rest[len(moves) :]
-    assert rest[: len(moves)] == moves
-    assert not any(" gives up " in line for line in later_chains)
-    assert moves or not later_chains
+    old_holes = ward.old_rosters()[1].count(None)
+    in_full, held_back = ward.moves(before), ward.moves(before, max_holes=old_holes)
+    rest = entries[len(first_chains) :]
+    first_moves = in_full if rest[: len(in_full)] == in_full else held_back
 
-    verbs = "".join("g" if " gives up " in line else "t" for line in moves)
+    # The chains leave no hole that's free to take, so a round's first move gives something up.
+    roster, moves, rounds = before, first_moves, []
+    while moves:
+        assert rest[: len(moves)] == moves
+        chains = list(takewhile(lambda entry: not gives_up(entry), rest[len(moves) :]))
+        rounds.append((moves, chains))
+        roster, rest = ward.replay(roster, moves + chains), rest[len(moves + chains) :]
+        moves = ward.moves(roster, max_holes=old_holes)
+    assert not rest
+
+    counts = [gives_up(move) for moves, _ in rounds for move in moves]
     return {
-        "gave up none": "tt" in verbs + "t",
-        "gave up one": "tgt" in verbs + "t",
-        "gave up several": "gg" in verbs,
-        "later chains": bool(later_chains),
-        "held back": moves != in_full,
-        "made up for by later chains": moves != held_back,
+        "gave up none": 0 in counts,
+        "gave up one": 1 in counts,
+        "gave up several": any(count > 1 for count in counts),
+        "later chains": any(chains for _, chains in rounds),
+        "held back": first_moves != in_full,
+        "made up for by later chains": first_moves != held_back,
+        "a second round": len(rounds) > 1,
+        "chains after a second round": any(chains for _, chains in rounds[1:]),
+        "a third round": len(rounds) > 2,
+    }
+
+
+def crowded_plan(seed):
+    """Makes a plan whose shifts clash so often that one move tends to make room for another."""
+    rng = random.Random(seed)
+
+    def shift(name, start, end, skill):
+        need = {"skill": skill, "count": rng.randint(1, 2), "days": rng.sample(WEEKDAYS, 5)}
+        return {"name": name, "start": start, "end": end, "needs": [need]}
+
+    def person(name, *skills):
+        hours = rng.choice([90, 130, 170])
+        return {"name": name, "skills": skills, "contracted_hours": hours, "leave": []}
+
+    return {
+        "month": "2027-02",
+        "time_zone": "UTC",
+        "rest_hours": 11,
+        "shifts": [
+            shift("clinic", "09:00", "13:00", "nurse"),
+            shift("long", "08:00", "20:00", "nurse"),
+            shift("night", "22:00", "06:00", "charge"),
+        ],
+        "staff": [
+            person("Ana", "nurse", "charge"),
+            person("Ben", "nurse", "charge"),
+            person("Cy", "nurse"),
+        ],
+        "pins": [],
     }
 
 
 def cases():
-    """Most odd plans leave nobody a move, so only one in 20 of those is run."""
+    for seed in range(40):
+        yield seed, crowded_plan(seed), ["charge"]
+
+    # Most odd plans leave nobody a move, so only one in 20 of those is run.
     for seed in range(400, 1000):
         plan = odd_plan(seed, has_limits=seed % 3 == 0)
         named = sorted({need["skill"] for shift in plan["shifts"] for need in shift["needs"]})

@@ -1192,3 +1192,57 @@ test "essential holes are tried again, once other moves have made room for them"
 
     """
 }
+
+// Three nurses share two places on a day shift, a clinic and a night, each on one day of the week.
+fn trades_for(days: [Str; 3], clinic_count: Int, hours: [Int; 3]) -> List<Text> {
+  plan = """
+    \{
+      "month": "2027-02", "time_zone": "Europe/London", "rest_hours": 11,
+      "shifts": [
+        \{"name": "day", "start": "09:00", "end": "17:00",
+         "needs": [\{"skill": "nurse", "count": 2, "days": ["{days[0]}"]}]},
+        \{"name": "clinic", "start": "09:00", "end": "13:00",
+         "needs": [\{"skill": "nurse", "count": {clinic_count}, "days": ["{days[1]}"]}]},
+        \{"name": "night", "start": "21:00", "end": "07:00",
+         "needs": [\{"skill": "nurse", "count": 1, "days": ["{days[2]}"]}]}
+      ],
+      "staff": [
+        \{"name": "Ana", "skills": ["nurse"], "contracted_hours": {hours[0]}},
+        \{"name": "Ben", "skills": ["nurse"], "contracted_hours": {hours[1]}},
+        \{"name": "Cy", "skills": ["nurse"], "contracted_hours": {hours[2]}}
+      ]
+    }
+    """
+  expect run_on(plan) == 0
+  report = Stdout.out.utf8_lossy()
+  expect report.starts_with("Roster for 2027-02: 0 holes, where the old scheduler leaves 1.\n")
+  sections = report.split_text("\n\n").list()
+  sections[3].lines()[1..].map(line => "{line}")
+}
+
+test "nobody hands on a shift that they take again further down" {
+  expect trades_for(["tue", "mon", "wed"], clinic_count: 1, hours: [44, 38, 38]) == [
+    "1. Ben takes Wed 24 Feb night (nurse)",
+    "   Ana takes Tue 2 Feb day (nurse) from Cy",
+    "   Cy takes Wed 3 Feb night (nurse) from Ana",
+    "   Ana takes Mon 8 Feb clinic (nurse) from Ben",
+  ]
+}
+
+test "a hole isn't taken by someone who already works that shift" {
+  expect trades_for(["wed", "thu", "mon"], clinic_count: 2, hours: [39, 44, 54]) == [
+    "1. Ana takes Wed 24 Feb day (nurse)",
+    "   Cy takes Mon 1 Feb night (nurse) from Ana",
+    "   Ana takes Thu 4 Feb clinic (nurse) from Cy",
+    "   Ben takes Thu 18 Feb clinic (nurse) from Cy",
+  ]
+}
+
+test "two people don't swap their places on one shift" {
+  expect trades_for(["thu", "tue", "mon"], clinic_count: 1, hours: [47, 35, 40]) == [
+    "1. Ben takes Thu 25 Feb day (nurse)",
+    "   Cy takes Thu 11 Feb day (nurse) from Ben",
+    "   Ben takes Mon 8 Feb night (nurse) from Cy",
+    "   Cy takes Tue 2 Feb clinic (nurse) from Ben",
+  ]
+}

@@ -27,3 +27,10 @@ sed 's/2027-03-2[37]/2026-03-23/g' "$example" > plan.json
 "$PROGRAM" plan.json roster.csv > report 2>&1
 tail -n 1 report |
   grep -qx "mend-roster: warning: Ana's leave from 2026-03-23 to 2026-03-23 is outside 2027-03"
+
+# Dev works this shift before and after, so the trade doesn't pass through Dev.
+sed 's/"shifts"/"limits": {"hours_in_7_days": 40}, &/' "$example" > plan.json
+"$PROGRAM" plan.json roster.csv > report
+test "$(grep 'takes Tue 30 Mar early (nurse)' report)" = \
+  '   Grace takes Tue 30 Mar early (nurse) from Ana'
+grep -q '2027-03-30,early,.*,nurse,Dev,' roster.csv

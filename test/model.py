@@ -19,6 +19,7 @@ DAY = timedelta(days=1)
 WEEKDAYS = ["mon", "tue", "wed", "thu", "fri", "sat", "sun"]
 LIMITS = ["days_in_a_row", "nights_in_a_row", "hours_in_7_days"]
 TRADE = r"(.+) takes (.+\))(?: from (.+))?"
+GIVING_UP = r"(.+) gives up (.+)"
 
 
 @dataclass
@@ -99,6 +100,19 @@ def entries_in(trades):
             entries.append([])
         entries[-1].append(text)
     return entries
+
+
+def check_entries(entries):
+    """An entry names a person with a shift and skill just once, so no line undoes another."""
+    for entry in entries:
+        mentions = []
+        for line in entry:
+            if given_up := re.fullmatch(GIVING_UP, line):
+                mentions.append(given_up.groups())
+                continue
+            taker, label, giver = re.fullmatch(TRADE, line).groups()
+            mentions += [(taker, label), (giver, label)]
+        assert len(set(mentions)) == len(mentions), entry
 
 
 class Ward:
@@ -182,7 +196,7 @@ class Ward:
 
         for entry in entries:
             for position, line in enumerate(entry):
-                if given_up := re.fullmatch(r"(.+) gives up (.+)", line):
+                if given_up := re.fullmatch(GIVING_UP, line):
                     giver, label = given_up.groups()
                     roster[place(label, giver)] = None
                     continue

@@ -14,7 +14,7 @@ from datetime import date
 from pathlib import Path
 
 sys.dont_write_bytecode = True
-from model import DAY, WEEKDAYS, Ward, entries_in, needs_without_days, unneeded_skills
+from model import DAY, WEEKDAYS, Ward, check_entries, entries_in, needs_without_days, unneeded_skills
 
 # Each has a day of note, which is mostly when the clocks change. They're in the past, so that
 # Python's copy of the zone database agrees with Stet's.
@@ -158,8 +158,9 @@ def check(plan):
 
     ward = Ward(plan)
     draft, old = ward.old_rosters()
-    start = draft if "made on the draft," in trades[0] else old
-    published = ward.replay(start, entries_in(trades[1:]))
+    entries = entries_in(trades[1:])
+    check_entries(entries)
+    published = ward.replay(draft if "made on the draft," in trades[0] else old, entries)
     ward.check_rules(published)
     assert published.count(None) <= old.count(None)
 

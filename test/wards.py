@@ -16,6 +16,7 @@ from datetime import date, datetime, timedelta
 
 sys.dont_write_bytecode = True
 from make_plan import make_plan
+from model import check_entries, entries_in
 
 DAY, HOUR = timedelta(days=1), timedelta(hours=1)
 SHIFTS = ["early", "late", "night"]
@@ -92,6 +93,8 @@ def check(plan):
     assert all(row["note"] == "HOLE" for row in holes)
     listed = re.findall(r"^\d+\. \w+ (\d+) Mar (\w+) \((\w+)\)$", report.split("\nHOLES")[1], re.M)
     assert listed == [(str(int(row["date"][-2:])), row["shift"], row["skill"]) for row in holes]
+
+    check_entries(entries_in(report.split("\n\n")[-2].splitlines()[1:]))
 
     published, old = map(int, re.match(r".*: (\d+) holes?, .* (\d+)\.", report).groups())
     assert published == len(holes) <= old

@@ -14,11 +14,12 @@ None.
 8. No roster is published from a plan in which someone has a skill that no need names.
 9. No roster is published from a plan with a `last_shift_ended` that's later than the month's first day, by the ward's clocks.
 10. Nobody is rostered beyond a limit that applies to them, on days in a row, nights in a row or hours in seven days, counting last month's listed shifts.
-11. A plan with no `limits`, `night`, `last_month` or `essential_skills` gets the roster and the report that it got before those fields were added.
+11. Apart from rules 7, 14 and 16, a plan with no `limits`, `night`, `last_month` or `essential_skills` gets the roster and the report that it got before those fields were added.
 12. An essential place that's filled without `essential_skills` is also filled with it.
-13. A plan with no `essential_skills`, or an empty list, gets the roster and the report that it got before that field was added.
+13. Apart from rules 7, 14 and 16, a plan with no `essential_skills`, or an empty list, gets the roster and the report that it got before that field was added.
 14. No roster is published from a plan in which a need has an empty list of `days`.
 15. No essential place stays open that someone could take by giving up just one ordinary shift that isn't pinned.
+16. No entry in TRADES has someone both take and hand on the same shift in the same skill, and making the entries in order gives everyone their published shifts.
 
 ## Other rules
 - Contracted hours are a ceiling for the month. A hole stays open sooner than anyone works overtime, and the report shows who is under their hours.
@@ -33,7 +34,7 @@ None.
 - Warnings about leave outside the month are given whenever the roster is published, even if the report is lost, and not otherwise.
 - Hours and rest are real time. If the clocks skip or repeat a time, a start takes the earlier reading and an end the later.
 - One person fills one place on a shift, however many skills they have.
-- A chain may fork, and moves each shift at most once. It never opens one hole to fill another.
+- A chain may fork, and moves each place on a shift at most once. It never opens one hole to fill another. Its links are counted before any are joined for TRADES.
 - To get someone within a limit, a chain hands on one of their shifts if one is enough, the longest first, and otherwise several, the nearest to the new shift first. If one of those can't be covered, it tries others.
 - Every hole is tried with chains of up to eight links on a branch, and with longer ones for as long as each try reaches more shifts than the last.
 - The search is quick rather than exhaustive, so it can miss a chain. Once a shift couldn't be covered, it isn't tried again as shallowly for that hole, even if other trades have since made room. If the plan sets a limit, a shift that trades couldn't cover stands for the other places on that shift with that skill.

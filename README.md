@@ -20,6 +20,8 @@ Here is part of that report:
        Ana: too close to Wed 31 Mar early (nurse); would be 10 h over contract
        Ben: would be 10 h over contract
 
+Within a numbered entry, nobody both takes and hands on the same date's shift in the same skill. Two such trades are shown as one, where the first stood, or not at all if they cancel out. Changing skill on a shift is a real trade, and is shown.
+
 It exits with 0 once the roster is published, even with holes, 1 if the old scheduler or the save failed, 2 for a mistake in the plan or the command line or if Python can't start, and 3 if only the report was lost. A month for 36 staff takes up to about 4 seconds, and one for 240 who are badly short of hours takes about 90. With limits, a month for 40 staff takes about 2 seconds, or up to about 20 if the limits leave a fifth of its slots open. With essential skills, the chains may run twice more: 40 staff take up to about 5 seconds, 10 to 20 if a tenth to a sixth of the slots are open, and up to about 40 if limits leave nearly a quarter open.
 
 ## The plan
@@ -115,6 +117,7 @@ The proofs about the report and the CSV cover which holes, reasons and counts go
 - **Rest is real time.** In a roster that passes the audit, the plan's hours of rest go by between the end of a person's shift and the start of their next that month, by the clocks of the zone that the plan names. This leaves out times that the clocks skip, and the year 9999.
 - **Nobody is rostered beyond a limit.** In a roster that passes the audit, no run of days or of nights, and no seven dates, that includes a shift of this month (for nights, a night) is over that person's limit, counting last month's listed shifts.
 - **The published roster always passes the audit,** so it keeps all of those rules. Making the first chains, and then each round's moves and chains, in order, gives that roster. That TRADES prints them all, in that order, is only tested.
+- **In a chain that's been joined for TRADES, nobody both takes and hands on the same date's shift in the same skill.** Joining leaves everyone with the same gains and losses of shifts, and the same holes filled. That the report prints the joined chains, and where a joined trade stands, is only tested.
 - **An essential place that's filled after the first chains stays filled.** Each move takes an essential place, and gives up only ordinary ones. With no essential skills, nobody moves, and the first chains' roster is published. That the old scheduler and the first chains ignore the list is only tested.
 - **No essential place stays open that someone could take by giving up just one ordinary shift that isn't pinned.**
 - **Mending gives a roster whenever the old scheduler's two pass the audit.** It ends, and it can't panic unless it runs out of stack or one person's shifts come to 100 billion years. Time and memory aren't bounded.
@@ -133,7 +136,7 @@ The proofs about the report and the CSV cover which holes, reasons and counts go
 - How the text of `last_shift_ended` is read, and which different spellings count as the same name.
 - How slots, reasons, ranges, trades and moves are worded, including whom a shift is taken from; the tables' headings and layout; the hours in the report; and the times and quoting in the CSV.
 - That the roster's file is replaced whole or not at all, if the disk fails or the power is cut.
-- That the report only speaks of limits if the plan sets one, and that a plan with no `limits`, `night`, `last_month` or essential skills gets the roster and report that it always did.
+- That the report only speaks of limits if the plan sets one, and that a plan with no `limits`, `night`, `last_month` or essential skills gets the roster and report that it always did, apart from joined trades.
 - That someone moves to an essential hole when it takes several shifts, who moves, which shifts they give up, and when moves are held back.
 - The old scheduler, including that it passes over just those whom a limit stops, and the glue that calls it.
 - Which chain and which taker the search prefers, which shifts it hands on to get someone within a limit, and how much it finds. It isn't exhaustive, so a listed hole may still be fillable by trades. In 500 small, crowded plans, trying every rearrangement could fill 5 of the 1,419 holes that it left, and in 500 with limits, 21 of 1,924. On a real ward it misses more, and even a chain of three or four trades can be missed.

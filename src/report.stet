@@ -7,6 +7,7 @@ import ./chains { Chain }
 import ./essentials { Move }
 import ./mending { Mended }
 import ./plan { Holder, Measure, Person, Plan, Slot }
+import ./relays
 import ./rules
 import ./wording
 
@@ -253,7 +254,7 @@ fn trades(mended: Mended) -> Text {
 }
 
 fn chain_lines(plan: Plan, chain: Chain) -> List<Text> {
-  chain.map(trade => match trade.from {
+  relays.joined(plan, chain).map(trade => match trade.from {
     none => takes(plan, trade.to, trade.slot)
     some(giver) => "{takes(plan, trade.to, trade.slot)} from {plan.staff[giver].name}"
   })

@@ -165,7 +165,11 @@ def check(plan):
     assert published.count(None) <= old.count(None)
 
     with open("roster.csv", encoding="utf-8-sig", newline="") as file:
-        assert list(csv.reader(file)) == ward.sheet(published)
+        rows, expected = list(csv.reader(file)), ward.sheet(published)
+
+    # TRADES says who works a shift with a skill, but not which of its rows is whose.
+    assert sorted(rows) == sorted(expected)
+    assert [row[:5] + row[6:] for row in rows] == [row[:5] + row[6:] for row in expected]
     assert finished.stderr.splitlines() == ward.warnings()
     assert summary == ward.summary(old, published)
     assert cells(coverage[1:]) == ward.coverage(draft, old, published)

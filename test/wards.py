@@ -113,5 +113,6 @@ if __name__ == "__main__":
     print(f"a large ward: {published} holes, against {old}")
     assert published < old
 
-    # With no limits, the rosters and reports are just what they were before the program had any.
-    assert written.hexdigest()[:16] == "0c732d19edb81e87", written.hexdigest()[:16]
+    # With no limits, the rosters and reports are what they were before the program had any, once
+    # the trades that pass a shift through someone are joined.
+    assert written.hexdigest()[:16] == "218b5d1aa64db6cf", written.hexdigest()[:16]

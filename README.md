@@ -141,4 +141,4 @@ The proofs about the report and the CSV cover which holes, reasons and counts go
 - The old scheduler, including that it passes over just those whom a limit stops, and the glue that calls it.
 - Which chain and which taker the search prefers, which shifts it hands on to get someone within a limit, and how much it finds. It isn't exhaustive, so a listed hole may still be fillable by trades. In 500 small, crowded plans, trying every rearrangement could fill 5 of the 1,419 holes that it left, and in 500 with limits, 21 of 1,924. On a real ward it misses more, and even a chain of three or four trades can be missed.
 
-test/odd_plans.py compares the built program's CSV and report with a plain model's, on 240 awkward plans. They have several periods of leave for one person, leave from the month before, and changes of the clocks. test/wards.py checks its files against the rules, on made-up wards of up to 120 staff. test/odd_limits.py and test/limited_wards.py do the same with limits, on 160 more plans and on wards of up to 40. test/odd_essentials.py runs awkward and crowded plans with and without essential skills, and compares each move of each round with the model's. test/essential_wards.py tries them on wards of 40.
+test/odd_plans.py compares the built program's CSV and report with a plain model's, on 240 awkward plans. They have several periods of leave for one person, leave from the month before, and changes of the clocks. test/wards.py checks its files against the rules, on made-up wards of up to 120 staff. test/odd_limits.py and test/limited_wards.py do the same with limits, on 160 more plans and on wards of up to 40. test/odd_essentials.py runs awkward plans with and without essential skills, and compares each move with the model's. test/crowded_essentials.py does so on plans that take several rounds. test/essential_wards.py tries them on wards of 40.

@@ -8,7 +8,7 @@ from itertools import takewhile
 from pathlib import Path
 
 sys.dont_write_bytecode = True
-from model import WEEKDAYS, Ward, entries_in
+from model import Ward, entries_in
 from odd_plans import check, check_days, check_skills, odd_plan, run
 
 
@@ -70,41 +70,8 @@ def check_moves(plan, skills):
     }
 
 
-def crowded_plan(seed):
-    """Makes a plan whose shifts clash so often that one move tends to make room for another."""
-    rng = random.Random(seed)
-
-    def shift(name, start, end, skill):
-        need = {"skill": skill, "count": rng.randint(1, 2), "days": rng.sample(WEEKDAYS, 5)}
-        return {"name": name, "start": start, "end": end, "needs": [need]}
-
-    def person(name, *skills):
-        hours = rng.choice([90, 130, 170])
-        return {"name": name, "skills": skills, "contracted_hours": hours, "leave": []}
-
-    return {
-        "month": "2027-02",
-        "time_zone": "UTC",
-        "rest_hours": 11,
-        "shifts": [
-            shift("clinic", "09:00", "13:00", "nurse"),
-            shift("long", "08:00", "20:00", "nurse"),
-            shift("night", "22:00", "06:00", "charge"),
-        ],
-        "staff": [
-            person("Ana", "nurse", "charge"),
-            person("Ben", "nurse", "charge"),
-            person("Cy", "nurse"),
-        ],
-        "pins": [],
-    }
-
-
 def cases():
-    for seed in range(40):
-        yield seed, crowded_plan(seed), ["charge"]
-
-    # Most odd plans leave nobody a move, so only one in 20 of those is run.
+    """Most odd plans leave nobody a move, so only one in 20 of those is run."""
     for seed in range(400, 1000):
         plan = odd_plan(seed, has_limits=seed % 3 == 0)
         named = sorted({need["skill"] for shift in plan["shifts"] for need in shift["needs"]})
@@ -114,16 +81,23 @@ def cases():
             yield seed, plan, skills
 
 
-seen = Counter()
-for seed, plan, skills in cases():
-    try:
-        check_skills(plan)
-        check_days(plan)
-        seen.update(check_moves(plan, skills))
-    except Exception as error:
-        error.add_note(f"with seed {seed}")
-        raise
+def check_cases(cases):
+    """Counts the plans that reached each kind of case."""
+    seen = Counter()
+    for seed, plan, skills in cases:
+        try:
+            check_skills(plan)
+            check_days(plan)
+            seen.update(check_moves(plan, skills))
+        except Exception as error:
+            error.add_note(f"with seed {seed}")
+            raise
+    print(dict(seen))
+    return seen
 
-# The plans have to reach each kind, or the comparison would say little about it.
-print(dict(seen))
-assert all(seen.values())
+
+if __name__ == "__main__":
+    # The plans have to reach each kind, or the comparison would say little about it. Those that
+    # take several rounds are left to crowded_essentials.py.
+    seen = check_cases(cases())
+    assert all(count for kind, count in seen.items() if "round" not in kind)

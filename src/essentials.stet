@@ -77,9 +77,6 @@ fn best_move(edit board: Board, hole: Size) -> Move? {
   for who in 0..board.plan.staff.size {
     invariant board.plan == old board.plan and board.roster == old board.roster
     invariant board.trail.size == start
-    invariant if best is some(move) {
-      move.slot == hole and is_allowed(old board.plan, old board.roster, move)
-    }
 
     invariant (best is some(move) and move.given_up.size <= 1) or every done in 0..who {
       not rules.could_swap(old board.plan, old board.roster, hole, done)

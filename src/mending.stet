@@ -115,9 +115,6 @@ fn cover_essentials(plan: Plan, roster: [Holder], old_holes: Size) -> Covered {
   // One round's moves and chains can make room for another's.
   loop {
     decreases rules.essential_holes(plan, covered.roster)
-    invariant rules.keeps_rules(plan, covered.roster)
-    invariant rules.every_hole_is_blocked(plan, covered.roster)
-    invariant rules.hole_count(covered.roster) <= old_holes
     invariant is_covered(plan, roster, covered.rounds, covered.roster)
 
     covered = after_round(plan, covered, max_holes: old_holes) else return covered

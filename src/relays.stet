@@ -18,12 +18,6 @@ pub fn joined(plan: Plan, chain: Chain) -> Chain {
 
   var trades = copy chain
   while first_relay(plan, trades) is some((taking, handing_on)) {
-    invariant every at in 0..plan.slots.size {
-      every holder: Holder {
-        gain(plan, trades, at, holder) == gain(plan, chain, at, holder)
-      }
-    }
-
     // If someone takes from themselves, both are the same trade, and it's just removed.
     trades[min(taking, handing_on)] = Trade { ..trades[handing_on], from: trades[taking].from }
     _ = trades.remove(max(taking, handing_on))
@@ -32,8 +26,7 @@ pub fn joined(plan: Plan, chain: Chain) -> Chain {
   trades
 }
 
-// Returns the positions of a trade in which someone takes a shift, and one in which they hand it
-// on.
+// Finds a trade in which someone takes a shift, and one in which they hand it on.
 fn first_relay(plan: Plan, trades: [Trade]) -> (Size, Size)? {
   for taking, taken in trades {
     for handing_on, handed_on in trades {

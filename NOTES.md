@@ -1,7 +1,7 @@
 # Notes
 
 ## Open questions
-None.
+None. The owner has settled those in REVIEWS.md.
 
 ## Rules that must always hold
 1. Nobody works during approved leave, not even the end of a night shift.

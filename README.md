@@ -22,7 +22,19 @@ Here is part of that report:
 
 Within a numbered entry, nobody both takes and hands on the same date's shift in the same skill. Two such trades are shown as one, where the first stood, or not at all if they cancel out. Changing skill on a shift is a real trade, and is shown.
 
-It exits with 0 once the roster is published, even with holes, 1 if the old scheduler or the save failed, 2 for a mistake in the plan or the command line or if Python can't start, and 3 if only the report was lost. A month for 36 staff takes up to about 4 seconds, and one for 240 who are badly short of hours takes about 90. With limits, a month for 40 staff takes about 2 seconds, or up to about 20 if the limits leave a fifth of its slots open. With essential skills, the chains may run twice more: 40 staff take up to about 5 seconds, 10 to 20 if a tenth to a sixth of the slots are open, and up to about 40 if limits leave nearly a quarter open.
+It exits with 0 once the roster is published, even with holes, 1 if the old scheduler or the save failed, 2 for a mistake in the plan or the command line or if Python can't start, and 3 if only the report was lost.
+
+## How long it takes
+A month for 36 staff takes up to about 4 seconds, and one for 240 who are badly short of hours takes about 90. An ordinary ward of 40 takes seconds, but one whose limits leave many slots open can take minutes, above all if its shifts have several lengths. With essential skills, the chains run again after every round of moves, which adds to the time.
+
+| A ward of 40 with limits | Slots left open | Without essential skills | With them |
+|-|-|-|-|
+| Three shifts | under a tenth | about 2 s | 2 to 12 s |
+| Three shifts, and tight limits | nearly a quarter | up to about 20 s | 25 to 75 s |
+| Five shifts of 4 to 12.5 hours | 13% | about 35 s | 45 to 55 s |
+| Eight shifts of 4 to 12.5 hours | 15% | 65 to 85 s | over 4 minutes |
+
+REVIEWS.md has the plans for the last two. These are measured times, with one run at a time, and not bounds.
 
 ## The plan
 example/ward.json is a whole one, with no limits or essential skills. A field marked ? can be left out.

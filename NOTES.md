@@ -1,52 +1,44 @@
 # Notes
 
-## Open questions
-None. The owner has settled those in REVIEWS.md.
-
 ## Rules that must always hold
 1. Nobody works during approved leave, not even the end of a night shift.
 2. Nobody works without the required rest between shifts, counted in real time in the zone that the plan names. That includes the rest after last month's listed shifts.
-3. A shift that the supervisor has pinned never changes hands.
-4. Nobody works a shift without its skill, or beyond their contracted hours.
+3. A shift that the supervisor has pinned never changes hands, even to free someone for an essential place.
+4. Nobody works a shift without its skill, beyond their contracted hours, or beyond a limit that applies to them on days in a row, nights in a row or hours in seven days. Limits count last month's listed shifts. A hole stays open instead.
 5. The published roster has no more holes than the old scheduler's, under the same limits, even to cover an essential place.
 6. Every hole in the published roster is listed, with its true reasons.
-7. No roster is published from a plan that doesn't name its time zone, as UTC or as a place.
-8. No roster is published from a plan in which someone has a skill that no need names.
-9. No roster is published from a plan with a `last_shift_ended` that's later than the month's first day, by the ward's clocks.
-10. Nobody is rostered beyond a limit that applies to them, on days in a row, nights in a row or hours in seven days, counting last month's listed shifts.
-11. Apart from rules 7, 14 and 16, a plan with no `limits`, `night`, `last_month` or `essential_skills` gets the roster and the report that it got before those fields were added.
-12. An essential place that's filled without `essential_skills` is also filled with it.
-13. Apart from rules 7, 14 and 16, a plan with no `essential_skills`, or an empty list, gets the roster and the report that it got before that field was added.
-14. No roster is published from a plan in which a need has an empty list of `days`.
-15. No essential place stays open that someone could take by giving up just one ordinary shift that isn't pinned.
-16. No entry in TRADES has someone both take and hand on the same shift in the same skill, and making the entries in order gives everyone their published shifts.
+7. No roster is published from a plan that doesn't name its time zone as UTC or as a place, that gives someone a skill that no need names, that has a need with an empty list of `days`, or that has a `last_shift_ended` later than the month's first day by the ward's clocks.
+8. An essential place that's filled without `essential_skills` is also filled with it.
+9. No essential place stays open that someone could take by giving up just one ordinary shift that isn't pinned.
+10. No entry in TRADES has someone both take and hand on the same shift in the same skill, and making the entries in order gives everyone their published shifts.
 
 ## Other rules
-- Contracted hours are a ceiling for the month. A hole stays open sooner than anyone works overtime, and the report shows who is under their hours.
-- A hole stays open sooner than a limit is broken. The old scheduler's draft and repair pass over anyone whom a limit stops.
-- If a pin breaks a rule, such as a pin during leave or pins that go beyond a limit, the plan is refused with the reason, and nothing is published.
-- If the old scheduler breaks a rule, nothing is published, and the breaches are listed.
-- A weekend shift is one that starts on a Saturday or a Sunday, so Friday night isn't one.
-- "Those who can work one" leaves out anyone who couldn't work any weekend shift even with no other shift this month, whether for a limit or for another rule.
-- Fairness only breaks ties, and never keeps a hole open.
-- A shift belongs to the day on which it starts. If its end isn't after its start, it ends the next day.
-- Leave runs from midnight on its first day to midnight after its last. It doesn't lower contracted hours, so give the hours that can be rostered.
-- Warnings about leave outside the month are given whenever the roster is published, even if the report is lost, and not otherwise.
-- Hours and rest are real time. If the clocks skip or repeat a time, a start takes the earlier reading and an end the later.
-- One person fills one place on a shift, however many skills they have.
-- A chain may fork, and moves each place on a shift at most once. It never opens one hole to fill another. Its links are counted before any are joined for TRADES.
-- To get someone within a limit, a chain hands on one of their shifts if one is enough, the longest first, and otherwise several, the nearest to the new shift first. If one of those can't be covered, it tries others.
-- Every hole is tried with chains of up to eight links on a branch, and with longer ones for as long as each try reaches more shifts than the last.
-- The search is quick rather than exhaustive, so it can miss a chain. Once a shift couldn't be covered, it isn't tried again as shallowly for that hole, even if other trades have since made room. If the plan sets a limit, a shift that trades couldn't cover stands for the other places on that shift with that skill.
-- Chains with fewer links are tried first, and earlier holes before later ones. Among equal takers, a weekend shift goes to whoever has fewest, and then any shift to whoever has most hours to spare.
-- The chains start from the draft. If that leaves more holes than the old repair does, they start from the old roster instead, and the report says so.
-- Which roster the chains start from is settled before anyone moves to an essential place.
-- Nobody gives up a pinned shift for an essential place, even an ordinary one.
-- In the first round, every move to an essential place is made if, once the chains have run again, there are no more holes than the old roster has. A later round passes over a move that would there and then leave more, even if its chains would have made up for it.
+### The plan
 - A plan is refused if it has an unknown field, or two people or two shifts whose names differ only in case, in the kind or amount of space around their words, or in invisible characters. A name has to have something visible. Pins and `last_month` have to spell names exactly.
+- If a pin breaks a rule, such as a pin during leave, the plan is refused with the reason.
 - Hours are from 0 to 10,000, with up to two decimal places. A need is for at most 65,535 people. Shifts start and end on whole minutes.
 - `last_shift_ended` needs a date and a time with its minutes after a colon, and no fraction of a second. `24:00` is the next day's `00:00`, so it's refused on the month's first day.
 - A `last_month` entry is repeated if another has the same date and shift. Different shifts on one date all count, even if they overlap.
 - A limit that's `null` is the same as one that's left out, so it doesn't lift the ward's. `"limits": {}` sets no limit.
+
+### Time
+- A shift belongs to the day on which it starts, so Friday night isn't a weekend shift. If its end isn't after its start, it ends the next day.
+- Leave runs from midnight on its first day to midnight after its last. It doesn't lower contracted hours, so give the hours that can be rostered.
+- Hours are real time, as rest is. If the clocks skip or repeat a time, a start takes the earlier reading and an end the later.
+
+### Chains and moves
+- One person fills one place on a shift, however many skills they have.
+- A chain may fork, and moves each place on a shift at most once. It never opens one hole to fill another. Its links are counted before any are joined for TRADES.
+- Chains with fewer links are tried first, and earlier holes before later ones. Every hole is tried with chains of up to eight links on a branch, and with longer ones for as long as each try reaches more shifts than the last.
+- Among equal takers, a weekend shift goes to whoever has fewest, and then any shift to whoever has most hours to spare. Fairness only breaks ties, and never keeps a hole open.
+- To get someone within a limit, a chain hands on one of their shifts if one is enough, the longest first, and otherwise several, the nearest to the new shift first. If one of those can't be covered, it tries others.
+- Once a shift couldn't be covered, it isn't tried again as shallowly for that hole, even if other trades have since made room. If the plan sets any limit, a place that trades couldn't cover also stands for the places next to it on that shift with that skill.
+- The chains start from the draft. If that leaves more holes than the old repair does, they start from the old roster instead, and the report says so. This is settled before anyone moves to an essential place.
+- In the first round, every move to an essential place is made if, once the chains have run again, there are no more holes than the old roster has. A later round passes over a move that would there and then leave more, even if its chains would have made up for it.
+
+### What's written
+- If the old scheduler breaks a rule, nothing is published, and the breaches are listed.
+- Warnings about leave outside the month are given whenever the roster is published, even if the report is lost, and not otherwise.
+- In the report on weekends, "those who can work one" leaves out anyone who couldn't work any weekend shift even with no other shift this month, whether for a limit or for another rule.
 - A hole's hours in 7 days are rounded to the nearest hundredth, but are always shown as more than the limit.
 - The roster's file is replaced whole or not at all, and can't be the plan's file. If the disk fails at the very end of the save, the command exits with 1 though the new roster may be in place.

@@ -5,8 +5,8 @@ import random
 import sys
 
 sys.dont_write_bytecode = True
-from model import WEEKDAYS
 from odd_essentials import check_cases
+from support.model import WEEKDAYS
 
 
 def crowded_plan(seed):

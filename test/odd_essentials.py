@@ -8,8 +8,9 @@ from itertools import takewhile
 from pathlib import Path
 
 sys.dont_write_bytecode = True
-from model import Ward, entries_in
 from odd_plans import check, check_days, check_skills, odd_plan, run
+from support.model import Ward
+from support.program import entries_in
 
 
 def outcome(plan, report):

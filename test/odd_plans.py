@@ -14,7 +14,8 @@ from datetime import date
 from pathlib import Path
 
 sys.dont_write_bytecode = True
-from model import DAY, WEEKDAYS, Ward, check_entries, entries_in, needs_without_days, unneeded_skills
+from support.model import DAY, WEEKDAYS, Ward, needs_without_days, unneeded_skills
+from support.program import check_entries, entries_in
 
 # Each has a day of note, which is mostly when the clocks change. They're in the past, so that
 # Python's copy of the zone database agrees with Stet's.

@@ -1,7 +1,7 @@
-"""A slow, plain model of reading a plan, the rules, the CSV and the report, from NOTES.md.
+"""A slow, plain model of reading a plan, the rules, the CSV and the report.
 
-It shares only the old scheduler with the program, and has Python's own dates and time zones. It
-doesn't search, but replays the trades that the report lists.
+It's written from README.md and NOTES.md, shares only the old scheduler with the program, and has
+Python's own dates and time zones. It doesn't search, but replays the trades that the report lists.
 """
 
 import math
@@ -12,14 +12,14 @@ from datetime import date, datetime, timedelta
 from pathlib import Path
 from zoneinfo import ZoneInfo
 
-sys.path.insert(0, str(Path(__file__).parent.parent / "legacy"))
+from .program import GIVING_UP, TRADE
+
+sys.path.insert(0, str(Path(__file__).resolve().parents[2] / "legacy"))
 import old_scheduler
 
 DAY = timedelta(days=1)
 WEEKDAYS = ["mon", "tue", "wed", "thu", "fri", "sat", "sun"]
 LIMITS = ["days_in_a_row", "nights_in_a_row", "hours_in_7_days"]
-TRADE = r"(.+) takes (.+\))(?: from (.+))?"
-GIVING_UP = r"(.+) gives up (.+)"
 
 
 @dataclass
@@ -88,31 +88,6 @@ def needs_without_days(plan):
     """Lists each shift's name and need for which the plan has to be refused."""
     needs = [(shift["name"], need) for shift in plan["shifts"] for need in shift["needs"]]
     return [(name, need) for name, need in needs if need.get("days") == []]
-
-
-def entries_in(trades):
-    """Splits the lines of TRADES into its entries, each a list of lines without their number."""
-    entries = []
-    for line in [] if trades == ["None."] else trades:
-        number, text = re.fullmatch(r"(\d+\.)? +(.+)", line).groups()
-        if number:
-            assert number == f"{len(entries) + 1}."
-            entries.append([])
-        entries[-1].append(text)
-    return entries
-
-
-def check_entries(entries):
-    """An entry names a person with a shift and skill just once, so no line undoes another."""
-    for entry in entries:
-        mentions = []
-        for line in entry:
-            if given_up := re.fullmatch(GIVING_UP, line):
-                mentions.append(given_up.groups())
-                continue
-            taker, label, giver = re.fullmatch(TRADE, line).groups()
-            mentions += [(taker, label), (giver, label)]
-        assert len(set(mentions)) == len(mentions), entry
 
 
 class Ward:

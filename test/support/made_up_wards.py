@@ -1,9 +1,10 @@
-"""Makes up a month's plan for a ward of any size, for the tests in this folder."""
+"""Makes up a month's plan for a ward of any size."""
 
 import random
+from copy import deepcopy
 
 
-def make_plan(seed, teams, slack):
+def make_ward(seed, teams, slack):
     """Each team adds 12 staff. `slack` is their contracted hours as a share of the hours needed."""
     rng = random.Random(seed)
 
@@ -49,6 +50,7 @@ def make_plan(seed, teams, slack):
 
 def with_limits(plan, days, nights, hours):
     """Adds the ward's limits, a few people's own, and the end of February for some of the staff."""
+    plan = deepcopy(plan)
     plan["limits"] = {"days_in_a_row": days, "nights_in_a_row": nights, "hours_in_7_days": hours}
     plan["shifts"][2]["night"] = True
     for number, person in enumerate(plan["staff"]):
@@ -58,4 +60,13 @@ def with_limits(plan, days, nights, hours):
             shift = plan["shifts"][number % 3]["name"]
             worked = range(29 - number % 5, 29)
             person["last_month"] = [{"date": f"2027-02-{day}", "shift": shift} for day in worked]
+    return plan
+
+
+def ward_of_40(slack, limits=None):
+    """Has the work of 48 staff, and only 40 to do it. `limits` are the days, nights and hours."""
+    plan = make_ward(1, 4, slack)
+    if limits:
+        plan = with_limits(plan, *limits)
+    plan["staff"] = [person for number, person in enumerate(plan["staff"]) if number % 6 != 5]
     return plan

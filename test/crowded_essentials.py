@@ -1,12 +1,12 @@
 #!/usr/bin/env python3
-"""Does as odd_essentials.py does, on plans that take several rounds of moves."""
+"""Checks every move to an essential place, on plans that take several rounds of moves."""
 
 import random
 import sys
 
 sys.dont_write_bytecode = True
-from odd_essentials import check_cases
 from support.model import WEEKDAYS
+from support.moves import Kind, check_cases
 
 
 def crowded_plan(seed):
@@ -39,5 +39,4 @@ def crowded_plan(seed):
     }
 
 
-seen = check_cases((seed, crowded_plan(seed), ["charge"]) for seed in range(40))
-assert all(seen.values())
+check_cases([(seed, crowded_plan(seed), ["charge"]) for seed in range(40)], must_reach=set(Kind))

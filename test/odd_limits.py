@@ -1,10 +1,11 @@
 #!/usr/bin/env python3
-"""Does as odd_plans.py does, with awkward limits and shifts from last month."""
+"""Compares the built program with the model, on awkward limits and shifts from last month."""
 
 import sys
 
 sys.dont_write_bytecode = True
-from odd_plans import PHRASES, check_all
+from support.comparison import PHRASES, check_odd_plans
 
 RUNS = ["1 day in a row", "days in a row", "1 night in a row", "nights in a row", "h in 7 days"]
-check_all(range(240, 400), True, PHRASES + RUNS + ["RUNS OF WORK", "and contracted hours."])
+phrases = PHRASES + RUNS + ["RUNS OF WORK", "and contracted hours."]
+check_odd_plans(range(240, 400), has_limits=True, phrases=phrases)

@@ -4,7 +4,7 @@ import ./samples { hour, january, person, plan_of, slot, slots_on, span }
 
 // Describes each move as "slot>who [given up]". Only the skill e is essential.
 fn described(slots: [Slot], staff: [Person], start: [Holder], max_holes: Size = 99) -> List<Text> {
-  plan = Plan { ..plan_of(slots, staff), essential_skills: ["e"] }
+  plan = plan_of(slots, staff, essential: "e")
   expect audit.breaches(plan, start) == []
   moved = cover(plan, start, max_holes)
   expect audit.breaches(plan, moved.roster) == []

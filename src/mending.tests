@@ -1,6 +1,5 @@
 import ./legacy { OldScheduler }
-import ./plan { Person, Slot }
-import ./samples { person, plan_of, random_plan, slot, slots_on }
+import ./samples { mended_from, person, plan_of, random_plan, slot, slots_on }
 
 fn scheduled(plan: Plan) -> OldRosters {
   :ok(rosters) = OldScheduler.schedule(plan) else panic("Python gave no answer")
@@ -50,28 +49,25 @@ test "the published roster is its start with the listed trades, and no hole has 
   }
 }
 
-// Both of the old scheduler's rosters are the one that's given, and only the skill e is essential.
-fn mended_with_essentials(slots: [Slot], staff: [Person], roster: [Holder]) -> Mended {
-  plan = Plan { ..plan_of(slots, staff), essential_skills: ["e"] }
-  mend(plan, OldRosters { draft: copy roster, repaired: copy roster })
-}
-
 test "a move isn't made if it would leave more holes than the old roster has, but others are" {
   slots = [slot(9), slot(22, "e"), slot(33), slot(81), slot(94, "e")]
-  mended = mended_with_essentials(slots, [person("ae")], [0, none, 0, 0, none])
+  plan = plan_of(slots, [person("ae")], essential: "e")
+  mended = mended_from(plan, [0, none, 0, 0, none])
   expect mended.rounds == [Round { moves: [Move { slot: 4, who: 0, given_up: [3] }], chains: [] }]
   expect mended.holes == [1, 3]
 }
 
 test "a move may add a hole if the first chains have filled one more than the old repair" {
   slots = [slot(9), slot(22, "e"), slot(33), slot(81)]
-  expect mended_with_essentials(slots, [person("ae")], [0, none, 0, none]).holes == [0, 2]
+  plan = plan_of(slots, [person("ae")], essential: "e")
+  expect mended_from(plan, [0, none, 0, none]).holes == [0, 2]
 }
 
 test "a move may add a hole if the later chains make up for it" {
   // The two days that are given up for the night leave the hours for the last slot.
   slots = [slot(9), slot(22, "e"), slot(33), slot(81)]
-  mended = mended_with_essentials(slots, [person("ae", hours: 16)], [0, none, 0, none])
+  plan = plan_of(slots, [person("ae", hours: 16)], essential: "e")
+  mended = mended_from(plan, [0, none, 0, none])
   expect mended.chains == [] and mended.rounds.map(round => round.chains.size) == [1]
   expect mended.holes == [0, 2]
 }
@@ -82,7 +78,8 @@ test "rounds go on until nobody moves" {
   slots = (slots_on([1, 2, 3, 5, 6]) + slots_on([1, 2, 3, 5], start: 22, skill: "e")).sorted_by(
     each_slot => each_slot.span.start
   )
-  mended = mended_with_essentials(slots, [person("ae")], [0, none, 0, none, 0, none, 0, none, 0])
+  plan = plan_of(slots, [person("ae")], essential: "e")
+  mended = mended_from(plan, [0, none, 0, none, 0, none, 0, none, 0])
   expect mended.rounds.map(round => round.moves.map(move => move.slot)) == [[5], [3], [1]]
   expect mended.holes == [0, 2, 4, 7]
 }

@@ -23,11 +23,14 @@ fn instant(text: Str) -> Int { (time.parse(text) else panic("not a timestamp")).
 
 fn span(start: Str, end: Str) -> Span { Span { start: instant(start), end: instant(end) } }
 
-// Returns why the sample is refused once `from` is changed to `to`.
-fn refusal(from: Str, to: Str) -> Text {
-  _ = read(sample.replace(from, to)) catch e { return e.message }
+// Returns why a plan is refused, or else "accepted".
+fn verdict(source: Str) -> Text {
+  _ = read(source) catch e { return e.message }
   "accepted"
 }
+
+// The verdict on the sample, once `from` is changed to `to`.
+fn verdict_with(from: Str, to: Str) -> Text { verdict(sample.replace(from, to)) }
 
 test "each need becomes slots on its days, in order of their starts" {
   plan = read(sample)
@@ -43,7 +46,7 @@ test "any list of days is accepted but an empty one, whatever the count" {
   count = each(0, 1)
   for chosen in 0..128 {
     days = Weekday.all.filter(day => ((chosen >> Int(day)) & 1) == 1).map(day => "\"{day.name}\"")
-    reason = refusal(`1, "days": ["mon", "sun"]`, "{count}, \"days\": [{days.join(", ")}]")
+    reason = verdict_with(`1, "days": ["mon", "sun"]`, "{count}, \"days\": [{days.join(", ")}]")
     expect if chosen == 0 { reason.starts_with("clinic's need") } else { reason == "accepted" }
   }
 }
@@ -222,7 +225,7 @@ const regions: List<Text> = [
 
 test "of all the zones that there are, just UTC and those of places are accepted" {
   for name in tzdata.names() {
-    reason = refusal("Europe/London", name)
+    reason = verdict_with("Europe/London", name)
     if regions.has(name.cut('/').0) or name == "UTC" or name == "Etc/UTC" {
       expect reason == "accepted"
     } else {
@@ -232,25 +235,25 @@ test "of all the zones that there are, just UTC and those of places are accepted
 }
 
 test "a mistake in the file is named" {
-  expect refusal("Europe/London", "Mars")
+  expect verdict_with("Europe/London", "Mars")
     == `time_zone can't be "Mars": it has to be "UTC" or a known place, such as "Europe/London"`
-  expect refusal("London", "Londn").starts_with(`time_zone can't be "Europe/Londn": `)
-  expect refusal(`"Europe/London"`, "null").contains("time_zone")
-  expect refusal("Ana", "ben ") == "two of the staff are named Ben"
-  expect refusal("clinic", "Night") == "two of the shifts are named Night"
-  expect refusal("Ana", " ").contains("can't be blank")
-  expect refusal("Ana", `A\nna`).contains("control character")
-  expect refusal("2027-03-03", "2027-03-01").contains("ends before it starts")
-  expect refusal("2027-03-03", "9999-12-31") == "9999-12-31 is too late, as no day follows it"
-  expect refusal("T06:00", "").contains("must be a date and a time")
-  expect refusal("T06:00", "[GMT+08:00]").contains("must be a date and a time")
-  expect refusal("12:30", "12:30:01").contains("whole minute")
-  expect refusal(`"2027-03"`, `"0000-03"`).contains("year 0")
-  expect refusal("150", "-1").contains("staff[0].contracted_hours")
+  expect verdict_with("London", "Londn").starts_with(`time_zone can't be "Europe/Londn": `)
+  expect verdict_with(`"Europe/London"`, "null").contains("time_zone")
+  expect verdict_with("Ana", "ben ") == "two of the staff are named Ben"
+  expect verdict_with("clinic", "Night") == "two of the shifts are named Night"
+  expect verdict_with("Ana", " ").contains("can't be blank")
+  expect verdict_with("Ana", `A\nna`).contains("control character")
+  expect verdict_with("2027-03-03", "2027-03-01").contains("ends before it starts")
+  expect verdict_with("2027-03-03", "9999-12-31") == "9999-12-31 is too late, as no day follows it"
+  expect verdict_with("T06:00", "").contains("must be a date and a time")
+  expect verdict_with("T06:00", "[GMT+08:00]").contains("must be a date and a time")
+  expect verdict_with("12:30", "12:30:01").contains("whole minute")
+  expect verdict_with(`"2027-03"`, `"0000-03"`).contains("year 0")
+  expect verdict_with("150", "-1").contains("staff[0].contracted_hours")
 
   // If these were accepted, Ana would be rostered during her leave.
-  expect refusal(`"leave"`, `"leaves"`).contains("leaves")
-  expect refusal(`"2027-03-03"}]`, `"2027-03-03"}], "leave": []`) != "accepted"
+  expect verdict_with(`"leave"`, `"leaves"`).contains("leaves")
+  expect verdict_with(`"2027-03-03"}]`, `"2027-03-03"}], "leave": []`) != "accepted"
 }
 
 // For each field at any depth, gives its name and the whole tree with that field left out.
@@ -311,8 +314,7 @@ fn accepts_names(first: Str, second: Str) -> Bool {
   })
 
   opening = `{"month": "2027-03", "time_zone": "UTC", "rest_hours": 0, "shifts": [], "staff": [`
-  _ = read(opening + staff.join(",") + "]}") catch _ { return false }
-  true
+  verdict(opening + staff.join(",") + "]}") == "accepted"
 }
 
 test "no invisible character and no kind of space makes a name, or tells two apart" {
@@ -341,19 +343,18 @@ test "a skill has to be spelled exactly as a need spells it" {
   if held == needed {
     expect read(source).staff[0].skills == [held, "nurse"]
   } else {
-    expect read(source) fails InvalidPlan {
-      message: "Ana has the skill \"{held}\", but no need of any shift is spelled that way",
-    }
+    expect verdict(source)
+      == "Ana has the skill \"{held}\", but no need of any shift is spelled that way"
   }
 }
 
 test "a pin has to name a person and a free slot" {
-  expect refusal(`"staff": "Ben"`, `"staff": "Cy"`)
+  expect verdict_with(`"staff": "Ben"`, `"staff": "Cy"`)
     == "Cy is pinned to 2027-03-01 night (nurse), but isn't on the staff"
-  expect refusal(`"date": "2027-03-01"`, `"date": "2027-04-01"`)
+  expect verdict_with(`"date": "2027-03-01"`, `"date": "2027-04-01"`)
     == "Ben is pinned to 2027-04-01 night (nurse), but the month has no such shift"
   pin = `{"date": "2027-03-01", "shift": "night", "skill": "nurse", "staff": "Ana"},`
-  expect refusal(`"pins": [`, `"pins": [` + pin + pin)
+  expect verdict_with(`"pins": [`, `"pins": [` + pin + pin)
     == "Ben is pinned to 2027-03-01 night (nurse), but other pins fill it"
 }
 
@@ -416,9 +417,7 @@ test "a slip in last month is refused, with the person and the field" {
     ("2026-02-28", "night", ", which isn't in the month before 2027-03"),
   )
   source = with_last_month([("2027-02-27", "night"), ("2027-02-27", "clinic"), (date, shift)])
-  expect read(source) fails InvalidPlan {
-    message: "Ben's last_month has \"{shift}\" on {date}{reason}",
-  }
+  expect verdict(source) == "Ben's last_month has \"{shift}\" on {date}{reason}"
 }
 
 // Returns the sample with limits for the ward and for Ben.
@@ -458,18 +457,18 @@ test "a limit that's out of range or misspelled is refused" {
   )
   written = "\"{field}\": {value}"
   for source in [with_limits(written, ""), with_limits("", written)] {
-    expect refusal(sample, source).contains(field)
+    expect verdict(source).contains(field)
   }
 
   // The library only quotes a name that's close to a field's. For any other, it gives the place.
-  expect refusal(sample, with_limits(`"hours_in_a_week": 48`, "")).starts_with(`"limits": line 2`)
+  expect verdict(with_limits(`"hours_in_a_week": 48`, "")).starts_with(`"limits": line 2`)
 }
 
 test "a limit on nights is refused if no shift is marked as one" {
   slip = `limits have nights_in_a_row, but no shift is marked "night": true`
   nights = `"nights_in_a_row": 0`
-  expect refusal(sample, with_limits(nights, "", marks_night: false)) == "the ward's {slip}"
-  expect refusal(sample, with_limits("", nights, marks_night: false)) == "Ben's {slip}"
+  expect verdict(with_limits(nights, "", marks_night: false)) == "the ward's {slip}"
+  expect verdict(with_limits("", nights, marks_night: false)) == "Ben's {slip}"
 }
 
 test "a slot is essential just if its skill is listed, in any order and however often" {
@@ -486,7 +485,7 @@ test "a slot is essential just if its skill is listed, in any order and however 
 
 test "an essential skill has to be spelled exactly as a need's is" {
   wrong = each("Nurse", "nurse ", "charge", "")
-  expect refusal(`"shifts"`, `"essential_skills": ["aide", "` + wrong + `"], "shifts"`)
+  expect verdict_with(`"shifts"`, `"essential_skills": ["aide", "` + wrong + `"], "shifts"`)
     == "essential_skills has the skill \"{wrong}\", but no need of any shift is spelled that way"
 }
 

@@ -1,7 +1,7 @@
 import ./legacy { OldRosters }
 import ./mending
 import ./plan { Limits }
-import ./samples { hour, january, person, plan_of, slot, slots_on, span }
+import ./samples { hour, january, mended_from, person, plan_of, slot, slots_on, span }
 
 // The hole on Saturday takes a chain of two swaps, and P3 is away all weekend.
 fn weekend() -> Mended {
@@ -58,7 +58,7 @@ test "the report says when the trades start from the old roster" {
 }
 
 test "an empty plan has a report" {
-  report = text(mending.mend(plan_of([], []), OldRosters { draft: [], repaired: [] }))
+  report = text(mended_from(plan_of([], []), []))
   expect report.contains("Nobody has a weekend shift") and report.contains("None.")
 }
 
@@ -70,9 +70,7 @@ test "each hole is listed, with what stops each person" {
     person(last_shift_ended: 7),
     person("b"),
   ]
-  roster: List<Holder> = [0, none, none, none]
-  mended = mending.mend(plan_of(slots, staff), OldRosters { draft: roster, repaired: roster })
-  expect holes(mended).lines() == [
+  expect holes(mended_from(plan_of(slots, staff), [0, none, none, none])).lines() == [
     "HOLES (with what stops each person who has the skill)",
     "1. Mon 1 Feb s14 (a)",
     "   P0: too close to Mon 1 Feb s7 (a, pinned); would be 6 h over contract",
@@ -85,10 +83,6 @@ test "each hole is listed, with what stops each person" {
   ]
 }
 
-fn unchanged(plan: Plan, roster: [Holder]) -> Mended {
-  mending.mend(plan, OldRosters { draft: copy roster, repaired: copy roster })
-}
-
 test "everyone's runs are given, among those that include a shift of this month" {
   nights = january([28, 29, 30, 31], start: 22)
   staff = [
@@ -98,7 +92,7 @@ test "everyone's runs are given, among those that include a shift of this month"
     person(limits: Limits { days: 1 }, last_month: nights),
   ]
   slots = [slot(20), slot(22, hours: 4)] + slots_on([20, 21], start: 22)
-  expect runs(unchanged(plan_of(slots, staff), [0, 1, 2, 2])).lines() == [
+  expect runs(mended_from(plan_of(slots, staff), [0, 1, 2, 2])).lines() == [
     "RUNS OF WORK (the most for each person, in the published roster)",
     "Staff  Days in a row  Nights in a row  Hours in 7 days",
     "P0                 5                0               40",
@@ -111,7 +105,7 @@ test "everyone's runs are given, among those that include a shift of this month"
 test "the report only speaks of limits if the plan sets one" {
   days: Int? = each(none, 1000)
   staff = [person(limits: Limits { days }, last_month: january([31]))]
-  report = text(unchanged(plan_of([slot(9)], staff), [0]))
+  report = text(mended_from(plan_of([slot(9)], staff), [0]))
   expect report.contains("skills, contracted hours and limits.\n") == (days is not none)
   expect report.contains("skills and contracted hours.\n") == (days is none)
   expect report.contains("RUNS OF WORK") == (days is not none)
@@ -122,16 +116,16 @@ test "the spread of weekends leaves out anyone whom a limit bars from them all" 
     person(limits: Limits { nights: 0 }),
     person(limits: Limits { hours: 15 * hour }, last_month: january([31])),
   )
-  expect weekend_spread(unchanged(plan_of(slots_on([6], start: 22), [person(), barred]), [0]))
+  expect weekend_spread(mended_from(plan_of(slots_on([6], start: 22), [person(), barred]), [0]))
     .ends_with("old 1, published 1.")
-  expect weekend_spread(unchanged(plan_of(slots_on([7]), [person(), barred]), [0]))
+  expect weekend_spread(mended_from(plan_of(slots_on([7]), [person(), barred]), [0]))
     .ends_with("old 0 to 1, published 0 to 1.")
 }
 
 test "a hole's limits come after its other reasons, and leave is still given alone" {
   limits = Limits { days: 1, nights: 0, hours: 12 * hour }
   staff = [person(hours: 8, limits: limits), person(leave: span(24, 48), limits: limits)]
-  lines = holes(unchanged(plan_of([slot(9, pinned_to: 0), slot(46)], staff), [0, none])).lines()
+  lines = holes(mended_from(plan_of([slot(9, pinned_to: 0), slot(46)], staff), [0, none])).lines()
   expect lines[2].split_text("; ").list() == [
     "   P0: would be 8 h over contract",
     "would work 2 days in a row (limit 1)",
@@ -144,10 +138,10 @@ test "a hole's limits come after its other reasons, and leave is still given alo
 test "the first chains, the moves and the later chains are numbered together" {
   slots = [slot(9), slot(22, "e"), slot(33), slot(81)]
     + slots_on([5, 6, 7, 8, 9, 10, 11, 12, 13], skill: "b")
-  plan = Plan { ..plan_of(slots, [person("ae", hours: 16), person("b")]), essential_skills: ["e"] }
+  plan = plan_of(slots, [person("ae", hours: 16), person("b")], essential: "e")
   var roster: List<Holder> = [0, none, 0]
   roster.grow_to(slots.size, none)
-  expect trades(unchanged(plan, roster)).lines()[9..] == [
+  expect trades(mended_from(plan, roster)).lines()[9..] == [
     "9. P1 takes Sat 13 Feb s9 (b)",
     "10. P0 takes Mon 1 Feb s22 (e)",
     "    P0 gives up Mon 1 Feb s9 (a)",

@@ -1,6 +1,8 @@
 // Small plans for tests. Times are in hours from the start of Monday 1 February 2027.
 import random
 import time
+import ./legacy { OldRosters }
+import ./mending { Mended }
 import ./plan { Duty, Holder, Limits, Person, Plan, Slot, Span }
 
 pub const hour = 3600
@@ -36,6 +38,8 @@ pub fn january(days: [Int], start: Int = 9) -> List<Duty> {
   })
 }
 
+fn skills_in(letters: Str) -> List<Text> { letters.char_list().map(letter => "{letter}") }
+
 // The person has a skill for each letter of `skills`.
 pub fn person(
   skills: Str = "a",
@@ -47,7 +51,7 @@ pub fn person(
 ) -> Person {
   Person {
     name: "",
-    skills: skills.char_list().map(letter => "{letter}"),
+    skills: skills_in(skills),
     contracted: hours * hour,
     leave: if leave is some(away) { [away] } else { [] },
     last_shift_ended: last_shift_ended.map(ended => ended * hour),
@@ -56,16 +60,22 @@ pub fn person(
   }
 }
 
-// The staff are named P0, P1 and so on, and need 11 hours of rest.
-pub fn plan_of(slots: [Slot], staff: [Person]) -> Plan {
+// The staff are named P0, P1 and so on, and need 11 hours of rest. As in `person`, each letter of
+// `essential` is a skill.
+pub fn plan_of(slots: [Slot], staff: [Person], essential: Str = "") -> Plan {
   Plan {
     month: time.YearMonth { year: 2027, month: 2 },
     rest: 11 * hour,
     slots: copy slots,
     staff: List.filled_by(staff.size, who => Person { ..staff[who], name: "P{who}" }),
     sets_limits: staff.any(each_person => each_person.limits != Limits {}),
-    essential_skills: [],
+    essential_skills: skills_in(essential),
   }
+}
+
+// Mends a plan for which the old scheduler's draft and its repaired roster are both this one.
+pub fn mended_from(plan: Plan, roster: [Holder]) -> Mended {
+  mending.mend(plan, OldRosters { draft: copy roster, repaired: copy roster })
 }
 
 // Makes a crowded plan for Friday to Sunday, in which every rule gets in the way. No two of its

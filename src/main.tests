@@ -1,6 +1,6 @@
 // Runs the real main, with the real Python, on a fake disk. The tests here are about the command
 // line, the files and the exit codes. Those of the rules are in command/, a file for each subject.
-import ./command/plans { Ward, saturdays }
+import ./command/plans { Ward, day_or_night, saturdays }
 
 with main
 
@@ -78,8 +78,10 @@ test "a plan that's wrong exits with 2" {
 }
 
 test "the roster can't overwrite the plan" {
-  expect run_on(saturdays, roster: "plan.json") == 2
-  expect Fs.files["plan.json"] == saturdays.json().bytes
+  plan = each(saturdays, Ward { ..day_or_night, essential_skills: none })
+  expect run_on(plan, roster: "plan.json") == 2 and Stdout.out == ""
+  expect Log.lines == ["mend-roster: the roster would overwrite the plan"]
+  expect Fs.files["plan.json"] == plan.json().bytes
 }
 
 test "a roster that can't be saved exits with 1" {

@@ -1,6 +1,6 @@
 // Moves to essential places, and the rounds of moves and chains.
 import ../main { refusal, report_of, saved }
-import ./plans { Limits, Ward, day, day_or_night, late, need, night, person, shift }
+import ./plans { Limits, Pin, Ward, day, day_or_night, late, need, night, person, shift }
 
 with main
 
@@ -320,6 +320,44 @@ test "essential holes are tried again, once other moves have made room for them"
         Ana: too close to Mon 22 Feb night (charge); too close to Tue 23 Feb night (charge)
     12. Thu 25 Feb night (charge)
         Ana: too close to Thu 25 Feb day (nurse); too close to Fri 26 Feb day (nurse)
+
+    """
+}
+
+test "a pinned shift isn't given up for an essential place" {
+  pin = Pin { date: "2027-02-08", shift: "day", skill: "nurse", staff: "Ana" }
+  expect report_of(Ward { ..day_or_night, pins: [pin] }) == """
+    Roster for 2027-02: 4 holes, where the old scheduler leaves 4.
+    Both rosters passed the audit of leave, rest, pins, skills and contracted hours.
+
+    COVERAGE (slots filled)
+    Shift  Needed  Draft  Old  Published
+    day         4      4    4          1
+    night       4      0    0          3
+    Total       8      4    4          4
+
+    WEEKEND FAIRNESS
+    Nobody has a weekend shift that they could work.
+    Staff  Old weekend shifts  Published  Old hours  Published  Contracted
+    Ana                     0          0         32         32         160
+
+    TRADES (made on the draft, in this order)
+    1. Ana takes Mon 1 Feb night (charge)
+       Ana gives up Mon 1 Feb day (nurse)
+    2. Ana takes Mon 15 Feb night (charge)
+       Ana gives up Mon 15 Feb day (nurse)
+    3. Ana takes Mon 22 Feb night (charge)
+       Ana gives up Mon 22 Feb day (nurse)
+
+    HOLES (with what stops each person who has the skill)
+    1. Mon 1 Feb day (nurse)
+       Ana: too close to Mon 1 Feb night (charge)
+    2. Mon 8 Feb night (charge)
+       Ana: too close to Mon 8 Feb day (nurse, pinned)
+    3. Mon 15 Feb day (nurse)
+       Ana: too close to Mon 15 Feb night (charge)
+    4. Mon 22 Feb day (nurse)
+       Ana: too close to Mon 22 Feb night (charge)
 
     """
 }

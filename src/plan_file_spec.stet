@@ -1,6 +1,36 @@
 // What a plan's file means, in the words that the claims on reading it use. None of this runs.
 part of plan_file
 
+spec fn has_no_slips(file: PlanFile) -> Bool {
+  // The rules know people by their place in the list, and the roster shows them by name.
+  has_distinct_names(file.staff)
+    and (every employee in file.staff { employee_has_no_slips(employee, file) })
+    // No need is for no day of the month, which would hide all of its holes.
+    and (every shift in file.shifts {
+      every need in shift.needs { applies_in(need, file.month) }
+    })
+    // A limit on nights is never quietly left with nothing to count.
+    and has_nights_if_limited(file)
+    // No place is taken for ordinary because its skill was misspelled in the list.
+    and every skill in file.essential_skills { is_named_by_a_need(skill, file.shifts) }
+}
+
+spec fn has_distinct_names(staff: [Employee]) -> Bool {
+  every second, employee in staff {
+    every first in 0..second { name_key(staff[first].name) != name_key(employee.name) }
+  }
+}
+
+spec fn employee_has_no_slips(employee: Employee, file: PlanFile) -> Bool {
+  // Nobody is kept off the roster by a skill that matches no need.
+  (every skill in employee.skills { is_named_by_a_need(skill, file.shifts) })
+    // Nobody is kept off it by resting from a shift that can't have been last month's.
+    and ended_in_time(employee, file.month)
+    // No shift of last month's is counted twice, or lost.
+    and are_distinct(employee.last_month)
+    and every past in employee.last_month { is_last_months(past, file) }
+}
+
 spec fn is_plan(plan: Plan, file: PlanFile, clocks: zone.Zone) -> Bool {
   plan.month == file.month
     and is_length(plan.rest, file.rest_hours)
@@ -60,9 +90,15 @@ spec fn has_nights_if_limited(file: PlanFile) -> Bool {
   }
 }
 
-// It's one of the plan's shifts, at its present times, on a day of the month before.
-spec fn is_past_duty(duty: Duty, past: PastShift, file: PlanFile, clocks: zone.Zone) -> Bool {
+// It names one of the plan's shifts, and a day of the month before.
+spec fn is_last_months(past: PastShift, file: PlanFile) -> Bool {
   past.date.year * 12 + past.date.month + 1 == file.month.year * 12 + file.month.month
+    and any shift in file.shifts { shift.name == past.shift }
+}
+
+// The duty is that shift, at its present times, on that day.
+spec fn is_past_duty(duty: Duty, past: PastShift, file: PlanFile, clocks: zone.Zone) -> Bool {
+  is_last_months(past, file)
     and duty.day == past.date.day_number() - file.month.first_day().day_number() + 1
     and any shift in file.shifts {
       shift.name == past.shift

@@ -12,9 +12,9 @@ fn ward_clocks(name: Str) -> zone.Zone {
 }
 
 fn shift_span(date: time.Date, shift: Shift, clocks: zone.Zone) -> Span {
-  claim if succeeds { is_span(result, date, shift, clocks) }
+  claim is_span(result, date, shift, clocks)
 
-  end_date = if shift.start < shift.end { date } else { day_after(date) }
+  end_date = if shift.ends_next_day() { day_after(date) } else { date }
   Span {
     start: earliest(zone.LocalTime { date, time: shift.start }, clocks),
     end: latest(zone.LocalTime { date: end_date, time: shift.end }, clocks),
@@ -22,7 +22,7 @@ fn shift_span(date: time.Date, shift: Shift, clocks: zone.Zone) -> Span {
 }
 
 fn day_after(date: time.Date) -> time.Date {
-  date.plus_days(1) else fail InvalidPlan { message: "{date} is too late, as no day follows it" }
+  date.plus_days(1) else panic("refuse_slips lets nothing run past the last date")
 }
 
 fn midnight(date: time.Date) -> zone.LocalTime {

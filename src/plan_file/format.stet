@@ -29,6 +29,8 @@ data Shift {
   where start.second == 0 and start.ms == 0 and end.second == 0 and end.ms == 0,
     "must start and end on a whole minute"
 
+fn Shift.ends_next_day(self) -> Bool { @end <= @start }
+
 data Need { skill: Name, count: u16, days: List<Weekday>? }
 
 data Employee {

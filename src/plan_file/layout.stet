@@ -2,6 +2,7 @@
 part of plan_file
 
 fn lay_out(file: PlanFile, clocks: zone.Zone) -> Plan {
+  proved require has_no_slips(file)
   claim if succeeds { is_plan(result, file, clocks) }
 
   var plan = Plan {
@@ -25,9 +26,7 @@ fn lay_out(file: PlanFile, clocks: zone.Zone) -> Plan {
 }
 
 fn month_of_slots(month: time.YearMonth, shifts: [Shift], clocks: zone.Zone) -> List<Slot> {
-  claim if succeeds {
-    are_new(result, shifts, clocks) and meets_needs(result, month, shifts)
-  }
+  claim are_new(result, shifts, clocks) and meets_needs(result, month, shifts)
 
   var slots = List<Slot>()
   dates = month.first_day().through(month.last_day())
@@ -45,11 +44,9 @@ fn month_of_slots(month: time.YearMonth, shifts: [Shift], clocks: zone.Zone) -> 
 }
 
 fn day_of_slots(date: time.Date, shifts: [Shift], clocks: zone.Zone) -> List<Slot> {
-  claim if succeeds { are_new(result, shifts, clocks) }
-  claim if succeeds {
-    every post: Post {
-      places(result, post) == if post.date == date { needed(shifts, post) } else { 0 }
-    }
+  claim are_new(result, shifts, clocks)
+  claim every post: Post {
+    places(result, post) == if post.date == date { needed(shifts, post) } else { 0 }
   }
 
   var slots = List<Slot>()
@@ -59,14 +56,9 @@ fn day_of_slots(date: time.Date, shifts: [Shift], clocks: zone.Zone) -> List<Slo
 }
 
 fn shift_slots(date: time.Date, shift: Shift, clocks: zone.Zone) -> List<Slot> {
-  claim if succeeds {
-    every slot in result { slot.pinned_to is none and is_on_shift(slot, shift, clocks) }
-  }
-
-  claim if succeeds {
-    every post: Post {
-      places(result, post) == if post.date == date { needed_on(shift, post) } else { 0 }
-    }
+  claim every slot in result { slot.pinned_to is none and is_on_shift(slot, shift, clocks) }
+  claim every post: Post {
+    places(result, post) == if post.date == date { needed_on(shift, post) } else { 0 }
   }
 
   weekday = Weekday.all[date.weekday() - 1]
@@ -101,9 +93,10 @@ fn shift_slots(date: time.Date, shift: Shift, clocks: zone.Zone) -> List<Slot> {
 }
 
 fn person(employee: Employee, file: PlanFile, clocks: zone.Zone) -> Person {
-  claim if succeeds { is_person(result, employee, file, clocks) }
+  proved require every past in employee.last_month { is_last_months(past, file) }
+  claim is_person(result, employee, file, clocks)
 
-  last_month = employee.last_month.map(past => past_duty(past, employee, file, clocks))
+  last_month = employee.last_month.map(past => past_duty(past, file, clocks))
   Person {
     name: employee.name,
     skills: employee.skills.map(skill => "{skill}"),
@@ -128,18 +121,14 @@ fn limits(own: WrittenLimits, ward: WrittenLimits) -> Limits {
   }
 }
 
-fn past_duty(past: PastShift, employee: Employee, file: PlanFile, clocks: zone.Zone) -> Duty {
-  claim if succeeds { is_past_duty(result, past, file, clocks) }
-
-  month = past.date.year_month()
-  if month.months_until(file.month) != 1 {
-    fail past.refused(employee, ", which isn't in the month before {file.month}")
-  }
+fn past_duty(past: PastShift, file: PlanFile, clocks: zone.Zone) -> Duty {
+  proved require is_last_months(past, file)
+  claim is_past_duty(result, past, file, clocks)
 
   shift = file.shifts.first_where(shift => shift.name == past.shift)
-    else fail past.refused(employee, ", but no shift is spelled that way")
+    else panic("last month's shifts are among the plan's")
   Duty {
-    day: past.date.day - month.last_day().day,
+    day: past.date.day - past.date.year_month().last_day().day,
     span: shift_span(past.date, shift, clocks),
     is_night: shift.night,
   }

@@ -1,5 +1,35 @@
-// The slips for which a plan is refused, though its file has the right format.
+// The slips for which a plan is refused, though its file has the right format. A pin that has
+// no person or no free slot is refused later, as it's placed.
 part of plan_file
+
+// Only the first slip is named, so this order decides what the supervisor is told.
+fn refuse_slips(file: PlanFile) {
+  claim if succeeds { has_no_slips(file) }
+
+  refuse_repeats("shifts", file.shifts.map(shift => copy shift.name))
+  refuse_repeats("staff", file.staff.map(employee => copy employee.name))
+  for employee in file.staff {
+    refuse_unneeded_skills(employee, file.shifts)
+    refuse_late_last_shift(employee, file.month)
+    refuse_repeated_past_shifts(employee)
+  }
+
+  for shift in file.shifts { refuse_empty_days(shift) }
+
+  prove every shift in file.shifts {
+    every need in shift.needs { applies_in(need, file.month) }
+  } by {
+    every_weekday_comes(need, file.month)
+  }
+
+  refuse_unmarked_nights(file)
+  refuse_unneeded_essentials(file)
+  if file.shifts.any(shift => shift.ends_next_day()) { refuse_last_date(file.month.last_day()) }
+  for employee in file.staff {
+    refuse_unknown_past_shifts(employee, file)
+    for leave in employee.leave { refuse_last_date(leave.last) }
+  }
+}
 
 fn refuse_repeats(list: Str, names: [Name]) {
   claim if succeeds {
@@ -57,18 +87,6 @@ fn refuse_late_last_shift(employee: Employee, month: time.YearMonth) {
   }
 }
 
-fn refuse_repeated_past_shifts(employee: Employee) {
-  claim succeeds == are_distinct(employee.last_month)
-
-  for at, past in employee.last_month {
-    if employee.last_month[..at].has(past) { fail past.refused(employee, " more than once") }
-  }
-}
-
-fn PastShift.refused(self, employee: Employee, reason: Str) -> InvalidPlan {
-  InvalidPlan { message: "{employee.name}'s last_month has \"{@shift}\" on {@date}{reason}" }
-}
-
 fn refuse_unmarked_nights(file: PlanFile) {
   claim succeeds == has_nights_if_limited(file)
 
@@ -80,4 +98,37 @@ fn refuse_unmarked_nights(file: PlanFile) {
       fail InvalidPlan { message: "{employee.name}'s {slip}" }
     }
   }
+}
+
+// Leave, or a shift that runs past midnight, needs a next day on which to end.
+fn refuse_last_date(date: time.Date) {
+  if date.plus_days(1) is none {
+    fail InvalidPlan { message: "{date} is too late, as no day follows it" }
+  }
+}
+
+fn refuse_repeated_past_shifts(employee: Employee) {
+  claim succeeds == are_distinct(employee.last_month)
+
+  for at, past in employee.last_month {
+    if employee.last_month[..at].has(past) { fail past.refused(employee, " more than once") }
+  }
+}
+
+fn refuse_unknown_past_shifts(employee: Employee, file: PlanFile) {
+  claim succeeds == every past in employee.last_month { is_last_months(past, file) }
+
+  for past in employee.last_month {
+    if past.date.year_month().months_until(file.month) != 1 {
+      fail past.refused(employee, ", which isn't in the month before {file.month}")
+    }
+
+    if not file.shifts.any(shift => shift.name == past.shift) {
+      fail past.refused(employee, ", but no shift is spelled that way")
+    }
+  }
+}
+
+fn PastShift.refused(self, employee: Employee, reason: Str) -> InvalidPlan {
+  InvalidPlan { message: "{employee.name}'s last_month has \"{@shift}\" on {@date}{reason}" }
 }

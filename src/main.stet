@@ -10,7 +10,7 @@ import ./audit { Breach }
 import ./legacy { OldRosters, OldScheduler }
 import ./mending { Mended }
 import ./plan { Plan }
-import ./plan_file
+import ./plan_file { Accepted }
 import ./report
 import ./sheet
 import ./wording
@@ -43,7 +43,7 @@ claim never uses Stdout except [cli.read, cli.report, io.write_stdout]
 spec fn was_read(plan: Plan, options: Options) -> Bool {
   any io.read(path, _) returned contents {
     path == options.plan.path()
-      and any plan_file.read(source) returned found { source == contents and found == plan }
+      and any plan_file.read(source) returned found { source == contents and found.plan == plan }
   }
 }
 
@@ -79,21 +79,22 @@ fn broken_rules(fault: Fault, message: Str, plan: Plan, breaches: [Breach]) -> F
   Failure { fault, message, details: breaches.map(breach => wording.breach(plan, breach)) }
 }
 
-fn read_plan(options: Options) -> Plan {
+fn read_plan(options: Options) -> Accepted {
   source = io.read(options.plan.path()) catch e {
     fail Failure { fault: :bad_input, message: "{e}" }
   }
 
-  plan = plan_file.read(source) catch e {
+  accepted = plan_file.read(source) catch e {
     fail Failure { fault: :bad_input, message: "{options.plan}: {e.message}" }
   }
 
+  plan = accepted.plan
   breaches = audit.breaches(plan, plan.slots.map(slot => slot.pinned_to))
   if not breaches.is_empty() {
     fail broken_rules(:bad_input, "{options.plan}: the pins break the rules", plan, breaches)
   }
 
-  plan
+  accepted
 }
 
 fn run_old_scheduler(plan: Plan) -> OldRosters {
@@ -112,7 +113,7 @@ fn run_old_scheduler(plan: Plan) -> OldRosters {
 }
 
 fn run(options: Options) {
-  plan = read_plan(options)
+  Accepted { plan, warnings } = read_plan(options)
   would_erase_plan = io.is_same_file(options.plan.path(), options.roster.path()) catch e {
     fail Failure { fault: :not_published, message: "{e}" }
   }
@@ -129,21 +130,19 @@ fn run(options: Options) {
     fail Failure { fault: :not_published, message: "{e}" }
   }
 
+  var report_error: io.Error? = none
+  io.write_stdout(report.text(mended)) catch e { report_error = e }
+
   // The warnings come last, where they'll be seen. A published roster needs them, report or not.
-  io.write_stdout(report.text(mended)) catch e {
-    warn(plan)
+  for warning in warnings {
+    Log.line("mend-roster: warning: {system.unquoted_line(warning)}")
+  }
+
+  if report_error is some(e) {
     fail Failure {
       fault: :report_lost,
       message: "the roster is published, but not its report: {e}",
     }
-  }
-
-  warn(plan)
-}
-
-fn warn(plan: Plan) {
-  for warning in plan.warnings {
-    Log.line("mend-roster: warning: {system.unquoted_line(warning)}")
   }
 }
 

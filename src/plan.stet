@@ -108,7 +108,6 @@ pub data Plan {
   staff: List<Person>,
   sets_limits: Bool,  // for the ward, even if it has no staff, or for anyone
   essential_skills: List<Text>,
-  warnings: List<Text> = [],  // about what may be a slip in the plan's file, or may be meant
 }
 
 // A slot that isn't essential is ordinary.

@@ -23,6 +23,8 @@ fn instant(text: Str) -> Int { (time.parse(text) else panic("not a timestamp")).
 
 fn span(start: Str, end: Str) -> Span { Span { start: instant(start), end: instant(end) } }
 
+fn plan_in(source: Str) -> Plan { read(source).plan }
+
 // Returns why a plan is refused, or else "accepted".
 fn verdict(source: Str) -> Text {
   _ = read(source) catch e { return e.message }
@@ -33,7 +35,7 @@ fn verdict(source: Str) -> Text {
 fn verdict_with(from: Str, to: Str) -> Text { verdict(sample.replace(from, to)) }
 
 test "each need becomes slots on its days, in order of their starts" {
-  plan = read(sample)
+  plan = plan_in(sample)
   expect plan.rest == 11 * hour + 1800
   expect plan.slots.size == 31 * 2 + 5 + 4
   expect plan.slots[..4].map(slot => "{slot.date.day} {slot.shift} {slot.skill}")
@@ -52,13 +54,13 @@ test "any list of days is accepted but an empty one, whatever the count" {
 }
 
 test "a weekend shift is one that starts on a Saturday or a Sunday" {
-  var days = read(sample).slots.filter(slot => slot.is_weekend).map(slot => Int(slot.date.day))
+  var days = plan_in(sample).slots.filter(slot => slot.is_weekend).map(slot => Int(slot.date.day))
   days.dedup()
   expect days == [6, 7, 13, 14, 20, 21, 27, 28]
 }
 
 test "leave covers whole days, and a pin takes one slot" {
-  plan = read(sample)
+  plan = plan_in(sample)
   expect plan.staff[0].leave == [span("2027-03-02T00:00:00Z", "2027-03-04T00:00:00Z")]
   expect plan.staff[1].contracted == 37 * hour + 900
   expect plan.staff[1].last_shift_ended == instant("2027-03-01T06:00:00Z")
@@ -68,7 +70,7 @@ test "leave covers whole days, and a pin takes one slot" {
 
 // Reads when Ben's last shift ended, from this text in place of the sample's.
 fn last_shift_end(written: Str) -> Int? {
-  plan = read(sample.replace("2027-03-01T06:00", written)) catch _ { return none }
+  plan = plan_in(sample.replace("2027-03-01T06:00", written)) catch _ { return none }
   plan.staff[1].last_shift_ended
 }
 
@@ -124,7 +126,7 @@ test "the first day ends at the ward's midnight, however far that is from UTC's"
 fn leave_in(time_zone: Str, periods: [(Str, Str)]) -> List<Span> {
   written = periods.map(((first, last)) => "\{\"first\": \"{first}\", \"last\": \"{last}\"}")
   source = sample.replace(`{"first": "2027-03-02", "last": "2027-03-03"}`, written.join(", "))
-  read(source.replace("Europe/London", time_zone)).staff[0].leave
+  plan_in(source.replace("Europe/London", time_zone)).staff[0].leave
 }
 
 test "every period of leave is kept, even if they overlap or are out of order" {
@@ -193,27 +195,27 @@ test "every pin is kept, when one shift or one person has several" {
       \{"date": "2027-03-31", "shift": "night", "skill": "nurse", "staff": "Ben"},
       \{"date": "2027-03-01", "shift": "night", "skill": "nurse", "staff": "Ana"},
     """
-  pinned = read(sample.replace(`"pins": [`, pins)).slots
+  pinned = plan_in(sample.replace(`"pins": [`, pins)).slots
     .filter_map(slot => { "{slot.date.day} {slot.shift} {try slot.pinned_to}" })
   expect pinned == ["1 night 0", "1 night 1", "31 night 1"]
 }
 
 test "the night on which the clocks go forward is an hour shorter" {
-  night = try read(sample).slots.first_where(slot => slot.date.day == 27)
+  night = try plan_in(sample).slots.first_where(slot => slot.date.day == 27)
   expect night.span == span("2027-03-27T22:00:00Z", "2027-03-28T05:00:00Z")
 }
 
 test "a time that the clocks skip or repeat is read so as to lengthen the shift" {
   source = sample.replace("09:00", "01:15").replace("12:30", "01:45")
-  spring = try read(source).slots.first_where(slot => slot.date.day == 28)
+  spring = try plan_in(source).slots.first_where(slot => slot.date.day == 28)
   expect spring.span == span("2027-03-28T00:15:00Z", "2027-03-28T01:45:00Z")
   autumn =
-    try read(source.replace("2027-03", "2027-10")).slots.first_where(slot => slot.date.day == 31)
+    try plan_in(source.replace("2027-03", "2027-10")).slots.first_where(slot => slot.date.day == 31)
   expect autumn.span == span("2027-10-31T00:15:00Z", "2027-10-31T01:45:00Z")
 }
 
 test "a shift that ends when it starts lasts a whole day" {
-  expect read(sample.replace("12:30", "09:00")).slots[0].span.length() == 24 * hour
+  expect plan_in(sample.replace("12:30", "09:00")).slots[0].span.length() == 24 * hour
 }
 
 // The zone database files each place under one of these. Its other names, such as GMT and EST, may
@@ -341,7 +343,7 @@ test "a skill has to be spelled exactly as a need spells it" {
   held = spellings[each(0..6)]
   source = sample.replace("aide", needed).replace(`["nurse"]`, "[\"{held}\", \"nurse\"]")
   if held == needed {
-    expect read(source).staff[0].skills == [held, "nurse"]
+    expect plan_in(source).staff[0].skills == [held, "nurse"]
   } else {
     expect verdict(source)
       == "Ana has the skill \"{held}\", but no need of any shift is spelled that way"
@@ -373,7 +375,7 @@ fn with_last_month(listed: [(Str, Str)], source: Str = sample) -> Text {
 
 test "a night is a shift that's marked as one, whatever its name and times" {
   source = sample.replace(`"clinic",`, `"clinic", "night": true,`)
-  plan = read(with_last_month([("2027-02-28", "night"), ("2027-02-28", "clinic")], source))
+  plan = plan_in(with_last_month([("2027-02-28", "night"), ("2027-02-28", "clinic")], source))
   expect plan.slots.all(slot => slot.is_night == (slot.shift == "clinic"))
   expect plan.staff[1].last_month.map(duty => duty.is_night) == [false, true]
 }
@@ -385,7 +387,7 @@ test "last month's days count back from its last, however long it is" {
     ("2027-01", "2026-12-01", "2026-12-31", 31),
   )
   source = with_last_month([(last, "clinic"), (first, "clinic")], sample.replace("2027-03", month))
-  expect read(source).staff[1].last_month.map(duty => Int(duty.day)) == [0, 1 - days]
+  expect plan_in(source).staff[1].last_month.map(duty => Int(duty.day)) == [0, 1 - days]
 }
 
 test "last month's shifts are real time, on any day of the week" {
@@ -393,7 +395,7 @@ test "last month's shifts are real time, on any day of the week" {
     [("2027-10-30", "night"), ("2027-10-30", "clinic")],
     sample.replace("2027-03", "2027-11"),
   )
-  expect read(source).staff[1].last_month.map(duty => duty.span.length()) == [9 * hour, 12_600]
+  expect plan_in(source).staff[1].last_month.map(duty => duty.span.length()) == [9 * hour, 12_600]
 }
 
 test "rest is owed from the latest end, whichever field gives it" {
@@ -404,7 +406,7 @@ test "rest is owed from the latest end, whichever field gives it" {
     ("null", "2027-03-01T06:00:00Z"),
   )
   source = with_last_month(listed).replace(`"2027-03-01T06:00"`, written)
-  expect read(source).staff[1].last_shift_ended == instant(ended)
+  expect plan_in(source).staff[1].last_shift_ended == instant(ended)
 }
 
 test "a slip in last month is refused, with the person and the field" {
@@ -437,13 +439,13 @@ test "a person's limits replace the ward's field by field, whether higher or low
     (`"hours_in_7_days": 60`, Limits { ..usual, hours: 60 * hour }),
     (`"days_in_a_row": null`, usual),
   )
-  expect read(with_limits(ward, own)).staff.map(person => person.limits) == [usual, expected]
+  expect plan_in(with_limits(ward, own)).staff.map(person => person.limits) == [usual, expected]
 }
 
 test "a plan sets a limit if the ward or anyone has one" {
   one = each(`"days_in_a_row": 0`, `"nights_in_a_row": 0`, `"hours_in_7_days": 0`)
-  expect read(with_limits(one, "")).sets_limits and read(with_limits("", one)).sets_limits
-  expect not read(with_limits("", "")).sets_limits
+  expect plan_in(with_limits(one, "")).sets_limits and plan_in(with_limits("", one)).sets_limits
+  expect not plan_in(with_limits("", "")).sets_limits
 }
 
 test "a limit that's out of range or misspelled is refused" {
@@ -479,7 +481,7 @@ test "a slot is essential just if its skill is listed, in any order and however 
     (`"aide", "nurse"`, 71),
     (`"nurse", "aide"`, 71),
   )
-  plan = read(sample.replace(`"shifts"`, `"essential_skills": [` + listed + `], "shifts"`))
+  plan = plan_in(sample.replace(`"shifts"`, `"essential_skills": [` + listed + `], "shifts"`))
   expect List.filled_by(plan.slots.size, at => Int(plan.is_essential(at))).sum() == count
 }
 
@@ -493,5 +495,5 @@ test "a need for nobody is enough to name an essential skill" {
   source = sample
     .replace(`"shifts"`, `"essential_skills": ["charge"], "shifts"`)
     .replace(`"count": 2}`, `"count": 2}, {"skill": "charge", "count": 0}`)
-  expect read(source).essential_skills == ["charge"]
+  expect plan_in(source).essential_skills == ["charge"]
 }

@@ -62,6 +62,7 @@ test "a warning is given just if the roster is published, even without its repor
   expect not Log.lines.any(line => line.contains("warning"))
   Stdout.lost = true
   expect run_on(wednesdays("2026")) == 3 and Log.lines.count(line => line.contains("warning")) == 1
+  expect Log.lines[Log.lines.size - 1].contains("the roster is published, but not its report")
 }
 
 test "leave in the year 0, which Python lacks, gets a warning even in the last month there is" {

@@ -13,7 +13,6 @@ fn lay_out(file: PlanFile, clocks: zone.Zone) -> Plan {
     sets_limits: file.limits != WrittenLimits {}
       or file.staff.any(employee => employee.limits != WrittenLimits {}),
     essential_skills: file.essential_skills,
-    warnings: file.staff.flat_map(employee => leave_warnings(employee, file.month)),
   }
 
   for pin in file.pins {

@@ -135,8 +135,9 @@ fn Search.round(edit self) -> List<Chain> {
         @board.roster[open[left].0] is none and every entry in deeper { entry.0 < open[left].0 }
       }
 
-      // A shift's holes are side by side, and if one can't be filled, the same goes for the next.
-      is_repeat = just_failed is some(other) and @board.plan.slots[other] == @board.plan.slots[hole]
+      // If the hole before this one is its twin and couldn't be filled, neither can this one.
+      is_repeat =
+        just_failed is some(other) and @board.plan.slots[other].is_twin_of(@board.plan.slots[hole])
       if not is_repeat and @fill(hole, depth) is some(chain) {
         chains.push(chain)
         just_failed = none
@@ -206,7 +207,10 @@ fn Search.cover(edit self, at: Size, giver: Holder, depth: Int) -> Bool {
   } else if not @offer_to(takers, at, depth - 1) {
     // Limits give the search far more ways to fail, so it can't afford to try each of a shift's
     // places. A plan without them still does, since its roster mustn't change.
-    if @board.plan.sets_limits { mark_alike(@board.plan.slots, edit @tried, at, depth) }
+    if @board.plan.sets_limits {
+      mark_neighboring_twins(@board.plan.slots, edit @tried, at, depth)
+    }
+
     return false
   }
 
@@ -214,14 +218,14 @@ fn Search.cover(edit self, at: Size, giver: Holder, depth: Int) -> Bool {
   true
 }
 
-// Marks the other places for the same shift and skill as tried. They're side by side.
-fn mark_alike(slots: [Slot], edit tried: [Int], at: Size, depth: Int) {
+// Marks a slot's twins as tried, as far on either side as the first slot that isn't one.
+fn mark_neighboring_twins(slots: [Slot], edit tried: [Int], at: Size, depth: Int) {
   proved require at < slots.size and tried.size == slots.size
 
   var first = at
-  while first > 0 and slots[first - 1] == slots[at] { first -= 1 }
+  while first > 0 and slots[first - 1].is_twin_of(slots[at]) { first -= 1 }
   for other in first..slots.size {
-    if slots[other] != slots[at] { break }
+    if not slots[other].is_twin_of(slots[at]) { break }
     tried[other] = max(tried[other], depth)
   }
 }

@@ -74,6 +74,15 @@ pub data Slot {
 
 pub fn Slot.duty(self) -> Duty { Duty { day: @date.day, span: @span, is_night: @is_night } }
 
+// Two places on one date's shift, in one skill, are the same work to whoever is on it, even if one
+// of them is pinned.
+pub fn Slot.is_same_work(self, other: Slot) -> Bool {
+  @date == other.date and @shift == other.shift and @skill == other.skill
+}
+
+// Twins are the same work with the same pin, or with none, so no rule can tell them apart.
+pub fn Slot.is_twin_of(self, other: Slot) -> Bool { self == other }
+
 pub data Person {
   name: Text,
   skills: List<Text>,
@@ -104,7 +113,9 @@ pub fn Person.could_work(self, slot: Slot, rest: Length) -> Bool {
 pub data Plan {
   month: time.YearMonth,
   rest: Length,
-  slots: List<Slot>,  // in order of their starts
+  // These are in order of their starts, and then of the file's shifts and needs. So twins aren't
+  // always neighbors, since a shift may list a skill twice with another between.
+  slots: List<Slot>,
   staff: List<Person>,
   sets_limits: Bool,  // for the ward, even if it has no staff, or for anyone
   essential_skills: List<Text>,

@@ -5,7 +5,7 @@
 import ./chains { Chain, Trade }
 import ./plan { Holder, Plan }
 
-// In the result, a trade's slot stands for any of the places on that shift with that skill.
+// In the result, a trade's slot stands for any slot that's the same work.
 pub fn joined(plan: Plan, chain: Chain) -> Chain {
   claim has_no_relay(plan, result)
 
@@ -30,19 +30,14 @@ pub fn joined(plan: Plan, chain: Chain) -> Chain {
 fn first_relay(plan: Plan, trades: [Trade]) -> (Size, Size)? {
   for taking, taken in trades {
     for handing_on, handed_on in trades {
-      if handed_on.from == taken.to and is_same_work(plan, taken, handed_on) {
+      if handed_on.from == taken.to
+          and plan.slots[taken.slot].is_same_work(plan.slots[handed_on.slot]) {
         return (taking, handing_on)
       }
     }
   }
 
   none
-}
-
-fn is_same_work(plan: Plan, first: Trade, second: Trade) -> Bool {
-  a = plan.slots[first.slot]
-  b = plan.slots[second.slot]
-  a.date == b.date and a.shift == b.shift and a.skill == b.skill
 }
 
 // Nobody both takes and hands on the same date's shift in the same skill.
@@ -63,6 +58,7 @@ spec fn gain(plan: Plan, trades: [Trade], at: Int, holder: Holder) -> Int {
   })
 }
 
+// This restates Slot.is_same_work on purpose, so that a slip there can't change the claims too.
 spec fn are_alike(plan: Plan, first: Int, second: Int) -> Bool {
   plan.slots.get(first) is some(a)
     and plan.slots.get(second) is some(b)

@@ -297,14 +297,14 @@ fn hole_entry(mended: Mended, index: Size) -> Text {
   spec listed = mended.plan.slots[mended.holes[index]]
   claim result.starts_with("{index + 1}. {wording.slot(listed)}\n")
 
-  // The reasons are only left out if the hole above is for the same shift and skill.
+  // The reasons are only left out if the hole just above is this one's twin.
   claim (index > 0 and mended.plan.slots[mended.holes[index - 1]] == listed)
     or every line in blockers(mended, mended.holes[index]) { result.contains(line) }
 
   hole = mended.holes[index]
   slot = mended.plan.slots[hole]
   number = "{index + 1}. "
-  is_repeat = index > 0 and mended.plan.slots[mended.holes[index - 1]] == slot
+  is_repeat = index > 0 and slot.is_twin_of(mended.plan.slots[mended.holes[index - 1]])
   lines: List<Text> = if is_repeat { ["The same as above."] } else { blockers(mended, hole) }
 
   var entry = "{number}{wording.slot(slot)}\n"

@@ -28,6 +28,8 @@ type Search {
   // For each slot, the greatest depth at which covering it has failed, or is being tried, for
   // this hole. Never trying it again that shallowly keeps the search from taking exponential time.
   tried: List<Int>,
+  // Whether a slot that trades couldn't cover counts as a failure for its neighboring twins too.
+  gives_up_on_twins: Bool,
 }
   // Partway through a chain, someone may be over their hours. No other rule is ever broken.
   claim keeps_all_but_hours(@board.plan, @board.roster)
@@ -74,8 +76,15 @@ fn Search.new(plan: Plan, roster: [Holder]) -> Search {
     board: Board(plan, roster),
     candidates: plan.slots.map(slot => candidates_for(plan, slot)),
     tried: List.filled(roster.size, 0),
+    gives_up_on_twins: needs_shortcut(plan),
   }
 }
+
+// Giving up on twins is quicker, but can miss a chain, since a twin is handed on by someone else
+// and so has other takers. Limits give the search so many more ways to fail that it needs the
+// speed, and a plan without them can afford to be thorough. This goes by whether a limit is set,
+// so even one that nobody reaches can change the roster.
+fn needs_shortcut(plan: Plan) -> Bool { plan.sets_limits }
 
 fn candidates_for(plan: Plan, slot: Slot) -> List<Size> {
   claim lists_candidates(plan, slot, result)
@@ -205,9 +214,7 @@ fn Search.cover(edit self, at: Size, giver: Holder, depth: Int) -> Bool {
   } else if depth == 1 {
     return false
   } else if not @offer_to(takers, at, depth - 1) {
-    // Limits give the search far more ways to fail, so it can't afford to try each of a shift's
-    // places. A plan without them still does, since its roster mustn't change.
-    if @board.plan.sets_limits {
+    if @gives_up_on_twins {
       mark_neighboring_twins(@board.plan.slots, edit @tried, at, depth)
     }
 

@@ -117,7 +117,9 @@ pub data Plan {
   // always neighbors, since a shift may list a skill twice with another between.
   slots: List<Slot>,
   staff: List<Person>,
-  sets_limits: Bool,  // for the ward, even if it has no staff, or for anyone
+  // Whether the ward has a limit, even with no staff, or anyone has their own. If so, the report
+  // speaks of limits, and the search takes a shortcut that can miss a chain (chains.stet).
+  sets_limits: Bool,
   essential_skills: List<Text>,
 }
 

@@ -48,12 +48,12 @@ pub fn find(plan: Plan, roster: [Holder]) -> List<Chain> {
 
   var search = Search(plan, roster), chains = List<Chain>()
 
-  // One chain can open the way for another, so go round until nothing more is found.
+  // One chain can open the way for another, so sweep until nothing more is found.
   loop {
     decreases rules.hole_count(search.board.roster)
     invariant search.board.roster == after_chains(roster, chains)
 
-    found = search.round()
+    found = search.sweep()
     if found.is_empty() { return chains }
     proof chains_add_up(roster, chains, found)
     chains.append(found)
@@ -97,9 +97,11 @@ fn candidates_for(plan: Plan, slot: Slot) -> List<Size> {
   candidates
 }
 
+// Tries to fill each of the holes, and returns the chains that it made.
+//
 // Short chains disturb fewer people, so every hole is tried at one depth before any at the next.
 // The depth is the most people that a chain may have on one branch.
-fn Search.round(edit self) -> List<Chain> {
+fn Search.sweep(edit self) -> List<Chain> {
   proved require is_settled(@board)
   claim @board.plan == old @board.plan and is_settled(@board)
   claim @board.roster == after_chains(old @board.roster, result)

@@ -13,7 +13,7 @@ pub data Move { slot: Size, who: Size, given_up: List<Size> }
 pub data Moved { moves: List<Move>, roster: List<Holder> }
 
 // Goes once through the essential holes, passing over any move that would leave over `max_holes`.
-pub fn cover(plan: Plan, roster: [Holder], max_holes: Size) -> Moved {
+pub fn make_moves(plan: Plan, roster: [Holder], max_holes: Size) -> Moved {
   proved require rules.keeps_rules(plan, roster)
   claim rules.keeps_rules(plan, result.roster)
   claim result.roster == after_moves(roster, result.moves)

@@ -6,7 +6,7 @@ import ./samples { hour, january, person, plan_of, slot, slots_on, span }
 fn described(slots: [Slot], staff: [Person], start: [Holder], max_holes: Size = 99) -> List<Text> {
   plan = plan_of(slots, staff, essential: "e")
   expect audit.breaches(plan, start) == []
-  moved = cover(plan, start, max_holes)
+  moved = make_moves(plan, start, max_holes)
   expect audit.breaches(plan, moved.roster) == []
   moved.moves.map(move => "{move.slot}>{move.who} {move.given_up}")
 }

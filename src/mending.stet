@@ -17,7 +17,7 @@ pub type Mended {
   pub readonly plan: Plan,
   pub readonly old_rosters: OldRosters,
   pub readonly start: Start,
-  pub readonly chains: List<Chain>,
+  pub readonly first_chains: List<Chain>,  // Each round has its own chains.
   pub readonly rounds: List<Round>,
   pub readonly published: List<Holder>,
   pub readonly holes: List<Size>,
@@ -29,7 +29,12 @@ pub type Mended {
   claim lists_holes(@published, @holes)
   claim rules.every_hole_is_blocked(@plan, @published)
   claim rules.no_swap_fills_an_essential(@plan, @published)
-  claim is_covered(@plan, after_first_chains(@old_rosters, @start, @chains), @rounds, @published)
+  claim rounds_lead_to(
+    @plan,
+    after_first_chains(@old_rosters, @start, @first_chains),
+    @rounds,
+    @published,
+  )
 
 spec fn after_first_chains(old_rosters: OldRosters, start: Start, found: [Chain]) -> [Holder] {
   chains.after_chains(if start is :draft { old_rosters.draft } else { old_rosters.repaired }, found)
@@ -43,7 +48,7 @@ spec fn after_rounds(roster: [Holder], rounds: [Round]) -> [Holder] {
 
 // The rounds lead from one roster to the other, and open no essential slot. A plan with no
 // essential skills has none.
-spec fn is_covered(plan: Plan, before: [Holder], rounds: [Round], after: [Holder]) -> Bool {
+spec fn rounds_lead_to(plan: Plan, before: [Holder], rounds: [Round], after: [Holder]) -> Bool {
   after == after_rounds(before, rounds)
     and rules.keeps_essentials(plan, before, after)
     and (every round in rounds {
@@ -86,43 +91,44 @@ pub fn mend(plan: Plan, old_rosters: OldRosters) -> Mended {
     chained = traded(old_rosters.repaired, found)
   }
 
-  Covered { rounds, roster: published } = cover_essentials(plan, chained, old_holes)
+  Progress { rounds, roster: published } = make_rounds(plan, chained, old_holes)
 
   // SPEC.md asks for an audit of both rosters, so this one is run, though it's proved to pass.
   if not audit.breaches(plan, published).is_empty() { panic("a chain of trades broke a rule") }
   holes = holes_in(published)
-  Mended { plan, old_rosters, start, chains: found, rounds, published, holes }
+  Mended { plan, old_rosters, start, first_chains: found, rounds, published, holes }
 }
 
-data Covered { rounds: List<Round>, roster: List<Holder> }
+// The rounds so far, and the roster that they leave.
+data Progress { rounds: List<Round>, roster: List<Holder> }
 
-fn cover_essentials(plan: Plan, roster: [Holder], old_holes: Size) -> Covered {
+fn make_rounds(plan: Plan, roster: [Holder], old_holes: Size) -> Progress {
   proved require rules.keeps_rules(plan, roster) and rules.every_hole_is_blocked(plan, roster)
   proved require rules.hole_count(roster) <= old_holes
   claim rules.keeps_rules(plan, result.roster) and rules.every_hole_is_blocked(plan, result.roster)
   claim rules.hole_count(result.roster) <= old_holes
   claim rules.no_swap_fills_an_essential(plan, result.roster)
-  claim is_covered(plan, roster, result.rounds, result.roster)
+  claim rounds_lead_to(plan, roster, result.rounds, result.roster)
 
   // A move can open more holes than it fills, and only the chains after it show whether they stay
   // open. So the first round holds no move back, unless it then ends with too many holes.
-  var covered = Covered { rounds: [], roster: copy roster }
-  if after_round(plan, covered, max_holes: roster.size) is some(in_full)
+  var progress = Progress { rounds: [], roster: copy roster }
+  if after_round(plan, progress, max_holes: roster.size) is some(in_full)
       and holes_in(in_full.roster).size <= old_holes {
-    covered = in_full
+    progress = in_full
   }
 
   // One round's moves and chains can make room for another's.
   loop {
-    decreases rules.essential_holes(plan, covered.roster)
-    invariant is_covered(plan, roster, covered.rounds, covered.roster)
+    decreases rules.essential_holes(plan, progress.roster)
+    invariant rounds_lead_to(plan, roster, progress.rounds, progress.roster)
 
-    covered = after_round(plan, covered, max_holes: old_holes) else return covered
+    progress = after_round(plan, progress, max_holes: old_holes) else return progress
   }
 }
 
 // Returns none if nobody moves.
-fn after_round(plan: Plan, before: Covered, max_holes: Size) -> Covered? {
+fn after_round(plan: Plan, before: Progress, max_holes: Size) -> Progress? {
   proved require rules.keeps_rules(plan, before.roster)
   claim if result is some(after) {
     rules.keeps_rules(plan, after.roster)
@@ -135,12 +141,12 @@ fn after_round(plan: Plan, before: Covered, max_holes: Size) -> Covered? {
     rules.no_swap_fills_an_essential(plan, before.roster)
   }
 
-  moved = essentials.cover(plan, before.roster, max_holes)
+  moved = essentials.make_moves(plan, before.roster, max_holes)
   if moved.moves.is_empty() { return none }
   round = Round { moves: moved.moves, chains: chains.find(plan, moved.roster) }
   roster = traded(moved.roster, round.chains)
   proof fewer_essential_holes(plan, before.roster, roster, round.moves[0].slot)
-  Covered { rounds: before.rounds + [round], roster }
+  Progress { rounds: before.rounds + [round], roster }
 }
 
 proof fn fewer_essential_holes(plan: Plan, before: [Holder], after: [Holder], filled: Size) {

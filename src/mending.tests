@@ -38,7 +38,7 @@ test "the published roster is its start with the listed trades, and no hole has 
   rosters = scheduled(plan)
   mended = mend(plan, rosters)
   var replayed = if mended.start is :draft { copy rosters.draft } else { copy rosters.repaired }
-  for trade in mended.chains.flat_map(chain => copy chain) {
+  for trade in mended.first_chains.flat_map(chain => copy chain) {
     expect replayed[trade.slot] == trade.from
     replayed[trade.slot] = trade.to
   }
@@ -68,7 +68,7 @@ test "a move may add a hole if the later chains make up for it" {
   slots = [slot(9), slot(22, "e"), slot(33), slot(81)]
   plan = plan_of(slots, [person("ae", hours: 16)], essential: "e")
   mended = mended_from(plan, [0, none, 0, none])
-  expect mended.chains == [] and mended.rounds.map(round => round.chains.size) == [1]
+  expect mended.first_chains == [] and mended.rounds.map(round => round.chains.size) == [1]
   expect mended.holes == [0, 2]
 }
 

@@ -238,7 +238,7 @@ fn trades(mended: Mended) -> Text {
     :repaired => "TRADES (made on the old roster, since those on the draft left more holes)\n"
   }
 
-  var entries = mended.chains.map(chain => chain_lines(plan, chain))
+  var entries = mended.first_chains.map(chain => chain_lines(plan, chain))
   for round in mended.rounds {
     entries.append(round.moves.map(move => move_lines(plan, move)))
     entries.append(round.chains.map(chain => chain_lines(plan, chain)))

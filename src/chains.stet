@@ -21,6 +21,9 @@ pub data Trade { slot: Size, from: Holder, to: Size }
 // The first trade fills a hole, and each of the others covers a slot that someone handed on.
 pub type Chain = List<Trade>
 
+// A hole that's worth a deeper try, and how many slots its last try reached.
+data OpenHole { slot: Size, reached: Int }
+
 type Search {
   board: Board,
   // For each slot, the people who could work it if they had no other shifts.
@@ -109,10 +112,9 @@ fn Search.sweep(edit self) -> List<Chain> {
   claim if result.is_empty() { rules.every_hole_is_blocked(@board.plan, @board.roster) }
   claim every chain in result { is_in_plan(@board.plan, chain) }
 
-  // These are the holes that are worth a deeper try, with how many slots their last try reached.
-  var open = List<(Size, Int)>(), chains = List<Chain>(), depth = 1
+  var open = List<OpenHole>(), chains = List<Chain>(), depth = 1
   for at, holder in @board.roster {
-    if holder is none { open.push((at, 0)) }
+    if holder is none { open.push(OpenHole { slot: at, reached: 0 }) }
   }
 
   while not open.is_empty() {
@@ -125,13 +127,13 @@ fn Search.sweep(edit self) -> List<Chain> {
 
     // In the end, each try has to reach more slots than the last, which limits the depth.
     invariant depth >= 1 and every entry in open {
-      max(depth - assured_depth, 0) <= entry.1 <= @board.roster.size
+      max(depth - assured_depth, 0) <= entry.reached <= @board.roster.size
     }
 
     decreases @board.roster.size + assured_depth + 1 - depth
 
-    var deeper = List<(Size, Int)>(), just_failed: Size? = none, reached = 0
-    for done, (hole, reached_before) in open {
+    var deeper = List<OpenHole>(), just_failed: Size? = none, reached = 0
+    for done, OpenHole { slot: hole, reached: reached_before } in open {
       invariant @board.roster == after_chains(old @board.roster, chains)
       invariant rules.hole_count(@board.roster) == rules.hole_count(old @board.roster) - chains.size
       invariant 0 <= reached <= @board.roster.size
@@ -143,7 +145,8 @@ fn Search.sweep(edit self) -> List<Chain> {
 
       invariant if chains.is_empty() { others_are_blocked(@board, open[done..]) }
       invariant every left in done..open.size {
-        @board.roster[open[left].0] is none and every entry in deeper { entry.0 < open[left].0 }
+        @board.roster[open[left].slot] is none
+          and every entry in deeper { entry.slot < open[left].slot }
       }
 
       // If the hole before this one is its twin and couldn't be filled, neither can this one.
@@ -157,7 +160,9 @@ fn Search.sweep(edit self) -> List<Chain> {
 
       just_failed = hole
       if not is_repeat { reached = @tried.count(tried => tried > 0) }
-      if depth < assured_depth or reached > reached_before { deeper.push((hole, reached)) }
+      if depth < assured_depth or reached > reached_before {
+        deeper.push(OpenHole { slot: hole, reached })
+      }
     }
 
     open = deeper

@@ -50,20 +50,20 @@ spec fn is_settled(board: Board) -> Bool {
   board.trail.is_empty() and every workload in board.workloads { workload.spare >= 0 }
 }
 
-// Each entry begins with a hole, and they're in order.
-spec fn are_holes(roster: [Holder], entries: [(Size, Int)]) -> Bool {
+// Each entry's slot is a hole, and they're in order.
+spec fn are_holes(roster: [Holder], entries: [OpenHole]) -> Bool {
   every index, entry in entries {
-    entry.0 < roster.size
-      and roster[entry.0] is none
-      and every earlier in 0..index { entries[earlier].0 < entry.0 }
+    entry.slot < roster.size
+      and roster[entry.slot] is none
+      and every earlier in 0..index { entries[earlier].slot < entry.slot }
   }
 }
 
 // Every hole is blocked, except perhaps those that have an entry.
-spec fn others_are_blocked(board: Board, entries: [(Size, Int)]) -> Bool {
+spec fn others_are_blocked(board: Board, entries: [OpenHole]) -> Bool {
   every at, holder in board.roster {
     if holder is none {
-      rules.is_blocked(board.plan, board.roster, at) or any entry in entries { entry.0 == at }
+      rules.is_blocked(board.plan, board.roster, at) or any entry in entries { entry.slot == at }
     }
   }
 }

@@ -13,18 +13,22 @@ pub data Move { slot: Size, who: Size, given_up: List<Size> }
 pub data Moved { moves: List<Move>, roster: List<Holder> }
 
 // Goes once through the essential holes, passing over any move that would leave over `max_holes`.
-pub fn make_moves(plan: Plan, roster: [Holder], max_holes: Size) -> Moved {
+// If that's none, there's no limit.
+pub fn make_moves(plan: Plan, roster: [Holder], max_holes: Size?) -> Moved {
   proved require rules.keeps_rules(plan, roster)
   claim rules.keeps_rules(plan, result.roster)
   claim result.roster == after_moves(roster, result.moves)
-  claim rules.hole_count(result.roster) <= max(max_holes, rules.hole_count(roster))
+  claim if max_holes is some(most) {
+    rules.hole_count(result.roster) <= max(most, rules.hole_count(roster))
+  }
+
   claim rules.keeps_essentials(plan, roster, result.roster)
   claim every move in result.moves { is_to_essential(plan, move) }
   claim every move in result.moves {
     roster[move.slot] is none and result.roster[move.slot] is not none
   }
 
-  claim if result.moves.is_empty() and rules.hole_count(roster) <= max_holes {
+  claim if result.moves.is_empty() and has_at_most(roster, max_holes) {
     rules.no_swap_fills_an_essential(plan, roster)
   }
 
@@ -40,7 +44,7 @@ pub fn make_moves(plan: Plan, roster: [Holder], max_holes: Size) -> Moved {
         and board.roster[move.slot] is not none
     }
 
-    invariant if moves.is_empty() and holes <= max_holes {
+    invariant if moves.is_empty() and has_at_most(roster, max_holes) {
       board.roster == roster and every done in 0..at {
         if roster[done] is none and rules.is_essential(plan, done) {
           rules.nobody_could_swap(plan, roster, done)
@@ -51,7 +55,7 @@ pub fn make_moves(plan: Plan, roster: [Holder], max_holes: Size) -> Moved {
     if board.roster[at] is not none or not plan.is_essential(at) { continue }
     move = best_move(edit board, at) else continue
     holes_after = holes - 1 + move.given_up.size
-    if holes_after > max_holes { continue }
+    if max_holes is some(most) and holes_after > most { continue }
 
     make(edit board, move)
     holes = holes_after

@@ -3,7 +3,12 @@ import ./plan { Limits, Person, Slot }
 import ./samples { hour, january, person, plan_of, slot, slots_on, span }
 
 // Describes each move as "slot>who [given up]". Only the skill e is essential.
-fn described(slots: [Slot], staff: [Person], start: [Holder], max_holes: Size = 99) -> List<Text> {
+fn described(
+  slots: [Slot],
+  staff: [Person],
+  start: [Holder],
+  max_holes: Size? = none,
+) -> List<Text> {
   plan = plan_of(slots, staff, essential: "e")
   expect audit.breaches(plan, start) == []
   moved = make_moves(plan, start, max_holes)

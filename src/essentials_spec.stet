@@ -28,6 +28,10 @@ spec fn without(roster: [Holder], slots: [Size]) -> [Holder] {
   if last < before.size { before.with_item_at(last, none) } else { before }
 }
 
+pub spec fn has_at_most(roster: [Holder], max_holes: Size?) -> Bool {
+  if max_holes is some(most) { rules.hole_count(roster) <= most }
+}
+
 // The slot that's taken is essential, and those that are given up are ordinary.
 pub spec fn is_to_essential(plan: Plan, move: Move) -> Bool {
   rules.is_essential(plan, move.slot)

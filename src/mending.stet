@@ -113,7 +113,7 @@ fn make_rounds(plan: Plan, roster: [Holder], old_holes: Size) -> Progress {
   // A move can open more holes than it fills, and only the chains after it show whether they stay
   // open. So the first round holds no move back, unless it then ends with too many holes.
   var progress = Progress { rounds: [], roster: copy roster }
-  if after_round(plan, progress, max_holes: roster.size) is some(in_full)
+  if after_round(plan, progress, max_holes: none) is some(in_full)
       and holes_in(in_full.roster).size <= old_holes {
     progress = in_full
   }
@@ -128,16 +128,18 @@ fn make_rounds(plan: Plan, roster: [Holder], old_holes: Size) -> Progress {
 }
 
 // Returns none if nobody moves.
-fn after_round(plan: Plan, before: Progress, max_holes: Size) -> Progress? {
+fn after_round(plan: Plan, before: Progress, max_holes: Size?) -> Progress? {
   proved require rules.keeps_rules(plan, before.roster)
   claim if result is some(after) {
     rules.keeps_rules(plan, after.roster)
       and rules.every_hole_is_blocked(plan, after.roster)
-      and rules.hole_count(after.roster) <= max(max_holes, rules.hole_count(before.roster))
+      and (if max_holes is some(most) {
+        rules.hole_count(after.roster) <= max(most, rules.hole_count(before.roster))
+      })
       and rules.essential_holes(plan, after.roster) < rules.essential_holes(plan, before.roster)
   }
 
-  claim if result is none and rules.hole_count(before.roster) <= max_holes {
+  claim if result is none and essentials.has_at_most(before.roster, max_holes) {
     rules.no_swap_fills_an_essential(plan, before.roster)
   }
 

@@ -1,8 +1,10 @@
-// The roster that the search works on, with a tally for each person and a way to undo changes.
+// A roster that's being changed, by the search for chains or by the moves to essential places. It
+// has a tally for each person, and a way to undo changes.
 import ./diary { Diary, keeps_showing }
 import ./limit_lemmas
 import ./plan { Holder, Plan, Total, as_total }
 import ./rules
+import ./roster_lemmas
 
 pub data Workload { slots: List<Size> = [], spare: Total, weekends: Int = 0, diary: Diary }
 
@@ -174,8 +176,8 @@ fn set_holder(
     workload.spare == plan.staff[who].contracted - rules.worked(plan, roster, who, roster.size)
       and workload.weekends == rules.weekend_shifts(plan, roster, who)
   } by {
-    hours_move_with_slot(plan, old roster, at, holder, who, roster.size)
-    weekends_move_with_slot(plan, old roster, at, holder, who)
+    roster_lemmas.hours_move_with_slot(plan, old roster, at, holder, who, roster.size)
+    roster_lemmas.weekends_move_with_slot(plan, old roster, at, holder, who)
   }
 
   prove every who, workload in workloads {
@@ -191,29 +193,4 @@ fn set_holder(
       Int(rules.holds(holder, who)) - Int(rules.holds((old roster)[at], who)),
     )
   }
-}
-
-pub proof fn hours_move_with_slot(
-  plan: Plan,
-  roster: [Holder],
-  at: Size,
-  holder: Holder,
-  who: Int,
-  count: Int,
-) {
-  require roster.size == plan.slots.size, at < roster.size, 0 <= count <= roster.size
-
-  spec length = if at < count { plan.slots[at].span.length() } else { 0 }
-  claim rules.worked(plan, roster.with_item_at(at, holder), who, count)
-    == rules.worked(plan, roster, who, count)
-      + (if rules.holds(holder, who) { length } else { 0 })
-      - (if rules.holds(roster[at], who) { length } else { 0 })
-}
-
-proof fn weekends_move_with_slot(plan: Plan, roster: [Holder], at: Size, holder: Holder, who: Int) {
-  require roster.size == plan.slots.size, at < roster.size
-  claim rules.weekend_shifts(plan, roster.with_item_at(at, holder), who)
-    == rules.weekend_shifts(plan, roster, who)
-      + Int(plan.slots[at].is_weekend and rules.holds(holder, who))
-      - Int(plan.slots[at].is_weekend and rules.holds(roster[at], who))
 }

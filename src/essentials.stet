@@ -1,10 +1,11 @@
 // Moves people to essential holes, leaving open the ordinary slots that they give up.
 part essentials_spec
 
-import ./board { Board, hours_move_with_slot }
+import ./board { Board }
 import ./limit_lemmas
 import ./plan { Holder, Plan }
 import ./rules
+import ./roster_lemmas
 
 // The slots that are given up are in order of their starts.
 pub data Move { slot: Size, who: Size, given_up: List<Size> }
@@ -170,7 +171,7 @@ fn make(edit board: Board, move: Move) {
     == rules.hole_count(old board.roster) - 1 + move.given_up.size
 
   empty(edit board, move.given_up)
-  proof change_keeps_rules(board.plan, board.roster, move.slot, move.who)
+  proof roster_lemmas.change_keeps_rules(board.plan, board.roster, move.slot, move.who)
   board.change(move.slot, move.who)
   board.keep_changes()
 }
@@ -190,7 +191,7 @@ fn empty(edit board: Board, slots: [Size]) {
   }
 
   for at in slots {
-    proof change_keeps_rules(board.plan, board.roster, at, none)
+    proof roster_lemmas.change_keeps_rules(board.plan, board.roster, at, none)
     board.change(at, none)
   }
 }

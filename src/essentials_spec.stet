@@ -54,28 +54,6 @@ spec fn is_allowed(plan: Plan, roster: [Holder], move: Move) -> Bool {
     and rules.may_hold(plan, without(roster, move.given_up), move.slot, move.who)
 }
 
-// No rule is broken by emptying a slot that isn't pinned, or filling one with someone who may hold
-// it.
-proof fn change_keeps_rules(plan: Plan, roster: [Holder], at: Size, holder: Holder) {
-  require rules.fits(plan, roster), at < roster.size
-  require match holder {
-    some(who) => roster[at] is none and rules.may_hold(plan, roster, at, who)
-    none => plan.slots[at].pinned_to is none
-  }
-
-  spec after = roster.with_item_at(at, holder)
-  claim if rules.keeps_rules(plan, roster) { rules.keeps_rules(plan, after) }
-
-  if rules.keeps_rules(plan, roster) {
-    limit_lemmas.change_keeps_limits(plan, roster, at, holder)
-    prove every other in 0..roster.size { rules.slot_keeps_rules(plan, after, other) } by {
-      if after[other] is some(who) {
-        hours_move_with_slot(plan, roster, at, holder, who, roster.size)
-      }
-    }
-  }
-}
-
 proof fn swapper_could_work(plan: Plan, roster: [Holder], hole: Size, who: Size) {
   require rules.fits(plan, roster), hole < roster.size, roster[hole] is none, who < plan.staff.size
   claim if rules.could_swap(plan, roster, hole, who) {

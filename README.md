@@ -34,7 +34,7 @@ A month for 36 staff takes up to about 4 seconds, and one for 240 who are badly 
 | Five shifts of 4 to 12.5 hours | 13% | about 35 s | 45 to 55 s |
 | Eight shifts of 4 to 12.5 hours | 15% | 65 to 85 s | over 4 minutes |
 
-REVIEWS.md has the plans for the last two. These are measured times, with one run at a time, and not bounds.
+example/five_shifts.json and example/eight_shifts.json are the last two. These are measured times, with one run at a time, and not bounds.
 
 ## The plan
 example/ward.json is a whole one, with no limits or essential skills. A field marked ? can be left out.

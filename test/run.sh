@@ -18,6 +18,12 @@ example="$(dirname "$0")/../example/ward.json"
 grep -qx 'Roster for 2027-03: 2 holes, where the old scheduler leaves 5.' report
 test "$(grep -c ',HOLE' roster.csv)" -eq 2
 
+# Each line that README.md shows of that roster and report is in them.
+readme="$(dirname "$0")/../README.md"
+sed -n '/^The file tmp.roster.csv/,/^The search/s/^    //p' "$readme" | grep -vxF ... > shown
+test -s shown
+while IFS= read -r line; do grep -qF -- "$line" roster.csv report; done < shown
+
 sed 's/"shifts"/"essential_skills": ["charge"], &/' "$example" > plan.json
 "$PROGRAM" plan.json roster.csv > report
 test "$(grep -c 'charge,,HOLE' roster.csv)" -eq 0
